@@ -1,0 +1,53 @@
+// Starts the server, and moves datagrams between it and the network.
+import cli
+import io
+import net
+import serving
+import tasks
+import ./server { Server }
+import ./wire
+
+type PageCount = Int where 1 <= it <= 65_535
+type Side = Int where 1 <= it <= 32_768
+
+// Serves made-up pages of a parish register as tiles, over UDP.
+data Options is cli.Cli {
+  listen: net.Address,   // where readers send their datagrams
+  pages: PageCount = 4,  // how many pages the register has
+  width: Side = 9000,    // of each page, in pixels
+  height: Side = 6500,   // of each page, in pixels
+}
+
+// Returns true if it was canceled, and false if the socket failed.
+fn serve(socket: net.Socket, server: Server) -> Bool {
+  loop {
+    var datagram = List<u8>()
+    match Udp.receive(socket, edit datagram, wire.max_datagram_size) {
+      :ok(_, sender) => {
+        request = wire.decode(datagram) else continue
+        _ = Udp.reply(socket, sender, wire.encode(server.handle(request)))
+      }
+      :refused | :timed_out => {}
+      :closed | :canceled | :malformed => return tasks.is_canceled()
+    }
+  }
+}
+
+fn main() -> u8 {
+  Options { listen: address, pages, width, height } = cli.read<Options>("tile-server") catch e {
+    return cli.report(e)
+  }
+
+  server = Server { page_count: u16(pages), width: u16(width), height: u16(height) }
+
+  _serving = serving.begin()
+  socket = net.listen_udp(address.host, address.port) catch e {
+    return io.report(1, "tile-server: {e}")
+  }
+
+  port = LocalPort.of_socket(socket) else panic("an open UDP socket has a port")
+  Console.line("listening on {address.line_with_port(port)}")
+  was_told_to_stop =
+    tasks.cancel_when(() => serve(socket, server), () => { _ = Signal.wait_for_term() })
+  if was_told_to_stop { 0 } else { io.report(1, "tile-server: the socket failed") }
+}
