@@ -1,0 +1,44 @@
+must not panic
+
+import ./layout { Side }
+
+// A grayscale picture, row by row from the top left. 0 is black, and 255 is white.
+pub data Image { width: Side, height: Side, pixels: List<u8> } where pixels.size == width * height
+
+pub fn Image.at(self, x: Int, y: Int) -> u8 {
+  require 0 <= x < @width and 0 <= y < @height
+
+  @pixels[y * @width + x]
+}
+
+// Each pixel of the result is the rounded mean of the four that it covers. On an odd edge, the last
+// column or row counts twice, so that the edge neither darkens nor disappears.
+pub fn Image.halved(self) -> Image {
+  claim result.width == @width.ceil_div(2) and result.height == @height.ceil_div(2)
+
+  width = @width.ceil_div(2)
+  height = @height.ceil_div(2)
+  var pixels = List<u8>()
+  pixels.reserve(width * height)
+  for y in 0..height {
+    (upper, lower) = (2 * y, min(2 * y + 1, @height - 1))
+    for x in 0..width {
+      (left, right) = (2 * x, min(2 * x + 1, @width - 1))
+      sum = Int(@at(left, upper)) + @at(right, upper) + @at(left, lower) + @at(right, lower)
+      pixels.push(u8((sum + 2) / 4))
+    }
+  }
+
+  Image { width, height, pixels }
+}
+
+pub fn Image.cropped(self, left: Size, top: Size, width: Side, height: Side) -> Image {
+  require left + width <= @width and top + height <= @height
+  claim result.width == width and result.height == height
+  claim every y in 0..height {
+    every x in 0..width { result.at(x, y) == @at(left + x, top + y) }
+  }
+
+  pixels = List.filled_by(width * height, i => @at(left + i % width, top + i / width))
+  Image { width, height, pixels }
+}

@@ -1,0 +1,44 @@
+// How a page is divided into levels and tiles. Level 0 is the scan itself, each level above it has
+// half the width and height, and the top level fits in one tile.
+must not panic
+
+// A tile has a byte for each pixel, so this is the largest power of two that fits in a datagram.
+pub const tile_side = 32
+pub const max_side = 32_768
+
+pub type Side = Int where 1 <= it <= max_side
+pub type Level = Int where 0 <= it <= 10
+pub type Position = Int where 0 <= it < max_side / tile_side
+
+pub data Tile { level: Level, column: Position, row: Position }
+
+// The tile of the next coarser level that lies beneath this one.
+pub fn Tile.parent(self) -> Tile {
+  require @level < 10
+
+  Tile { level: @level + 1, column: @column / 2, row: @row / 2 }
+}
+
+// How many pixels of the scan lie along one pixel of this level.
+pub fn scale(level: Level) -> Int { 1 << level }
+
+// How many pixels of the scan lie along one whole tile of this level.
+pub fn span(level: Level) -> Int { tile_side * scale(level) }
+
+pub type Layout { pub readonly width: Side, pub readonly height: Side, pub readonly top: Level }
+  claim @width <= span(@top) and @height <= span(@top)
+
+pub fn Layout.new(width: Side, height: Side) -> Layout {
+  claim result.width == width and result.height == height
+
+  var top: Level = 0
+  while span(top) < max(width, height) { top += 1 }
+  Layout { width, height, top }
+}
+
+pub fn Layout.columns(self, level: Level) -> Int { @width.ceil_div(span(level)) }
+pub fn Layout.rows(self, level: Level) -> Int { @height.ceil_div(span(level)) }
+
+pub fn Layout.has(self, tile: Tile) -> Bool {
+  tile.level <= @top and tile.column < @columns(tile.level) and tile.row < @rows(tile.level)
+}
