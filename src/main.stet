@@ -4,11 +4,15 @@ import io
 import net
 import serving
 import tasks
-import ./server { Server }
+import ./layout { Side, max_side }
+import ./scan/register
+import ./server { Page, Server }
 import ./wire
 
+// The pages are kept in memory, where this many pixels take about 1.4 GB.
+const max_pixels = max_side * max_side
+
 type PageCount = Int where 1 <= it <= 65_535
-type Side = Int where 1 <= it <= 32_768
 
 // Serves made-up pages of a parish register as tiles, over UDP.
 data Options is cli.Cli {
@@ -16,7 +20,7 @@ data Options is cli.Cli {
   pages: PageCount = 4,  // how many pages the register has
   width: Side = 9000,    // of each page, in pixels
   height: Side = 6500,   // of each page, in pixels
-}
+} where pages * width * height <= max_pixels, "the pages have over 2^30 pixels in all"
 
 // Returns true if it was canceled, and false if the socket failed.
 fn serve(socket: net.Socket, server: Server) -> Bool {
@@ -38,7 +42,9 @@ fn main() -> u8 {
     return cli.report(e)
   }
 
-  server = Server { page_count: u16(pages), width: u16(width), height: u16(height) }
+  server = Server {
+    pages: List.filled_by(pages, i => Page(register.scan(u16(i + 1), width, height))),
+  }
 
   _serving = serving.begin()
   socket = net.listen_udp(address.host, address.port) catch e {

@@ -1,4 +1,5 @@
 // These tests run the real main on a simulated network and clock.
+import crc
 import server/scenarios { checkpoint, send_sigterm, udp_connect_to, write_bytes }
 import ./caller
 
@@ -21,10 +22,12 @@ fn send(name: Str, datagram: [u8], limit: Duration = 10ms) -> List<u8> {
   write_bytes(name, datagram, limit).bytes()
 }
 
-test "opening a page gives its size, in no more bytes than the request had" {
+test "opening a page gives its size and checksum, in no more bytes than the request had" {
   with_server(() => {
     reply = send("ann", caller.open(2))
-    expect reply == caller.with_checksum([0x81, 0, 2, 0, 200, 0, 150])
+    checksum = crc.crc32(0, register.scan(2, 200, 150).pixels)
+    expect reply
+      == caller.with_checksum(concat([[0x81, 0, 2, 0, 200, 0, 150], checksum.be_bytes()]))
     expect reply.size <= caller.open(2).size
   })
 }
@@ -49,5 +52,12 @@ test "the server stops at once when it's told to" {
     since = checkpoint()
     send_sigterm()
     expect since.exit_codes() == [0] and checkpoint().at - since.at < 1000
+  })
+}
+
+test "a register that's too large is refused at the start" {
+  scenarios.run(main, autostart: false, () => {
+    size = each("--width 32769", "--height 0", "--pages 2 --width 32768 --height 32768")
+    expect scenarios.run_command("--listen 127.0.0.1:8090 {size}").exit_code == 2
   })
 }

@@ -1,11 +1,23 @@
 // What the server says to each request. It does no input or output of its own.
+import crc
+import ./image { Image }
+import ./pyramid { Pyramid }
 import ./wire { Reply, Request }
 
-pub data Server { page_count: u16, width: u16, height: u16 }
+// The checksum is of the whole scan, so that a reader can check the copy that it has put together.
+pub type Page { pyramid: Pyramid, checksum: u32 }
+
+pub fn Page.new(take scan: Image) -> Page {
+  checksum = crc.crc32(0, scan.pixels)
+  Page { pyramid: Pyramid(scan), checksum }
+}
+
+pub type Pages = List<Page> where it.size <= 65_535
+
+pub data Server { pages: Pages }
 
 pub fn Server.handle(self, request: Request) -> Reply {
-  match request {
-    :open(page) if 1 <= page <= @page_count => :opened(@page_count, @width, @height)
-    :open(_) => :refused(:no_such_page)
-  }
+  :open(number) = request
+  page = @pages.get(Int(number) - 1) else return :refused(:no_such_page)
+  :opened(u16(@pages.size), page.pyramid.layout, page.checksum)
 }

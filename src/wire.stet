@@ -2,6 +2,7 @@
 // of all that. Numbers are big-endian.
 import crc
 import cursor
+import ./layout { Layout }
 
 // A datagram of this size crosses any ordinary network without being fragmented.
 pub const max_datagram_size = 1200
@@ -15,7 +16,7 @@ pub table Refusal | code: u8 {
   no_such_page    | 1
 }
 
-pub type Reply = opened(page_count: u16, width: u16, height: u16) | refused(Refusal)
+pub type Reply = opened(page_count: u16, layout: Layout, checksum: u32) | refused(Refusal)
 
 // Callers and the server use different kinds, so two servers can't be set to answer each other.
 table Kind | code: u8 {
@@ -55,11 +56,12 @@ fn parse(body: [u8]) -> Request {
 pub fn encode(reply: Reply) -> List<u8> {
   var bytes = List<u8>()
   match reply {
-    :opened(page_count, width, height) => {
+    :opened(page_count, layout, checksum) => {
       bytes.push(Kind.opened.code)
       bytes.put_be16(page_count)
-      bytes.put_be16(width)
-      bytes.put_be16(height)
+      bytes.put_be16(u16(layout.width))
+      bytes.put_be16(u16(layout.height))
+      bytes.put_be32(checksum)
     }
     :refused(refusal) => {
       bytes.push(Kind.refused.code)
