@@ -9,6 +9,7 @@ pub const max_side = 32_768
 pub type Side = Int where 1 <= it <= max_side
 pub type Level = Int where 0 <= it <= 10
 pub type Position = Int where 0 <= it < max_side / tile_side
+pub type Count = Int where 1 <= it <= max_side / tile_side
 
 pub data Tile { level: Level, column: Position, row: Position }
 
@@ -36,8 +37,8 @@ pub fn Layout.new(width: Side, height: Side) -> Layout {
   Layout { width, height, top }
 }
 
-pub fn Layout.columns(self, level: Level) -> Int { @width.ceil_div(span(level)) }
-pub fn Layout.rows(self, level: Level) -> Int { @height.ceil_div(span(level)) }
+pub fn Layout.columns(self, level: Level) -> Count { @width.ceil_div(span(level)) }
+pub fn Layout.rows(self, level: Level) -> Count { @height.ceil_div(span(level)) }
 
 pub fn Layout.has(self, tile: Tile) -> Bool {
   tile.level <= @top and tile.column < @columns(tile.level) and tile.row < @rows(tile.level)
