@@ -43,3 +43,8 @@ pub fn Layout.rows(self, level: Level) -> Count { @height.ceil_div(span(level)) 
 pub fn Layout.has(self, tile: Tile) -> Bool {
   tile.level <= @top and tile.column < @columns(tile.level) and tile.row < @rows(tile.level)
 }
+
+pub proof fn parent_is_on_the_page(layout: Layout, tile: Tile) {
+  require layout.has(tile) and tile.level < layout.top
+  claim layout.has(tile.parent())
+}

@@ -73,12 +73,16 @@ pub fn View.distance_to(self, tile: Tile) -> Int {
 // Lower ranks are wanted sooner: coarser tiles, and within a level those nearer the center.
 pub fn View.rank(self, tile: Tile) -> Int { @distance_to(tile) - tile.level * (1 << 52) }
 
-// The visible tiles, in the order that they're wanted.
+// Whether these are the visible tiles, in the order that they're wanted.
+pub spec fn View.is_listed_by(self, tiles: [Tile], layout: Layout) -> Bool {
+  (every tile: Tile { tiles.has(tile) == (layout.has(tile) and @shows(tile)) })
+    and every j in 0..tiles.size {
+      every i in 0..j { @rank(tiles[i]) <= @rank(tiles[j]) }
+    }
+}
+
 pub fn View.tiles(self, layout: Layout) -> List<Tile> {
-  claim every tile: Tile { result.has(tile) == (layout.has(tile) and @shows(tile)) }
-  claim every j in 0..result.size {
-    every i in 0..j { @rank(result[i]) <= @rank(result[j]) }
-  }
+  claim @is_listed_by(result, layout)
 
   var tiles = List<Tile>()
   for level in @level..layout.top + 1 {
@@ -129,4 +133,9 @@ fn block(level: Level, columns: Positions, rows: Positions) -> List<Tile> {
   }
 
   tiles
+}
+
+pub proof fn parent_is_visible_and_ranks_sooner(view: View, tile: Tile) {
+  require view.shows(tile) and tile.level < 10
+  claim view.shows(tile.parent()) and view.rank(tile.parent()) < view.rank(tile)
 }

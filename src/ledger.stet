@@ -1,0 +1,53 @@
+// What has become of each tile of a page, for one reader.
+must not panic
+
+import ./layout { Layout, Tile }
+
+pub type Status = unsent | in_flight | lost | acknowledged
+
+// The statuses are by level, row and column.
+pub type Ledger { pub readonly layout: Layout, statuses: List<List<List<Status>>> }
+  claim @statuses.size == @layout.top + 1
+  claim every level, rows in @statuses {
+    rows.size == @layout.rows(level) and every row in rows { row.size == @layout.columns(level) }
+  }
+
+pub fn Ledger.new(layout: Layout) -> Ledger {
+  claim result.layout == layout
+  claim every tile: Tile {
+    if layout.has(tile) { result.status(tile) is :unsent }
+  }
+
+  statuses = List.filled_by(layout.top + 1, level => {
+    List.filled(layout.rows(level), List.filled(layout.columns(level), Status.unsent))
+  })
+
+  Ledger { layout, statuses }
+}
+
+pub fn Ledger.status(self, tile: Tile) -> Status {
+  require @layout.has(tile)
+
+  @statuses[tile.level][tile.row][tile.column]
+}
+
+pub fn Ledger.set(edit self, tile: Tile, status: Status) {
+  require @layout.has(tile)
+  claim @layout == old @layout
+  claim every other: Tile {
+    if @layout.has(other) {
+      @status(other) == if other == tile { status } else { (old self).status(other) }
+    }
+  }
+
+  @statuses[tile.level][tile.row][tile.column] = status
+}
+
+// Whether the tile has never been sent, or was lost.
+pub fn Ledger.is_owed(self, tile: Tile) -> Bool {
+  @layout.has(tile) and @status(tile) is :unsent | :lost
+}
+
+pub fn Ledger.was_sent(self, tile: Tile) -> Bool {
+  @layout.has(tile) and @status(tile) is not :unsent
+}
