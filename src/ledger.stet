@@ -48,6 +48,17 @@ pub fn Ledger.is_owed(self, tile: Tile) -> Bool {
   @layout.has(tile) and @status(tile) is :unsent | :lost
 }
 
+// Whether the tile is worth sending when it's out of sight. Saving the page takes the finest tiles.
+// A coarser one has to be sent once, since they can't go before it, but after that it can stay
+// lost.
+pub fn Ledger.is_needed_to_save(self, tile: Tile) -> Bool {
+  @is_owed(tile) and (tile.level == 0 or @status(tile) is :unsent)
+}
+
 pub fn Ledger.was_sent(self, tile: Tile) -> Bool {
   @layout.has(tile) and @status(tile) is not :unsent
+}
+
+pub fn Ledger.is_in_flight(self, tile: Tile) -> Bool {
+  @layout.has(tile) and @status(tile) is :in_flight
 }

@@ -10,6 +10,7 @@ pub type Schedule {
   pub readonly view: View,
   visible: List<Tile>,
   visible_done: Size = 0,  // How many of `visible`, from the first, are known not to be owed.
+  sweep: Tile?,  // How far idle time has got through the page, or none if it has reached the end.
   sent: ProofOnly<List<Tile>> = proof_only([]),  // Every tile that `next` has returned, in order.
 }
   // Detail is never sent before the coarser tile beneath it has been sent.
@@ -20,11 +21,15 @@ pub type Schedule {
   claim @view.is_listed_by(@visible, @ledger.layout)
   claim @visible_done <= @visible.size
   claim every i in 0..@visible_done { not @ledger.is_owed(@visible[i]) }
+  claim if @sweep is some(place) { @ledger.layout.has(place) }
+  claim every tile: Tile {
+    if @ledger.is_needed_to_save(tile) { @sweep is some(place) and not tile.is_before(place) }
+  }
 
 pub fn Schedule.new(layout: Layout, view: View) -> Schedule {
   claim result.ledger.layout == layout and result.view == view and result.sent.is_empty()
 
-  Schedule { ledger: Ledger(layout), view, visible: view.tiles(layout) }
+  Schedule { ledger: Ledger(layout), view, visible: view.tiles(layout), sweep: layout.first() }
 }
 
 pub fn Schedule.look_at(edit self, view: View) {
@@ -36,8 +41,9 @@ pub fn Schedule.look_at(edit self, view: View) {
   @visible_done = 0
 }
 
-// Returns the tile to send now, which then counts as in flight.
-pub fn Schedule.next(edit self) -> Tile? {
+// Returns the tile to send now, which then counts as in flight. It's only one that's out of sight
+// if `has_time_to_spare`.
+pub fn Schedule.next(edit self, has_time_to_spare: Bool) -> Tile? {
   claim @view == old @view and @ledger.layout == old @ledger.layout
   claim @sent == if result is some(tile) { old @sent + [tile] } else { old @sent }
 
@@ -55,7 +61,18 @@ pub fn Schedule.next(edit self) -> Tile? {
     }
   }
 
-  tile = try @first_visible()
+  // Spare time goes to completing the page, and to nothing else.
+  claim if result is some(tile) and not @view.shows(tile) {
+    has_time_to_spare and (tile.level == 0 or not (old @sent).has(tile))
+  }
+
+  claim if has_time_to_spare and result is none {
+    every tile: Tile {
+      if tile.level == 0 { not @ledger.is_owed(tile) }
+    }
+  }
+
+  tile = try (@first_visible() else if has_time_to_spare { @first_to_save() } else { none })
   @ledger.set(tile, :in_flight)
   @sent = proof_only(@sent + [tile])
   tile
@@ -89,6 +106,29 @@ fn Schedule.first_visible(edit self) -> Tile? {
   none
 }
 
+fn Schedule.first_to_save(edit self) -> Tile? {
+  claim @view == old @view and @ledger == old @ledger and @sent == old @sent
+  claim if result is some(tile) { @ledger.is_needed_to_save(tile) and @is_supported(tile) }
+  claim if result is none {
+    every tile: Tile { not @ledger.is_needed_to_save(tile) }
+  }
+
+  while @sweep is some(tile) {
+    if @ledger.is_needed_to_save(tile) {
+      prove if tile.level < @ledger.layout.top { @ledger.was_sent(tile.parent()) } by {
+        parent_is_on_the_page(@ledger.layout, tile)
+      }
+
+      return tile
+    }
+
+    @sweep = @ledger.layout.after(tile)
+  }
+
+  none
+}
+
+// Whether the coarser tile beneath this one has been sent, if there is one.
 spec fn Schedule.is_supported(self, tile: Tile) -> Bool {
   tile.level >= @ledger.layout.top or @ledger.was_sent(tile.parent())
 }
@@ -106,8 +146,13 @@ pub fn Schedule.acknowledge(edit self, tile: Tile) {
 
 pub fn Schedule.mark_lost(edit self, tile: Tile) {
   claim @view == old @view and @ledger.layout == old @ledger.layout and @sent == old @sent
+  claim every other: Tile {
+    @ledger.is_owed(other)
+      == ((old @ledger).is_owed(other) or (other == tile and (old @ledger).is_in_flight(tile)))
+  }
 
-  if not @ledger.layout.has(tile) or @ledger.status(tile) is not :in_flight { return }
+  if not @ledger.is_in_flight(tile) { return }
   @ledger.set(tile, :lost)
   if @view.shows(tile) { @visible_done = 0 }
+  if tile.level == 0 and (@sweep?.is_before(tile) != true) { @sweep = tile }
 }
