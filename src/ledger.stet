@@ -3,7 +3,7 @@ must not panic
 
 import ./layout { Layout, Tile }
 
-pub type Status = unsent | in_flight | lost | acknowledged
+pub type Status = unsent | in_flight | lost | in_flight_again | acknowledged
 
 // The statuses are by level, row and column.
 pub type Ledger { pub readonly layout: Layout, statuses: List<List<List<Status>>> }
@@ -60,5 +60,9 @@ pub fn Ledger.was_sent(self, tile: Tile) -> Bool {
 }
 
 pub fn Ledger.is_in_flight(self, tile: Tile) -> Bool {
-  @layout.has(tile) and @status(tile) is :in_flight
+  @layout.has(tile) and @status(tile) is :in_flight | :in_flight_again
+}
+
+pub fn Ledger.is_in_flight_again(self, tile: Tile) -> Bool {
+  @layout.has(tile) and @status(tile) is :in_flight_again
 }

@@ -11,7 +11,9 @@ pub type Schedule {
   visible: List<Tile>,
   visible_done: Size = 0,  // How many of `visible`, from the first, are known not to be owed.
   sweep: Tile?,  // How far idle time has got through the page, or none if it has reached the end.
-  sent: ProofOnly<List<Tile>> = proof_only([]),  // Every tile that `next` has returned, in order.
+
+  // Every tile that `next` has returned, in order.
+  pub readonly sent: ProofOnly<List<Tile>> = proof_only([]),
 }
   // Detail is never sent before the coarser tile beneath it has been sent.
   claim every i, tile in @sent {
@@ -50,6 +52,14 @@ pub fn Schedule.next(edit self, has_time_to_spare: Bool) -> Tile? {
   // No tile is sent while it's in flight, or once it's been acknowledged.
   claim if result is some(tile) { (old @ledger).is_owed(tile) and not @ledger.is_owed(tile) }
 
+  // No other tile's status changes.
+  claim every other: Tile {
+    if result != other {
+      @ledger.is_owed(other) == (old @ledger).is_owed(other)
+        and @ledger.is_in_flight(other) == (old @ledger).is_in_flight(other)
+    }
+  }
+
   // While a visible tile is owed, a visible tile is sent. None that's owed is coarser than the one
   // that's sent, or as coarse and nearer the center.
   claim every owed: Tile {
@@ -73,7 +83,7 @@ pub fn Schedule.next(edit self, has_time_to_spare: Bool) -> Tile? {
   }
 
   tile = try (@first_visible() else if has_time_to_spare { @first_to_save() } else { none })
-  @ledger.set(tile, :in_flight)
+  @ledger.set(tile, if @ledger.was_sent(tile) { :in_flight_again } else { :in_flight })
   @sent = proof_only(@sent + [tile])
   tile
 }
@@ -149,6 +159,10 @@ pub fn Schedule.mark_lost(edit self, tile: Tile) {
   claim every other: Tile {
     @ledger.is_owed(other)
       == ((old @ledger).is_owed(other) or (other == tile and (old @ledger).is_in_flight(tile)))
+  }
+
+  claim every other: Tile {
+    @ledger.is_in_flight(other) == ((old @ledger).is_in_flight(other) and other != tile)
   }
 
   if not @ledger.is_in_flight(tile) { return }

@@ -1,0 +1,181 @@
+// One reader's visit to one page: how many tiles may be on their way, and when one is taken for
+// lost.
+must not panic
+
+import ./layout { Layout, Tile }
+import ./schedule { Schedule }
+import ./view { View }
+
+// This many tiles fit in the receive buffer that Linux gives a socket by default.
+const max_in_flight = 64
+
+// Tiles that are out of sight get only half of that, so that a new view finds room at once.
+const spare_time_below = 32
+
+// A tile is taken for lost after this long, or once this many later ones have been acknowledged.
+const retry_after = 1s
+const max_overtakes = 3
+
+// Nothing is sent to a reader who has been silent for this long.
+const pause_after = 5s
+
+data Flight { tile: Tile, sent_at: MonotonicTime, overtakes: u8 = 0 }
+
+fn Flight.is_lost(self, now: MonotonicTime) -> Bool {
+  @overtakes >= max_overtakes or now - @sent_at >= retry_after
+}
+
+pub type Reading {
+  schedule: Schedule,
+  view: View,  // The schedule only gets this when it's time to send, so a burst of views is cheap.
+  sequence: u32,  // The reader's number for `view`.
+  flights: List<Flight> = [],  // Oldest first.
+  pub readonly heard_at: MonotonicTime,
+}
+  claim @flights.size <= max_in_flight
+
+  // No tile is left in flight with nothing to notice that it's lost.
+  claim every tile: Tile {
+    if @schedule.ledger.is_in_flight(tile) {
+      any flight in @flights { flight.tile == tile }
+    }
+  }
+
+pub fn Reading.new(layout: Layout, sequence: u32, view: View, now: MonotonicTime) -> Reading {
+  Reading { schedule: Schedule(layout, view), view, sequence, heard_at: now }
+}
+
+pub fn Reading.layout(self) -> Layout { @schedule.ledger.layout }
+
+// Datagrams can be reordered, so only a view with a higher number replaces the current one.
+pub fn Reading.look_at(edit self, sequence: u32, view: View, now: MonotonicTime) {
+  claim @view == if sequence > old @sequence { view } else { old @view }
+  claim @sequence == max(sequence, old @sequence)
+
+  @heard_at = now
+  if sequence > @sequence {
+    @sequence = sequence
+    @view = view
+  }
+}
+
+pub fn Reading.acknowledge(edit self, tile: Tile, now: MonotonicTime) {
+  @heard_at = now
+  if @flights.find_where(flight => flight.tile == tile) is some(at) {
+    // If the tile was sent twice, this may be for the first copy, which overtook nothing.
+    if not @schedule.ledger.is_in_flight_again(tile) {
+      for i in 0..at {
+        if @flights[i].overtakes < max_overtakes { @flights[i].overtakes += 1 }
+      }
+    }
+
+    _ = @flights.remove(at)
+  }
+
+  @schedule.acknowledge(tile)
+}
+
+// Returns the tiles to send now, in order.
+pub fn Reading.tiles_due(edit self, now: MonotonicTime) -> List<Tile> {
+  claim @layout() == (old self).layout() and @view == old @view
+  claim every tile in result { @layout().has(tile) }
+  claim @schedule.sent == old @schedule.sent + result
+
+  // If any tile is out of sight of the latest view, all that follow it are too, and no visible tile
+  // has been kept waiting.
+  claim every j in 0..result.size {
+    if @view.shows(result[j]) {
+      every i in 0..j { @view.shows(result[i]) }
+    }
+  }
+
+  claim if any tile in result { not @view.shows(tile) } { @owes_nothing_visible() }
+
+  // For a reader who's there, no tile stays in flight for good, and none that matters waits while
+  // there's room for it.
+  claim if now - @heard_at < 5s {
+    (every flight in @flights { now - flight.sent_at < 1s })
+      and (@flights.size == 64 or @owes_nothing_visible())
+      and (@flights.size >= 32 or @owes_none_of_the_finest())
+  }
+
+  var tiles = List<Tile>()
+  if now - @heard_at >= pause_after { return tiles }
+
+  @give_up_on_lost(now)
+  @schedule.look_at(@view)
+  loop {
+    invariant @layout() == (old self).layout() and @heard_at == old @heard_at
+    invariant @view == old @view and @schedule.view == @view
+    invariant every tile in tiles { @layout().has(tile) }
+    invariant @schedule.sent == old @schedule.sent + tiles
+    invariant every j in 0..tiles.size {
+      if @view.shows(tiles[j]) {
+        every i in 0..j { @view.shows(tiles[i]) }
+      }
+    }
+
+    invariant @owes_nothing_visible() or every tile in tiles { @view.shows(tile) }
+    invariant every flight in @flights { now - flight.sent_at < 1s }
+
+    tiles.push(@launch(now) else return tiles)
+  }
+}
+
+// Puts the schedule's next tile in flight, if there's room for it.
+fn Reading.launch(edit self, now: MonotonicTime) -> Tile? {
+  proved require @schedule.view == @view
+  claim @layout() == (old self).layout() and @heard_at == old @heard_at
+  claim @view == old @view and @schedule.view == @view
+  claim if result is some(tile) {
+    @layout().has(tile)
+      and @schedule.sent == old @schedule.sent + [tile]
+      and @flights == old @flights + [Flight { tile, sent_at: now }]
+      and @view.shows(tile) == not (old self).owes_nothing_visible()
+  } else {
+    @schedule.sent == old @schedule.sent
+      and @flights == old @flights
+      and (@flights.size == 64 or @owes_nothing_visible())
+      and (@flights.size >= 32 or @owes_none_of_the_finest())
+  }
+
+  claim if (old self).owes_nothing_visible() { @owes_nothing_visible() }
+
+  if @flights.size >= max_in_flight { return none }
+  tile = try @schedule.next(has_time_to_spare: @flights.size < spare_time_below)
+  @flights.push(Flight { tile, sent_at: now })
+  tile
+}
+
+spec fn Reading.owes_nothing_visible(self) -> Bool {
+  every tile: Tile {
+    if @view.shows(tile) { not @schedule.ledger.is_owed(tile) }
+  }
+}
+
+spec fn Reading.owes_none_of_the_finest(self) -> Bool {
+  every tile: Tile {
+    if tile.level == 0 { not @schedule.ledger.is_owed(tile) }
+  }
+}
+
+fn Reading.give_up_on_lost(edit self, now: MonotonicTime) {
+  claim @layout() == (old self).layout() and @view == old @view and @heard_at == old @heard_at
+  claim @schedule.sent == old @schedule.sent
+  claim every flight in @flights { not flight.is_lost(now) }
+
+  for at, flight in @flights {
+    invariant @layout() == (old self).layout() and @schedule.sent == old @schedule.sent
+    invariant every tile: Tile {
+      if @schedule.ledger.is_in_flight(tile) { (old @schedule.ledger).is_in_flight(tile) }
+    }
+
+    invariant every i in 0..at {
+      if @flights[i].is_lost(now) { not @schedule.ledger.is_in_flight(@flights[i].tile) }
+    }
+
+    if flight.is_lost(now) { @schedule.mark_lost(flight.tile) }
+  }
+
+  @flights.retain(flight => not flight.is_lost(now))
+}

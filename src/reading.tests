@@ -1,0 +1,82 @@
+import random
+
+// On a page of 1024 by 1024, the first shows 6 tiles, the second 5 others, and the third all.
+const corner = View { level: 0, x: 16, y: 16, width: 32, height: 32 }
+const far_corner = View { ..corner, x: 1008, y: 1008 }
+const whole = View { level: 0, x: 512, y: 512, width: 1024, height: 1024 }
+
+fn after(time: Duration) -> MonotonicTime { MonotonicTime.distant_past() + time }
+
+fn start(view: View) -> Reading { Reading(Layout(1024, 1024), 1, view, after(0s)) }
+
+test "each acknowledgment makes room for one more tile, and a repeated one doesn't" {
+  var reading = start(whole)
+  first = reading.tiles_due(after(0s))
+  expect first.size == 64 and reading.tiles_due(after(1ms)).is_empty()
+  for _ in 0..2 { reading.acknowledge(first[0], after(2ms)) }
+  expect reading.tiles_due(after(2ms)).size == 1
+}
+
+test "completing the page leaves room for a new view, and a late view doesn't undo it" {
+  var reading = start(corner)
+  expect reading.tiles_due(after(0s)).size == 32
+  reading.look_at(3, far_corner, after(1ms))
+  reading.look_at(2, whole, after(1ms))
+  expect reading.tiles_due(after(1ms)) == [
+    Tile { level: 2, column: 7, row: 7 },
+    Tile { level: 1, column: 15, row: 15 },
+    Tile { level: 0, column: 31, row: 31 },
+  ]
+}
+
+test "a tile is sent again after a second" {
+  var reading = start(whole)
+  first = reading.tiles_due(after(0s))
+  expect reading.tiles_due(after(999ms)).is_empty()
+  expect reading.tiles_due(after(1s)) == first
+}
+
+test "a tile is sent again as soon as three later ones are acknowledged" {
+  var reading = start(whole)
+  first = reading.tiles_due(after(0s))
+  for i in 1..=3 {
+    reading.acknowledge(first[i], after(1ms))
+    expect reading.tiles_due(after(1ms)).has(first[0]) == (i == 3)
+  }
+}
+
+test "acknowledgments that were only late don't set off more retries" {
+  var reading = start(whole)
+  first = reading.tiles_due(after(0s))
+  for tile in first[3..6] { reading.acknowledge(tile, after(1ms)) }
+  expect reading.tiles_due(after(1ms))[..3] == first[..3]
+  for tile in first[..3] { reading.acknowledge(tile, after(2ms)) }
+  expect reading.tiles_due(after(2ms)).all(tile => not first.has(tile))
+}
+
+test "a silent reader is sent nothing until it speaks again" {
+  var reading = start(whole)
+  first = reading.tiles_due(after(0s))
+  expect reading.tiles_due(after(5s)).is_empty()
+  reading.look_at(1, whole, after(9s))
+  expect reading.tiles_due(after(9s)) == first
+}
+
+test "a restless reader who loses half of everything still gets the whole page" (seed: u32) {
+  var rng = random.new(seed), sent = Set<Tile>(), finest = Set<Tile>()
+  var reading = Reading(Layout(333, 250), 0, corner, after(0s))
+  for tick in 1..=200 {
+    now = after(250ms * tick)
+    view = View { level: rng.below(5), x: rng.below(333), y: rng.below(250), width: 90, height: 20 }
+    reading.look_at(u32(tick), view, now)
+    for tile in reading.tiles_due(now) {
+      expect tile.level == 4 or sent.has(tile.parent())
+      sent.add(tile)
+      if rng.chance(0.5) { continue }
+      if tile.level == 0 { finest.add(tile) }
+      if rng.chance(0.5) { reading.acknowledge(tile, now) }
+    }
+  }
+
+  expect finest.size == 11 * 8
+}
