@@ -7,6 +7,7 @@ import tasks
 import ./layout { Side, max_side }
 import ./scan/register
 import ./server { Page, Server }
+import ./ticket { Issuer }
 import ./wire
 
 // The pages are kept in memory, where this many pixels take about 1.4 GB.
@@ -29,12 +30,19 @@ fn serve(socket: net.Socket, server: Server) -> Bool {
     match Udp.receive(socket, edit datagram, wire.max_datagram_size) {
       :ok(_, sender) => {
         request = wire.decode(datagram) else continue
-        _ = Udp.reply(socket, sender, wire.encode(server.handle(request)))
+        reply = server.handle(sender, request, Clock.monotonic())
+        _ = Udp.reply(socket, sender, wire.encode(reply))
       }
       :refused | :timed_out => {}
       :closed | :canceled | :malformed => return tasks.is_canceled()
     }
   }
+}
+
+fn new_secret() -> [u8; 16] {
+  var secret = [u8(0); 16]
+  for i, byte in Random.bytes(16) { secret[i] = byte }
+  secret
 }
 
 fn main() -> u8 {
@@ -44,6 +52,7 @@ fn main() -> u8 {
 
   server = Server {
     pages: List.filled_by(pages, i => Page(register.scan(u16(i + 1), width, height))),
+    issuer: Issuer(new_secret(), Clock.monotonic()),
   }
 
   _serving = serving.begin()

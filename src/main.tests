@@ -22,12 +22,16 @@ fn send(name: Str, datagram: [u8], limit: Duration = 10ms) -> List<u8> {
   write_bytes(name, datagram, limit).bytes()
 }
 
-test "opening a page gives its size and checksum, in no more bytes than the request had" {
+test "opening a page gives a ticket, a size and a checksum, in no more bytes than were sent" {
   with_server(() => {
     reply = send("ann", caller.open(2))
     checksum = crc.crc32(0, register.scan(2, 200, 150).pixels)
-    expect reply
-      == caller.with_checksum(concat([[0x81, 0, 2, 0, 200, 0, 150], checksum.be_bytes()]))
+    expect reply == caller.with_checksum(concat([
+      [0x81, 0, 2],
+      reply[3..19],
+      [0, 2, 0, 200, 0, 150],
+      checksum.be_bytes(),
+    ]))
     expect reply.size <= caller.open(2).size
   })
 }

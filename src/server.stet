@@ -1,7 +1,10 @@
 // What the server says to each request. It does no input or output of its own.
+import addr { Endpoint }
 import crc
+import net { Peer }
 import ./image { Image }
 import ./pyramid { Pyramid }
+import ./ticket { Issuer }
 import ./wire { Reply, Request }
 
 // The checksum is of the whole scan, so that a reader can check the copy that it has put together.
@@ -14,10 +17,15 @@ pub fn Page.new(take scan: Image) -> Page {
 
 pub type Pages = List<Page> where it.size <= 65_535
 
-pub data Server { pages: Pages }
+pub data Server { pages: Pages, issuer: Issuer }
 
-pub fn Server.handle(self, request: Request) -> Reply {
+pub fn Server.handle(self, sender: Peer, request: Request, now: MonotonicTime) -> Reply {
   :open(number) = request
   page = @pages.get(Int(number) - 1) else return :refused(:no_such_page)
-  :opened(u16(@pages.size), page.pyramid.layout, page.checksum)
+  ticket = @issuer.issue(number, endpoint_of(sender), now)
+  :opened(ticket, u16(@pages.size), page.pyramid.layout, page.checksum)
+}
+
+fn endpoint_of(peer: Peer) -> Endpoint {
+  peer.endpoint() else panic("only a sender on a Unix socket has no address")
 }

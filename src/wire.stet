@@ -3,6 +3,7 @@
 import crc
 import cursor
 import ./layout { Layout }
+import ./ticket { Ticket }
 
 // A datagram of this size crosses any ordinary network without being fragmented.
 pub const max_datagram_size = 1200
@@ -16,7 +17,7 @@ pub table Refusal | code: u8 {
   no_such_page    | 1
 }
 
-pub type Reply = opened(page_count: u16, layout: Layout, checksum: u32) | refused(Refusal)
+pub type Reply = opened(Ticket, page_count: u16, layout: Layout, checksum: u32) | refused(Refusal)
 
 // Callers and the server use different kinds, so two servers can't be set to answer each other.
 table Kind | code: u8 {
@@ -56,8 +57,9 @@ fn parse(body: [u8]) -> Request {
 pub fn encode(reply: Reply) -> List<u8> {
   var bytes = List<u8>()
   match reply {
-    :opened(page_count, layout, checksum) => {
+    :opened(ticket, page_count, layout, checksum) => {
       bytes.push(Kind.opened.code)
+      put_ticket(edit bytes, ticket)
       bytes.put_be16(page_count)
       bytes.put_be16(u16(layout.width))
       bytes.put_be16(u16(layout.height))
@@ -71,4 +73,10 @@ pub fn encode(reply: Reply) -> List<u8> {
 
   bytes.put_be32(crc.crc32(0, bytes))
   bytes
+}
+
+fn put_ticket(edit bytes: List<u8>, ticket: Ticket) {
+  bytes.put_be16(ticket.page)
+  bytes.put_be64(ticket.issued)
+  bytes.put_be64(ticket.seal)
 }
