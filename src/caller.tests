@@ -1,5 +1,8 @@
 // The caller's side of the protocol, for tests. It shares no code with src/wire.stet.
+import arrays
 import crc
+import ./layout { Tile }
+import ./view { View }
 
 pub fn with_checksum(body: [u8]) -> List<u8> { concat([body, crc.crc32(0, body).be_bytes()]) }
 
@@ -7,4 +10,35 @@ pub fn open(page: u16) -> List<u8> {
   with_checksum(concat([[0x01], page.be_bytes(), [u8(0); 41]]))
 }
 
-pub fn refused(code: u8) -> List<u8> { with_checksum([0x83, code]) }
+pub fn view(ticket: [u8], sequence: u32, seen: View) -> List<u8> {
+  var body = concat([[0x02], ticket, sequence.be_bytes(), [u8(seen.level)]])
+  for number in [seen.x, seen.y, seen.width, seen.height] { body.put_be16(u16(number)) }
+  with_checksum(body)
+}
+
+pub fn acknowledge(ticket: [u8], tiles: [Tile]) -> List<u8> {
+  var body = concat([[0x03], ticket])
+  for tile in tiles {
+    body.push(u8(tile.level))
+    body.put_be16(u16(tile.column))
+    body.put_be16(u16(tile.row))
+  }
+
+  with_checksum(body)
+}
+
+pub fn refused(code: u8, ticket: [u8] = []) -> List<u8> {
+  with_checksum(concat([[0x83, code], ticket]))
+}
+
+pub data Piece { tile: Tile, width: Int, pixels: List<u8> }
+
+// Fails the test unless the datagram is an undamaged tile for this ticket.
+pub fn piece(ticket: [u8], datagram: [u8]) -> Piece {
+  body = datagram[..datagram.size - 4]
+  expect datagram == with_checksum(body) and body.starts_with(concat([[0x82], ticket]))
+  [column, row, width, height] =
+    arrays.map([20, 22, 24, 26], at => Int(body[at]) * 256 + body[at + 1])
+  expect body.size == 28 + width * height
+  Piece { tile: Tile { level: body[19], column, row }, width, pixels: body[28..] }
+}

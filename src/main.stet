@@ -13,6 +13,12 @@ import ./wire
 // The pages are kept in memory, where this many pixels take about 1.4 GB.
 const max_pixels = max_side * max_side
 
+// How often to look for lost tiles when no datagrams are arriving.
+const timer_interval = 50ms
+
+// Even in a flood, tiles go out after this many datagrams.
+const max_datagrams_per_turn = 256
+
 type PageCount = Int where 1 <= it <= 65_535
 
 // Serves made-up pages of a parish register as tiles, over UDP.
@@ -23,20 +29,42 @@ data Options is cli.Cli {
   height: Side = 6500,   // of each page, in pixels
 } where pages * width * height <= max_pixels, "the pages have over 2^30 pixels in all"
 
+// Handles the datagrams that are waiting, so that a new view takes effect before more tiles go out.
+// Returns false if the socket has closed or the task was canceled.
+fn receive(socket: net.Socket, edit server: Server) -> Bool {
+  var datagram = List<u8>()
+  limit = if server.has_readers() { timer_interval } else { forever }
+  match tasks.limit_waits(limit, () => Udp.receive(socket, edit datagram, wire.max_datagram_size)) {
+    :ok(_, sender) => handle(socket, edit server, sender, datagram)
+    :refused | :timed_out => return true
+    :closed | :canceled | :malformed => return false
+  }
+
+  for _ in 1..max_datagrams_per_turn {
+    datagram.clear()
+    :ok(_, sender) = Udp.receive_now(socket, edit datagram, wire.max_datagram_size) else break
+    handle(socket, edit server, sender, datagram)
+  }
+
+  true
+}
+
+fn handle(socket: net.Socket, edit server: Server, sender: net.Peer, datagram: [u8]) {
+  request = wire.decode(datagram) else return
+  reply = server.handle(sender, request, Clock.monotonic()) else return
+  _ = Udp.reply(socket, sender, wire.encode(reply))  // If it's lost, the caller asks again.
+}
+
 // Returns true if it was canceled, and false if the socket failed.
-fn serve(socket: net.Socket, server: Server) -> Bool {
-  loop {
-    var datagram = List<u8>()
-    match Udp.receive(socket, edit datagram, wire.max_datagram_size) {
-      :ok(_, sender) => {
-        request = wire.decode(datagram) else continue
-        reply = server.handle(sender, request, Clock.monotonic())
-        _ = Udp.reply(socket, sender, wire.encode(reply))
-      }
-      :refused | :timed_out => {}
-      :closed | :canceled | :malformed => return tasks.is_canceled()
+fn serve(socket: net.Socket, edit server: Server) -> Bool {
+  while receive(socket, edit server) and tasks.yield_now() {
+    for (peer, batch) in server.tiles_due(Clock.monotonic()) {
+      // A tile that can't be sent is never acknowledged, so it's retried like any that's lost.
+      _ = Udp.reply_all(socket, peer, batch.bytes, batch.sizes)
     }
   }
+
+  tasks.is_canceled()
 }
 
 fn new_secret() -> [u8; 16] {
@@ -50,10 +78,10 @@ fn main() -> u8 {
     return cli.report(e)
   }
 
-  server = Server {
-    pages: List.filled_by(pages, i => Page(register.scan(u16(i + 1), width, height))),
-    issuer: Issuer(new_secret(), Clock.monotonic()),
-  }
+  var server = Server(
+    List.filled_by(pages, i => Page(register.scan(u16(i + 1), width, height))),
+    Issuer(new_secret(), Clock.monotonic()),
+  )
 
   _serving = serving.begin()
   socket = net.listen_udp(address.host, address.port) catch e {
@@ -63,6 +91,6 @@ fn main() -> u8 {
   port = LocalPort.of_socket(socket) else panic("an open UDP socket has a port")
   Console.line("listening on {address.line_with_port(port)}")
   was_told_to_stop =
-    tasks.cancel_when(() => serve(socket, server), () => { _ = Signal.wait_for_term() })
+    tasks.cancel_when(() => serve(socket, edit server), () => { _ = Signal.wait_for_term() })
   if was_told_to_stop { 0 } else { io.report(1, "tile-server: the socket failed") }
 }

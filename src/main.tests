@@ -1,7 +1,9 @@
 // These tests run the real main on a simulated network and clock.
 import crc
 import server/scenarios { checkpoint, send_sigterm, udp_connect_to, write_bytes }
-import ./caller
+import ./caller { Piece }
+import ./layout { Tile }
+import ./view { View }
 
 with scenarios
 
@@ -63,5 +65,73 @@ test "a register that's too large is refused at the start" {
   scenarios.run(main, autostart: false, () => {
     size = each("--width 32769", "--height 0", "--pages 2 --width 32768 --height 32768")
     expect scenarios.run_command("--listen 127.0.0.1:8090 {size}").exit_code == 2
+  })
+}
+
+// Each of these shows one tile at each of the page's four levels.
+const top_left = View { level: 0, x: 16, y: 16, width: 32, height: 32 }
+const bottom_right = View { level: 0, x: 199, y: 149, width: 8, height: 8 }
+
+fn at(level: Int, column: Int, row: Int) -> Tile { Tile { level, column, row } }
+
+type Visit { name: Text, ticket: List<u8> }
+
+fn open(name: Str, page: u16) -> Visit {
+  Visit { name, ticket: send(name, caller.open(page))[1..19] }
+}
+
+// Sends a datagram, and returns the tiles that arrive until there's a pause.
+fn Visit.exchange(self, datagram: [u8], limit: Duration = 1ms) -> List<Piece> {
+  var pieces = List<Piece>(), reply = send(@name, datagram, limit)
+  while not reply.is_empty() {
+    pieces.push(caller.piece(@ticket, reply))
+    reply = send(@name, [], 1ms)
+  }
+
+  pieces
+}
+
+fn Visit.look_at(self, sequence: u32, view: View) -> List<Tile> {
+  @exchange(caller.view(@ticket, sequence, view)).map(piece => piece.tile)
+}
+
+test "a view brings a rough picture, then its detail, and then the rest of the page" {
+  with_server(() => {
+    tiles = open("ann", 1).look_at(1, bottom_right)
+    expect tiles[..5] == [at(3, 0, 0), at(2, 1, 1), at(1, 3, 2), at(0, 6, 4), at(2, 0, 0)]
+    expect tiles.size == 32
+  })
+}
+
+test "after a pan, the new view goes ahead of the old one's retries" {
+  with_server(() => {
+    ann = open("ann", 1)
+    lost = ann.look_at(1, top_left)
+    expect ann.look_at(2, bottom_right) == [at(0, 6, 4)]
+    expect ann.exchange(caller.acknowledge(ann.ticket, [at(3, 0, 0), at(0, 6, 4)])).size == 1
+
+    retries = ann.exchange([], limit: 1.1s).map(piece => piece.tile)
+    expect retries[..3] == [at(2, 1, 1), at(1, 3, 2), at(0, 0, 0)]
+    expect lost.has(at(1, 0, 0)) and not retries.has(at(1, 0, 0))
+  })
+}
+
+test "a view that's off the page is refused, whether or not it's the first" {
+  with_server(() => {
+    ann = open("ann", 1)
+    if each(false, true) { _ = ann.look_at(1, top_left) }
+    view =
+      each(View { ..top_left, x: 200 }, View { ..top_left, y: 150 }, View { ..top_left, level: 4 })
+    expect send("ann", caller.view(ann.ticket, 2, view)) == caller.refused(3, ann.ticket)
+  })
+}
+
+test "somebody else's ticket brings no tiles, and doesn't disturb its owner" {
+  with_server(() => {
+    ann = open("ann", 1)
+    tiles = ann.look_at(1, top_left)
+    expect send("bo", caller.view(ann.ticket, 2, bottom_right)) == caller.refused(2, ann.ticket)
+    expect send("bo", caller.acknowledge(ann.ticket, tiles)).is_empty()
+    expect ann.exchange([]).is_empty()
   })
 }

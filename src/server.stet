@@ -1,29 +1,92 @@
-// What the server says to each request. It does no input or output of its own.
+// The register's pages and everyone who is reading them. It does no input or output of its own.
+must only panic explicitly
+
 import addr { Endpoint }
 import crc
 import net { Peer }
 import ./image { Image }
 import ./pyramid { Pyramid }
-import ./ticket { Issuer }
-import ./wire { Reply, Request }
+import ./reading { Reading }
+import ./ticket { Issuer, Ticket }
+import ./view { View }
+import ./wire { Batch, Refusal, Reply, Request }
 
 // The checksum is of the whole scan, so that a reader can check the copy that it has put together.
-pub type Page { pyramid: Pyramid, checksum: u32 }
+pub type Page { pyramid: Frozen<Pyramid>, checksum: u32 }
 
 pub fn Page.new(take scan: Image) -> Page {
   checksum = crc.crc32(0, scan.pixels)
-  Page { pyramid: Pyramid(scan), checksum }
+  Page { pyramid: Frozen.of(Pyramid(scan)), checksum }
 }
 
 pub type Pages = List<Page> where it.size <= 65_535
 
-pub data Server { pages: Pages, issuer: Issuer }
+// A ticket only counts from the address and port that it was issued to.
+data Reader { peer: Peer, ticket: Ticket }
 
-pub fn Server.handle(self, sender: Peer, request: Request, now: MonotonicTime) -> Reply {
-  :open(number) = request
-  page = @pages.get(Int(number) - 1) else return :refused(:no_such_page)
-  ticket = @issuer.issue(number, endpoint_of(sender), now)
+type Session { pyramid: Frozen<Pyramid>, reading: Reading }
+  claim @reading.layout() == @pyramid.layout
+
+pub type Server { pages: Pages, issuer: Issuer, sessions: Map<Reader, Session> = Map() }
+
+pub fn Server.new(take pages: Pages, issuer: Issuer) -> Server { Server { pages, issuer } }
+
+pub fn Server.has_readers(self) -> Bool { not @sessions.is_empty() }
+
+// Returns the reply, if the request has one. Tiles come from `tiles_due`.
+pub fn Server.handle(edit self, peer: Peer, request: Request, now: MonotonicTime) -> Reply? {
+  match request {
+    :open(number) => return @open(peer, number, now)
+    :view(ticket, sequence, view) => {
+      @look_at(Reader { peer, ticket }, sequence, view, now) catch refusal {
+        return :refused(refusal, ticket)
+      }
+    }
+    :acknowledge(ticket, tiles) => {
+      edit session = @sessions.get(Reader { peer, ticket }) else return none
+      for tile in tiles { session.reading.acknowledge(tile, now) }
+    }
+  }
+
+  none
+}
+
+fn Server.page(self, number: u16) -> read Page? { @pages.get(Int(number) - 1) }
+
+fn Server.open(self, peer: Peer, number: u16, now: MonotonicTime) -> Reply {
+  page = @page(number) else return :refused(:no_such_page, none)
+  ticket = @issuer.issue(number, endpoint_of(peer), now)
   :opened(ticket, u16(@pages.size), page.pyramid.layout, page.checksum)
+}
+
+// The first view with a ticket starts its session.
+fn Server.look_at(edit self, reader: Reader, sequence: u32, given: View?, now: MonotonicTime)
+    fails Refusal {
+  view = given else fail :bad_view
+  if edit @sessions.get(reader) is some(session) {
+    if not view.is_on(session.pyramid.layout) { fail :bad_view }
+    return session.reading.look_at(sequence, view, now)
+  }
+
+  if not @issuer.accepts(reader.ticket, endpoint_of(reader.peer), now) { fail :bad_ticket }
+  pyramid = (@page(reader.ticket.page) else fail :no_such_page).pyramid
+  if not view.is_on(pyramid.layout) { fail :bad_view }
+  @sessions[reader] = Session { reading: Reading(pyramid.layout, sequence, view, now), pyramid }
+}
+
+// Returns the datagrams to send to each reader now.
+pub fn Server.tiles_due(edit self, now: MonotonicTime) -> List<(Peer, Batch)> {
+  var batches = List<(Peer, Batch)>()
+  for reader, edit session in @sessions {
+    var batch = Batch {}
+    for tile in session.reading.tiles_due(now) {
+      batch.add(:tile(reader.ticket, tile, session.pyramid.cut(tile)))
+    }
+
+    if not batch.sizes.is_empty() { batches.push((reader.peer, batch)) }
+  }
+
+  batches
 }
 
 fn endpoint_of(peer: Peer) -> Endpoint {

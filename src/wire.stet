@@ -1,9 +1,13 @@
 // The datagrams of the protocol. Each has a byte for its kind, then its fields, and then a CRC-32
 // of all that. Numbers are big-endian.
+must not panic
+
 import crc
-import cursor
-import ./layout { Layout }
+import cursor { Cursor }
+import ./image { Image }
+import ./layout { Layout, Level, Position, Tile }
 import ./ticket { Ticket }
+import ./view { Coordinate, ScreenSide, View }
 
 // A datagram of this size crosses any ordinary network without being fragmented.
 pub const max_datagram_size = 1200
@@ -11,19 +15,30 @@ pub const max_datagram_size = 1200
 // A sender's address can be forged, so `open` is padded to be larger than its answer.
 const open_padding = 41
 
-pub type Request = open(page: u16)
+pub type Request =
+  | open(page: u16)
+  | view(Ticket, sequence: u32, View?)  // It's none if one of its numbers is out of range.
+  | acknowledge(Ticket, List<Tile>)
 
 pub table Refusal | code: u8 {
   no_such_page    | 1
+  bad_ticket      | 2
+  bad_view        | 3
 }
 
-pub type Reply = opened(Ticket, page_count: u16, layout: Layout, checksum: u32) | refused(Refusal)
+pub type Reply =
+  | opened(Ticket, page_count: u16, layout: Layout, checksum: u32)
+  | tile(Ticket, Tile, Image)
+  | refused(Refusal, Ticket?)
 
 // Callers and the server use different kinds, so two servers can't be set to answer each other.
-table Kind | code: u8 {
-  open     | 0x01
-  opened   | 0x81
-  refused  | 0x83
+table Kind    | code: u8 {
+  open        | 0x01
+  view        | 0x02
+  acknowledge | 0x03
+  opened      | 0x81
+  tile        | 0x82
+  refused     | 0x83
 }
 
 type Malformed {}
@@ -47,11 +62,48 @@ fn parse(body: [u8]) -> Request {
       _ = fields.bytes(open_padding)
       :open(page)
     }
-    :opened | :refused => fail Malformed {}
+    :view => :view(read_ticket(edit fields), fields.be32(), read_view(edit fields))
+    :acknowledge => {
+      ticket = read_ticket(edit fields)
+      var tiles = List<Tile>()
+      while not fields.is_at_end() { tiles.push(read_tile(edit fields) else fail Malformed {}) }
+      :acknowledge(ticket, tiles)
+    }
+    :opened | :tile | :refused => fail Malformed {}
   }
 
   if not fields.is_at_end() { fail Malformed {} }
   request
+}
+
+fn read_ticket(edit fields: Cursor) -> Ticket {
+  Ticket { page: fields.be16(), issued: fields.be64(), seal: fields.be64() }
+}
+
+fn read_view(edit fields: Cursor) -> View? {
+  (level, x, y) = (fields.u8(), fields.be16(), fields.be16())
+  (width, height) = (fields.be16(), fields.be16())
+  View {
+    level: try Level.of(level),
+    x: try Coordinate.of(x),
+    y: try Coordinate.of(y),
+    width: try ScreenSide.of(width),
+    height: try ScreenSide.of(height),
+  }
+}
+
+fn read_tile(edit fields: Cursor) -> Tile? {
+  (level, column, row) = (fields.u8(), fields.be16(), fields.be16())
+  Tile { level: try Level.of(level), column: try Position.of(column), row: try Position.of(row) }
+}
+
+// Datagrams back to back, with the size of each, so that they can be sent in one call.
+pub data Batch { bytes: List<u8> = [], sizes: List<Int> = [] }
+
+pub fn Batch.add(edit self, reply: Reply) {
+  datagram = encode(reply)
+  @bytes.extend(datagram)
+  @sizes.push(datagram.size)
 }
 
 pub fn encode(reply: Reply) -> List<u8> {
@@ -65,9 +117,20 @@ pub fn encode(reply: Reply) -> List<u8> {
       bytes.put_be16(u16(layout.height))
       bytes.put_be32(checksum)
     }
-    :refused(refusal) => {
+    :tile(ticket, tile, image) => {
+      bytes.push(Kind.tile.code)
+      put_ticket(edit bytes, ticket)
+      bytes.push(u8(tile.level))
+      for number in [tile.column, tile.row, image.width, image.height] {
+        bytes.put_be16(u16(number))
+      }
+
+      bytes.extend(image.pixels)
+    }
+    :refused(refusal, ticket) => {
       bytes.push(Kind.refused.code)
       bytes.push(refusal.code)
+      if ticket is some(refused) { put_ticket(edit bytes, refused) }
     }
   }
 

@@ -3,7 +3,7 @@ import ./caller
 expect decode(caller.open(7)) == :open(7)
 expect decode(caller.with_checksum([0x01, 0, 7])) is none  // It lacks its padding.
 expect decode(caller.with_checksum([])) is none
-expect decode(encode(:refused(:no_such_page))) is none
+expect decode(encode(:refused(:no_such_page, none))) is none
 
 test "a request with a damaged byte is dropped" {
   var datagram = caller.open(7)
@@ -13,4 +13,27 @@ test "a request with a damaged byte is dropped" {
 
 test "a request that's cut short is dropped" {
   expect decode(caller.open(7)[..each(0..48)]) is none
+}
+
+const sample = Ticket { page: 0x0101, issued: 0x0101_0101_0101_0101, seal: 0x0101_0101_0101_0101 }
+const sample_bytes = [u8(1); 18]
+
+test "a view and an acknowledgment are read as they were written" (
+  sequence: u32,
+  view: View,
+  tiles: List<Tile>,
+) {
+  expect decode(caller.view(sample_bytes, sequence, view)) == :view(sample, sequence, view)
+  expect decode(caller.acknowledge(sample_bytes, tiles)) == :acknowledge(sample, tiles)
+}
+
+test "a view with a number that's out of range is read as none" {
+  numbers: [u8; 9] = each(
+    [11, 0, 0, 0, 0, 0, 1, 0, 1],
+    [0, 0x80, 0, 0, 0, 0, 1, 0, 1],
+    [0, 0, 0, 0, 0, 0, 0, 0, 1],
+    [0, 0, 0, 0, 0, 0, 1, 0x20, 1],
+  )
+  datagram = caller.with_checksum(concat([[0x02], sample_bytes, [0, 0, 0, 1], numbers]))
+  expect decode(datagram) == :view(sample, 1, none)
 }
