@@ -27,6 +27,8 @@ pub fn acknowledge(ticket: [u8], tiles: [Tile]) -> List<u8> {
   with_checksum(body)
 }
 
+pub fn close(ticket: [u8]) -> List<u8> { with_checksum(concat([[0x04], ticket])) }
+
 pub fn refused(code: u8, ticket: [u8] = []) -> List<u8> {
   with_checksum(concat([[0x83, code], ticket]))
 }

@@ -58,7 +58,9 @@ fn handle(socket: net.Socket, edit server: Server, sender: net.Peer, datagram: [
 // Returns true if it was canceled, and false if the socket failed.
 fn serve(socket: net.Socket, edit server: Server) -> Bool {
   while receive(socket, edit server) and tasks.yield_now() {
-    for (peer, batch) in server.tiles_due(Clock.monotonic()) {
+    now = Clock.monotonic()
+    server.forget_silent_readers(now)
+    for (peer, batch) in server.tiles_due(now) {
       // A tile that can't be sent is never acknowledged, so it's retried like any that's lost.
       _ = Udp.reply_all(socket, peer, batch.bytes, batch.sizes)
     }

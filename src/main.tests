@@ -1,6 +1,6 @@
 // These tests run the real main on a simulated network and clock.
 import crc
-import server/scenarios { checkpoint, send_sigterm, udp_connect_to, write_bytes }
+import server/scenarios { checkpoint, send_sigterm, udp_connect_to, wait, write_bytes }
 import ./caller { Piece }
 import ./layout { Tile }
 import ./view { View }
@@ -133,5 +133,91 @@ test "somebody else's ticket brings no tiles, and doesn't disturb its owner" {
     expect send("bo", caller.view(ann.ticket, 2, bottom_right)) == caller.refused(2, ann.ticket)
     expect send("bo", caller.acknowledge(ann.ticket, tiles)).is_empty()
     expect ann.exchange([]).is_empty()
+  })
+}
+
+test "closing stops the tiles, but only if the reader asks for it" {
+  with_server(() => {
+    ann = open("ann", 1)
+    _ = ann.look_at(1, top_left)
+    expect send("bo", caller.close(ann.ticket)).is_empty()
+    expect not ann.exchange([], limit: 1.1s).is_empty()
+    expect ann.exchange(caller.close(ann.ticket), limit: 10s).is_empty()
+  })
+}
+
+test "a silent reader is remembered for a minute, and then has to start again" {
+  with_server(() => {
+    ann = open("ann", 1)
+    _ = ann.exchange(caller.acknowledge(ann.ticket, ann.look_at(1, top_left)))
+    wait(58s)
+    _ = ann.exchange([])
+    expect ann.look_at(1, top_left)[0].level == 0
+
+    wait(61s)
+    _ = ann.exchange([])
+    expect send("ann", caller.view(ann.ticket, 1, top_left)) == caller.refused(2, ann.ticket)
+    expect open("ann", 1).look_at(1, top_left)[0] == at(3, 0, 0)
+  })
+}
+
+test "one address can have 32 pages open, and closing one makes room" {
+  with_server(() => {
+    visits = List.filled_by(32, i => {
+      udp_connect_to("reader {i}", 8090)
+      visit = open("reader {i}", 1)
+      _ = caller.piece(visit.ticket, send(visit.name, caller.view(visit.ticket, 1, top_left)))
+      visit
+    })
+
+    ann = open("ann", 1)
+    expect send("ann", caller.view(ann.ticket, 1, top_left)) == caller.refused(4, ann.ticket)
+    _ = send(visits[0].name, caller.close(visits[0].ticket))
+    expect ann.look_at(1, top_left).size == 32
+  })
+}
+
+// Puts the page together as a reader would, but loses every third tile and every fourth reply.
+fn Visit.save(self, view: View) -> List<u8> {
+  var pixels = List.filled(200 * 150, u8(0)), finest = Set<Tile>(), count = 0
+  var request = caller.view(@ticket, 1, view)
+  while finest.size < 7 * 5 {
+    piece = caller.piece(@ticket, send(@name, request, limit: 1.1s))
+    count += 1
+    request = []
+    if count % 3 == 0 { continue }
+    if count % 4 != 0 { request = caller.acknowledge(@ticket, [piece.tile]) }
+    if piece.tile.level > 0 { continue }
+
+    finest.add(piece.tile)
+    for i, pixel in piece.pixels {
+      (x, y) = (piece.tile.column * 32 + i % piece.width, piece.tile.row * 32 + i / piece.width)
+      pixels[y * 200 + x] = pixel
+    }
+  }
+
+  pixels
+}
+
+test "readers on a lossy network each save their own page exactly, at the same time" {
+  scans = [1, 2].map(page => register.scan(u16(page), 200, 150).pixels)
+  with_server(() => {
+    saved = tasks.all(() => open("ann", 1).save(top_left), () => open("bo", 2).save(bottom_right))
+    expect saved.0 == scans[0] and saved.1 == scans[1]
+  })
+}
+
+type RequestKind = u8 where it <= 5
+
+test "no well-sealed nonsense stops the server" (requests: List<(RequestKind, List<u8>)>) {
+  with_server(() => {
+    ann = open("ann", 1)
+    _ = ann.look_at(1, top_left)
+    for (kind, fields) in requests {
+      size = if kind == 2 { 13 } else { fields.size / 5 * 5 }
+      _ = send("ann", caller.with_checksum(concat([[kind], ann.ticket, fields.first_items(size)])))
+    }
+
+    expect open("bo", 1).look_at(1, top_left).size == 32
   })
 }

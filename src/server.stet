@@ -11,6 +11,13 @@ import ./ticket { Issuer, Ticket }
 import ./view { View }
 import ./wire { Batch, Refusal, Reply, Request }
 
+const max_sessions = 256
+const max_sessions_per_source = 32
+
+// This is longer than a ticket lasts, so a reader who comes back is told that it has to start
+// again.
+const forget_after = 1m
+
 // The checksum is of the whole scan, so that a reader can check the copy that it has put together.
 pub type Page { pyramid: Frozen<Pyramid>, checksum: u32 }
 
@@ -21,13 +28,17 @@ pub fn Page.new(take scan: Image) -> Page {
 
 pub type Pages = List<Page> where it.size <= 65_535
 
+// An IPv4 address, or an IPv6 /48, since one caller often has many addresses in that.
+type Source = v4(u32) | v6(u64)
+
 // A ticket only counts from the address and port that it was issued to.
 data Reader { peer: Peer, ticket: Ticket }
 
-type Session { pyramid: Frozen<Pyramid>, reading: Reading }
+type Session { source: Source, pyramid: Frozen<Pyramid>, reading: Reading }
   claim @reading.layout() == @pyramid.layout
 
 pub type Server { pages: Pages, issuer: Issuer, sessions: Map<Reader, Session> = Map() }
+  claim @sessions.size <= max_sessions
 
 pub fn Server.new(take pages: Pages, issuer: Issuer) -> Server { Server { pages, issuer } }
 
@@ -46,6 +57,7 @@ pub fn Server.handle(edit self, peer: Peer, request: Request, now: MonotonicTime
       edit session = @sessions.get(Reader { peer, ticket }) else return none
       for tile in tiles { session.reading.acknowledge(tile, now) }
     }
+    :close(ticket) => @sessions.swap_remove(Reader { peer, ticket })
   }
 
   none
@@ -71,7 +83,23 @@ fn Server.look_at(edit self, reader: Reader, sequence: u32, given: View?, now: M
   if not @issuer.accepts(reader.ticket, endpoint_of(reader.peer), now) { fail :bad_ticket }
   pyramid = (@page(reader.ticket.page) else fail :no_such_page).pyramid
   if not view.is_on(pyramid.layout) { fail :bad_view }
-  @sessions[reader] = Session { reading: Reading(pyramid.layout, sequence, view, now), pyramid }
+
+  source = source_of(endpoint_of(reader.peer))
+  if not @has_room_for(source) { fail :busy }
+  @sessions[reader] = Session {
+    source,
+    reading: Reading(pyramid.layout, sequence, view, now),
+    pyramid,
+  }
+}
+
+fn Server.has_room_for(self, source: Source) -> Bool {
+  @sessions.size < max_sessions
+    and @sessions.count((_, session) => session.source == source) < max_sessions_per_source
+}
+
+pub fn Server.forget_silent_readers(edit self, now: MonotonicTime) {
+  @sessions.retain((_, session) => now - session.reading.heard_at < forget_after)
 }
 
 // Returns the datagrams to send to each reader now.
@@ -91,4 +119,11 @@ pub fn Server.tiles_due(edit self, now: MonotonicTime) -> List<(Peer, Batch)> {
 
 fn endpoint_of(peer: Peer) -> Endpoint {
   peer.endpoint() else panic("only a sender on a Unix socket has no address")
+}
+
+fn source_of(caller: Endpoint) -> Source {
+  match caller.address.unmapped() {
+    :v4(address) => :v4(address)
+    :v6(high, _) => :v6(high >> 16)
+  }
 }

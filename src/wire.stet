@@ -19,11 +19,13 @@ pub type Request =
   | open(page: u16)
   | view(Ticket, sequence: u32, View?)  // It's none if one of its numbers is out of range.
   | acknowledge(Ticket, List<Tile>)
+  | close(Ticket)
 
 pub table Refusal | code: u8 {
   no_such_page    | 1
   bad_ticket      | 2
   bad_view        | 3
+  busy            | 4
 }
 
 pub type Reply =
@@ -36,6 +38,7 @@ table Kind    | code: u8 {
   open        | 0x01
   view        | 0x02
   acknowledge | 0x03
+  close       | 0x04
   opened      | 0x81
   tile        | 0x82
   refused     | 0x83
@@ -69,6 +72,7 @@ fn parse(body: [u8]) -> Request {
       while not fields.is_at_end() { tiles.push(read_tile(edit fields) else fail Malformed {}) }
       :acknowledge(ticket, tiles)
     }
+    :close => :close(read_ticket(edit fields))
     :opened | :tile | :refused => fail Malformed {}
   }
 
