@@ -19,7 +19,7 @@ const timer_interval = 50ms
 // Even in a flood, tiles go out after this many datagrams.
 const max_datagrams_per_turn = 256
 
-type PageCount = Int where 1 <= it <= 65_535
+type PageCount = Int where 1 <= it <= 1000  // All of them are drawn before the server listens.
 
 // Serves made-up pages of a parish register as tiles, over UDP.
 data Options is cli.Cli {
