@@ -1,4 +1,4 @@
-// The register's pages and everyone who is reading them. It does no input or output of its own.
+// The register's pages and everyone who is reading them. It doesn't use the network itself.
 must only panic explicitly
 
 import addr { Endpoint }
@@ -7,6 +7,7 @@ import net { Peer }
 import ./image { Image }
 import ./pyramid { Pyramid }
 import ./reading { Reading }
+import ./throttle { Source, Throttle, source_of }
 import ./ticket { Issuer, Ticket }
 import ./view { View }
 import ./wire { Batch, Refusal, Reply, Request }
@@ -28,16 +29,18 @@ pub fn Page.new(take scan: Image) -> Page {
 
 pub type Pages = List<Page> where it.size <= 65_535
 
-// An IPv4 address, or an IPv6 /48, since one caller often has many addresses in that.
-type Source = v4(u32) | v6(u64)
-
 // A ticket only counts from the address and port that it was issued to.
 data Reader { peer: Peer, ticket: Ticket }
 
 type Session { source: Source, pyramid: Frozen<Pyramid>, reading: Reading }
   claim @reading.layout() == @pyramid.layout
 
-pub type Server { pages: Pages, issuer: Issuer, sessions: Map<Reader, Session> = Map() }
+pub type Server {
+  pages: Pages,
+  issuer: Issuer,
+  sessions: Map<Reader, Session> = Map(),
+  throttle: Throttle = Throttle {},
+}
   claim @sessions.size <= max_sessions
 
 pub fn Server.new(take pages: Pages, issuer: Issuer) -> Server { Server { pages, issuer } }
@@ -84,13 +87,16 @@ fn Server.look_at(edit self, reader: Reader, sequence: u32, given: View?, now: M
   pyramid = (@page(reader.ticket.page) else fail :no_such_page).pyramid
   if not view.is_on(pyramid.layout) { fail :bad_view }
 
-  source = source_of(endpoint_of(reader.peer))
+  source = source_of(endpoint_of(reader.peer).address)
   if not @has_room_for(source) { fail :busy }
+  if not @throttle.allows(source, now) { return }  // The caller will repeat its view.
   @sessions[reader] = Session {
     source,
     reading: Reading(pyramid.layout, sequence, view, now),
     pyramid,
   }
+
+  @throttle.charge(source, now, Clock.monotonic())
 }
 
 fn Server.has_room_for(self, source: Source) -> Bool {
@@ -105,9 +111,16 @@ pub fn Server.forget_silent_readers(edit self, now: MonotonicTime) {
 // Returns the datagrams to send to each reader now.
 pub fn Server.tiles_due(edit self, now: MonotonicTime) -> List<(Peer, Batch)> {
   var batches = List<(Peer, Batch)>()
+  @throttle.forget_paid_debts(now)
   for reader, edit session in @sessions {
+    // A source that's over its share gets nothing for now, and so no tiles for a view it has left.
+    if not @throttle.allows(session.source, now) { continue }
+    started = Clock.monotonic()
+    tiles = session.reading.tiles_due(now)
+    @throttle.charge(session.source, started, Clock.monotonic())
+
     var batch = Batch {}
-    for tile in session.reading.tiles_due(now) {
+    for tile in tiles {
       batch.add(:tile(reader.ticket, tile, session.pyramid.cut(tile)))
     }
 
@@ -119,11 +132,4 @@ pub fn Server.tiles_due(edit self, now: MonotonicTime) -> List<(Peer, Batch)> {
 
 fn endpoint_of(peer: Peer) -> Endpoint {
   peer.endpoint() else panic("only a sender on a Unix socket has no address")
-}
-
-fn source_of(caller: Endpoint) -> Source {
-  match caller.address.unmapped() {
-    :v4(address) => :v4(address)
-    :v6(high, _) => :v6(high >> 16)
-  }
 }

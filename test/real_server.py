@@ -8,6 +8,7 @@ import random
 import socket
 import subprocess
 import sys
+import threading
 import time
 
 sys.dont_write_bytecode = True
@@ -82,6 +83,33 @@ def most_readers():
             reader.finish()
 
 
+def greedy_neighbor():
+    """One address asks for the largest views without a pause, while another reads."""
+    def pester(readers, closes, stop):
+        while not stop.wait(0.005):
+            for reader in readers:
+                reader.look_at(0, 4000 + reader.sequence % 2, 4000, 8192, 8192)
+                if closes:
+                    reader.close()
+
+    for closes in [False, True]:
+        with server(1, 8192, 8192):
+            stop = threading.Event()
+            greedy = [visit(1, "127.0.0.2") for _ in range(32)]
+            threading.Thread(target=pester, args=(greedy, closes, stop), daemon=True).start()
+            time.sleep(0.2)
+            reader = visit(1)
+            reader.look_at(0, 4000, 4000, 1920, 1080)
+
+            # This takes under a second, but misses the deadline if nothing holds the other back.
+            deadline = time.monotonic() + 15
+            for _ in range(20_000):
+                reader.next_tile()
+                assert time.monotonic() < deadline, "the reader was starved"
+            stop.set()
+            time.sleep(0.1)
+
+
 def most_pages():
     with server(1000, 1, 1):
         reader = visit(1000)
@@ -100,7 +128,8 @@ def largest_page_and_view():
 
 
 if __name__ == "__main__":
-    for check in [ragged_page_over_a_bad_network, most_readers, most_pages, largest_page_and_view]:
+    for check in [ragged_page_over_a_bad_network, most_readers, greedy_neighbor, most_pages,
+                  largest_page_and_view]:
         started = time.monotonic()
         check()
         print(f"{check.__name__}: {time.monotonic() - started:.1f} s", flush=True)
