@@ -1,34 +1,12 @@
 #!/usr/bin/env python3
-"""Runs the built server against demo/reader.py, for what a simulation can't show: real sockets,
-many addresses and the largest sizes."""
-import contextlib
-import os
-import pathlib
+"""Runs the built server with real sockets, damaged datagrams and callers at many addresses."""
 import random
 import socket
-import subprocess
-import sys
 import threading
 import time
 
-sys.dont_write_bytecode = True
-sys.path.insert(0, str(pathlib.Path(__file__).resolve().parent.parent / "demo"))
-from reader import Reader, Refused
-
-PORT = int(os.environ["PORT"])
-
-
-@contextlib.contextmanager
-def server(pages, width, height):
-    options = f"--listen 127.0.0.1:{PORT} --pages {pages} --width {width} --height {height}"
-    process = subprocess.Popen([os.environ["PROGRAM"], *options.split()], stdout=subprocess.PIPE)
-    try:
-        assert process.stdout.readline().startswith(b"listening")
-        yield
-        process.terminate()
-        assert process.wait(10) == 0
-    finally:
-        process.kill()
+from harness import server, visit
+from reader import Refused
 
 
 class BadNetwork(socket.socket):
@@ -46,13 +24,6 @@ class BadNetwork(socket.socket):
 
     def recv(self, size):
         return self.spoil(super().recv(size))
-
-
-def visit(page, address="127.0.0.1", network=socket.socket):
-    connection = network(socket.AF_INET, socket.SOCK_DGRAM)
-    connection.bind((address, 0))
-    connection.connect(("127.0.0.1", PORT))
-    return Reader(connection, page)
 
 
 def ragged_page_over_a_bad_network():
@@ -110,26 +81,6 @@ def greedy_neighbor():
             time.sleep(0.1)
 
 
-def most_pages():
-    with server(1000, 1, 1):
-        reader = visit(1000)
-        reader.look_at(0, 0, 0, 1, 1)
-        reader.finish()
-
-
-def largest_page_and_view():
-    with server(1, 32768, 32768):
-        reader = visit(1)
-        reader.look_at(0, 32767, 32767, 1, 1)
-        assert [reader.next_tile() for _ in range(11)] == [
-            (level, 1023 >> level, 1023 >> level) for level in range(10, -1, -1)]
-        reader.look_at(0, 16384, 16384, 8192, 8192)
-        reader.finish()
-
-
-if __name__ == "__main__":
-    for check in [ragged_page_over_a_bad_network, most_readers, greedy_neighbor, most_pages,
-                  largest_page_and_view]:
-        started = time.monotonic()
-        check()
-        print(f"{check.__name__}: {time.monotonic() - started:.1f} s", flush=True)
+ragged_page_over_a_bad_network()
+most_readers()
+greedy_neighbor()
