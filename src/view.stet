@@ -139,3 +139,21 @@ pub proof fn parent_is_visible_and_ranks_sooner(view: View, tile: Tile) {
   require view.shows(tile) and tile.level < 10
   claim view.shows(tile.parent()) and view.rank(tile.parent()) < view.rank(tile)
 }
+
+// Nothing on the screen is left to wait for spare time, and no tile of a level is wanted sooner
+// than the one under the center. This is said in pixels, without the helpers above.
+pub proof fn every_pixel_on_screen_is_visible(
+  view: View,
+  x: Coordinate,
+  y: Coordinate,
+  tile: Tile,
+) {
+  require 2 * (x - view.x).abs() < view.width << view.level
+  require 2 * (y - view.y).abs() < view.height << view.level
+  require tile.level >= view.level
+  require tile.column == x >> (5 + tile.level) and tile.row == y >> (5 + tile.level)
+
+  claim view.shows(tile)
+  claim (view.distance_to(tile) == 0)
+    == (tile.column == view.x >> (5 + tile.level) and tile.row == view.y >> (5 + tile.level))
+}
