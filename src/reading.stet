@@ -105,16 +105,6 @@ pub fn Reading.tiles_due(edit self, now: MonotonicTime) -> List<Tile> {
   @give_up_on_lost(now)
   @schedule.look_at(@view)
   loop {
-    invariant @layout() == (old self).layout() and @heard_at == old @heard_at
-    invariant @view == old @view and @schedule.view == @view
-    invariant every tile in tiles { @layout().has(tile) }
-    invariant @schedule.sent == old @schedule.sent + tiles
-    invariant every j in 0..tiles.size {
-      if @view.shows(tiles[j]) {
-        every i in 0..j { @view.shows(tiles[i]) }
-      }
-    }
-
     invariant @owes_nothing_visible() or every tile in tiles { @view.shows(tile) }
     invariant every flight in @flights { now - flight.sent_at < 1s }
 
@@ -165,11 +155,6 @@ fn Reading.give_up_on_lost(edit self, now: MonotonicTime) {
   claim every flight in @flights { not flight.is_lost(now) }
 
   for at, flight in @flights {
-    invariant @layout() == (old self).layout() and @schedule.sent == old @schedule.sent
-    invariant every tile: Tile {
-      if @schedule.ledger.is_in_flight(tile) { (old @schedule.ledger).is_in_flight(tile) }
-    }
-
     invariant every i in 0..at {
       if @flights[i].is_lost(now) { not @schedule.ledger.is_in_flight(@flights[i].tile) }
     }

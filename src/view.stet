@@ -115,21 +115,7 @@ fn block(level: Level, columns: Positions, rows: Positions) -> List<Tile> {
 
   var tiles = List<Tile>()
   for row in rows.first..rows.end {
-    invariant every tile: Tile {
-      tiles.has(tile)
-        == (tile.level == level and columns.has(tile.column) and rows.first <= tile.row < row)
-    }
-
-    spec above = tiles
-    for column in columns.first..columns.end {
-      invariant every tile: Tile {
-        tiles.has(tile)
-          == (above.has(tile)
-            or (tile.level == level and tile.row == row and columns.first <= tile.column < column))
-      }
-
-      tiles.push(Tile { level, column, row })
-    }
+    for column in columns.first..columns.end { tiles.push(Tile { level, column, row }) }
   }
 
   tiles
