@@ -99,12 +99,26 @@ pub fn Reading.tiles_due(edit self, now: MonotonicTime) -> List<Tile> {
       and (@flights.size >= 32 or @owes_none_of_the_finest())
   }
 
+  // A tile that has gone unacknowledged for a second is sent again, or else is owed again.
+  claim every flight in old @flights {
+    if now - @heard_at < 5s
+        and now - flight.sent_at >= 1s
+        and (old @schedule.ledger).is_in_flight(flight.tile) {
+      result.has(flight.tile) or @schedule.ledger.is_owed(flight.tile)
+    }
+  }
+
   var tiles = List<Tile>()
   if now - @heard_at >= pause_after { return tiles }
 
   @give_up_on_lost(now)
   @schedule.look_at(@view)
+  spec at_first = @schedule.ledger
   loop {
+    invariant every tile: Tile {
+      if at_first.is_owed(tile) { tiles.has(tile) or @schedule.ledger.is_owed(tile) }
+    }
+
     invariant @owes_nothing_visible() or every tile in tiles { @view.shows(tile) }
     invariant every flight in @flights { now - flight.sent_at < 1s }
 
@@ -153,8 +167,19 @@ fn Reading.give_up_on_lost(edit self, now: MonotonicTime) {
   claim @layout() == (old self).layout() and @view == old @view and @heard_at == old @heard_at
   claim @schedule.sent == old @schedule.sent
   claim every flight in @flights { not flight.is_lost(now) }
+  claim every flight in old @flights {
+    if flight.is_lost(now) and (old @schedule.ledger).is_in_flight(flight.tile) {
+      @schedule.ledger.is_owed(flight.tile)
+    }
+  }
 
   for at, flight in @flights {
+    invariant every tile: Tile {
+      if (old @schedule.ledger).is_in_flight(tile) {
+        @schedule.ledger.is_in_flight(tile) or @schedule.ledger.is_owed(tile)
+      }
+    }
+
     invariant every i in 0..at {
       if @flights[i].is_lost(now) { not @schedule.ledger.is_in_flight(@flights[i].tile) }
     }
