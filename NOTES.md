@@ -3,6 +3,7 @@
 ## Open questions about the spec
 - **When does a lost tile "still matter"?** Here it matters while it's visible, or if it's one of the finest, which saving needs. A lost coarse tile that's out of sight waits until the view comes back to it.
 - **Does "sent" mean "received"?** Here it doesn't. Detail follows the coarser tile without waiting for its acknowledgment, so after a loss it can arrive first.
+- **Are tiles only "checked" against accidents?** Here they are. Nothing is encrypted or signed, so someone who can see a reader's traffic could forge it.
 
 ## Rules that must always hold
 1. I'm never sent detail before the coarser tile beneath it has been sent.
@@ -10,5 +11,17 @@
 3. My view fills in with a rough picture first, and then with detail from its center outward.
 4. A lost tile is sent again while it still matters, so if I stay, I get the whole page.
 5. The finest tiles fit together into the original scan exactly, ragged edges included.
-6. A damaged datagram is never taken for a good one.
-7. Nobody else can steer my reading, bring the server down with a datagram, or have it flood me.
+6. A datagram whose checksum is wrong is never acted on.
+7. A stranger can't steer my reading, bring the server down with a datagram, or have it flood me.
+
+## Other rules
+- A coarser pixel is the rounded mean of the four that it covers. On an odd edge, the last column or row counts twice.
+- At most 64 tiles are in flight to a reader, and one that's out of sight is sent only while fewer than 32 are. The limit doesn't adapt to the network. If an old view has filled it, a new one waits for an acknowledgment or a loss.
+- Spare time goes through the page from the top level down, row by row.
+- A tile is taken for lost after a second, or once three later tiles have been acknowledged, not counting retries.
+- An acknowledgment of a tile that was never sent is ignored. So is an acknowledgment or a close with an unknown ticket.
+- A refused view leaves the previous one in force.
+- A reader who has been silent for 5 seconds is sent nothing until it speaks again. After a minute it's forgotten, and has to open the page again from the start, as it does if the server restarts.
+- A view that arrives after a close, within the ticket's 30 seconds, starts the page afresh.
+- At most 256 pages are open at once, and 32 from one source, which is an IPv4 address or an IPv6 /48.
+- A source gets a tenth of the server's time for choosing its tiles. While it's over that, its tiles wait, and a first view from it is ignored.
