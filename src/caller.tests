@@ -1,5 +1,4 @@
 // The caller's side of the protocol, for tests. It shares no code with src/wire.stet.
-import arrays
 import crc
 import ./layout { Tile }
 import ./view { View }
@@ -39,8 +38,8 @@ pub data Piece { tile: Tile, width: Int, pixels: List<u8> }
 pub fn piece(ticket: [u8], datagram: [u8]) -> Piece {
   body = datagram[..datagram.size - 4]
   expect datagram == with_checksum(body) and body.starts_with(concat([[0x82], ticket]))
-  [column, row, width, height] =
-    arrays.map([20, 22, 24, 26], at => Int(body[at]) * 256 + body[at + 1])
+  [column, row, width, height] = [20, 22, 24, 26].map(at => Int(body[at]) * 256 + body[at + 1])[..]
+    else panic("four offsets give four numbers")
   expect body.size == 28 + width * height
   Piece { tile: Tile { level: body[19], column, row }, width, pixels: body[28..] }
 }
