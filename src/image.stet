@@ -11,18 +11,44 @@ pub fn Image.at(self, x: Int, y: Int) -> u8 {
   @pixels[y * @width + x]
 }
 
-// Each pixel of the result is the rounded mean of the four that it covers. On an odd edge, the last
-// column or row counts twice, so that the edge neither darkens nor disappears.
+// Whether each pixel is the rounded mean of the four of `finer` that it covers. On an odd edge, the
+// last column or row counts twice, so that the edge neither darkens nor disappears.
+pub spec fn Image.is_half_of(self, finer: Image) -> Bool {
+  @width == finer.width.ceil_div(2)
+    and @height == finer.height.ceil_div(2)
+    and every y in 0..@height {
+      every x in 0..@width { @at(x, y) == finer.mean_of_four(x, y) }
+    }
+}
+
+spec fn Image.mean_of_four(self, x: Int, y: Int) -> Int {
+  sum = @nearest(2 * x, 2 * y)
+    + @nearest(2 * x + 1, 2 * y)
+    + @nearest(2 * x, 2 * y + 1)
+    + @nearest(2 * x + 1, 2 * y + 1)
+  (sum + 2) / 4
+}
+
+spec fn Image.nearest(self, x: Int, y: Int) -> Int {
+  @at(x.clamp(0, @width - 1), y.clamp(0, @height - 1))
+}
+
 pub fn Image.halved(self) -> Image {
-  claim result.width == @width.ceil_div(2) and result.height == @height.ceil_div(2)
+  claim result.is_half_of(self)
 
   width = @width.ceil_div(2)
   height = @height.ceil_div(2)
   var pixels = List<u8>()
   pixels.reserve(width * height)
   for y in 0..height {
+    invariant pixels.size == y * width
+    invariant every i, pixel in pixels { pixel == @mean_of_four(i % width, i / width) }
+
     (upper, lower) = (2 * y, min(2 * y + 1, @height - 1))
     for x in 0..width {
+      invariant pixels.size == y * width + x
+      invariant every i, pixel in pixels { pixel == @mean_of_four(i % width, i / width) }
+
       (left, right) = (2 * x, min(2 * x + 1, @width - 1))
       sum = Int(@at(left, upper)) + @at(right, upper) + @at(left, lower) + @at(right, lower)
       pixels.push(u8((sum + 2) / 4))

@@ -4,12 +4,13 @@ must not panic
 import ./image { Image }
 import ./layout { Layout, Tile, scale, tile_side }
 
-pub type Pyramid { pub readonly layout: Layout, levels: List<Image> }
+pub type Pyramid { pub readonly layout: Layout, pub readonly levels: List<Image> }
   claim @levels.size == @layout.top + 1
   claim every level, image in @levels {
     image.width == @layout.width.ceil_div(scale(level))
       and image.height == @layout.height.ceil_div(scale(level))
   }
+  claim every level in 1..@levels.size { @levels[level].is_half_of(@levels[level - 1]) }
 
 pub fn Pyramid.new(take scan: Image) -> Pyramid {
   claim result.layout.width == scan.width and result.layout.height == scan.height
@@ -21,9 +22,21 @@ pub fn Pyramid.new(take scan: Image) -> Pyramid {
   Pyramid { layout, levels }
 }
 
-// A tile on the right or bottom edge is cut short, and not padded.
+// Whether the picture is just that tile's part of its level. A tile on the right or bottom edge is
+// cut short, and not padded.
+pub spec fn Pyramid.has_at(self, tile: Tile, picture: Image) -> Bool {
+  if not @layout.has(tile) { return false }
+  (level, left, top) = (@levels[tile.level], tile.column * 32, tile.row * 32)
+  left + picture.width == min(left + 32, level.width)
+    and top + picture.height == min(top + 32, level.height)
+    and every y in 0..picture.height {
+      every x in 0..picture.width { picture.at(x, y) == level.at(left + x, top + y) }
+    }
+}
+
 pub fn Pyramid.cut(self, tile: Tile) -> Image {
   require @layout.has(tile)
+  claim @has_at(tile, result)
 
   image = @levels[tile.level]
   (left, top) = (tile.column * tile_side, tile.row * tile_side)
