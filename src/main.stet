@@ -10,6 +10,9 @@ import ./server { Page, Server }
 import ./ticket { Issuer }
 import ./wire
 
+// Requests only reach the server through `handle`, whose claims say which ones do.
+claim never uses Server.handle except [handle]
+
 // The pages are kept in memory, where this many pixels take about 1.4 GB.
 const max_pixels = max_side * max_side
 
@@ -50,6 +53,15 @@ fn receive(socket: net.Socket, edit server: Server) -> Bool {
 }
 
 fn handle(socket: net.Socket, edit server: Server, sender: net.Peer, datagram: [u8]) {
+  // The server only hears of an undamaged request, as it was written, and as coming from its
+  // sender.
+  claim before Server.handle(_, peer, request, _) {
+    wire.is_intact(datagram) and wire.says(datagram, request) and peer == sender
+  }
+
+  // Every such request gets to it.
+  claim if wire.decode(datagram) is not none { Server.handle called }
+
   request = wire.decode(datagram) else return
   reply = server.handle(sender, request, Clock.monotonic()) else return
   _ = Udp.reply(socket, sender, wire.encode(reply))  // If it's lost, the caller asks again.

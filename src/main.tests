@@ -98,6 +98,9 @@ fn Visit.look_at(self, sequence: u32, view: View) -> List<Tile> {
   @exchange(caller.view(@ticket, sequence, view)).map(piece => piece.tile)
 }
 
+// Says nothing, and returns the tiles that arrive when those in flight time out.
+fn Visit.retries(self) -> List<Tile> { @exchange([], limit: 1.1s).map(piece => piece.tile) }
+
 test "a view brings a rough picture, then its detail, and then the rest of the page" {
   with_server(() => {
     tiles = open("ann", 1).look_at(1, bottom_right)
@@ -113,7 +116,7 @@ test "after a pan, the new view goes ahead of the old one's retries" {
     expect ann.look_at(2, bottom_right) == [at(0, 6, 4)]
     expect ann.exchange(caller.acknowledge(ann.ticket, [at(3, 0, 0), at(0, 6, 4)])).size == 1
 
-    retries = ann.exchange([], limit: 1.1s).map(piece => piece.tile)
+    retries = ann.retries()
     expect retries[..3] == [at(2, 1, 1), at(1, 3, 2), at(0, 0, 0)]
     expect lost.has(at(1, 0, 0)) and not retries.has(at(1, 0, 0))
   })
@@ -146,6 +149,22 @@ test "closing stops the tiles, but only if the reader asks for it" {
     expect send("bo", caller.close(ann.ticket)).is_empty()
     expect not ann.exchange([], limit: 1.1s).is_empty()
     expect ann.exchange(caller.close(ann.ticket), limit: 10s).is_empty()
+  })
+}
+
+test "a view, an acknowledgment or a close with a wrong checksum changes nothing" {
+  with_server(() => {
+    ann = open("ann", 1)
+    tiles = ann.look_at(1, top_left)
+    var datagram = each(
+      caller.view(ann.ticket, 2, bottom_right),
+      caller.acknowledge(ann.ticket, tiles),
+      caller.close(ann.ticket),
+    )
+    last = datagram.size - 1
+    datagram[last] ^= 1
+    expect ann.exchange(datagram).is_empty()
+    expect ann.retries()[..4] == tiles[..4]
   })
 }
 

@@ -2,6 +2,8 @@
 // of all that. Numbers are big-endian.
 must not panic
 
+part wire_format
+
 import crc
 import cursor { Cursor }
 import ./image { Image }
@@ -48,6 +50,11 @@ type Malformed {}
 
 // Returns none for a datagram that's damaged or isn't a request.
 pub fn decode(datagram: [u8]) -> Request? {
+  claim if result is some(request) { is_intact(datagram) and says(datagram, request) }
+  claim every request: Request {
+    if is_intact(datagram) and says(datagram, request) { result is not none }
+  }
+
   parse(try checked_body(datagram)) catch _ { none }
 }
 
@@ -57,6 +64,11 @@ fn checked_body(datagram: [u8]) -> [u8]? {
 }
 
 fn parse(body: [u8]) -> Request {
+  claim if succeeds { spells(body, result) }
+  claim every request: Request {
+    if spells(body, request) { succeeds }
+  }
+
   var fields = cursor.new(body)
   code = fields.u8()
   request: Request = match Kind.all.first_where(kind => kind.code == code) else fail Malformed {} {
@@ -69,7 +81,13 @@ fn parse(body: [u8]) -> Request {
     :acknowledge => {
       ticket = read_ticket(edit fields)
       var tiles = List<Tile>()
-      while not fields.is_at_end() { tiles.push(read_tile(edit fields) else fail Malformed {}) }
+      while not fields.is_at_end() {
+        invariant 19 + 5 * tiles.size <= body.size and fields.rest == body[19 + 5 * tiles.size..]
+        invariant every i, tile in tiles { has_tile_at(body, 19 + 5 * i, tile) }
+
+        tiles.push(read_tile(edit fields) else fail Malformed {})
+      }
+
       :acknowledge(ticket, tiles)
     }
     :close => :close(read_ticket(edit fields))

@@ -5,18 +5,29 @@ expect decode(caller.with_checksum([0x01, 0, 7])) is none  // It lacks its paddi
 expect decode(caller.with_checksum([])) is none
 expect decode(encode(:refused(:no_such_page, none))) is none
 
-test "a request with a damaged byte is dropped" {
-  var datagram = caller.open(7)
-  datagram[each(0..48)] ^= each(0x01, 0x80, 0xff)
+const sample = Ticket { page: 0x0101, issued: 0x0101_0101_0101_0101, seal: 0x0101_0101_0101_0101 }
+const sample_bytes = [u8(1); 18]
+
+fn one_of_each_kind() -> List<List<u8>> {
+  [
+    caller.open(7),
+    caller.view(sample_bytes, 1, View { level: 0, x: 1, y: 2, width: 3, height: 4 }),
+    caller.acknowledge(sample_bytes, [Tile { level: 1, column: 2, row: 3 }]),
+    caller.close(sample_bytes),
+  ]
+}
+
+test "a request of any kind with a damaged byte is dropped" {
+  var datagram = copy one_of_each_kind()[each(0..4)]
+  expect decode(datagram) is not none
+  datagram[each(0..datagram.size)] ^= each(0x01, 0x80, 0xff)
   expect decode(datagram) is none
 }
 
-test "a request that's cut short is dropped" {
-  expect decode(caller.open(7)[..each(0..48)]) is none
+test "a request of any kind that's cut short is dropped" {
+  datagram = one_of_each_kind()[each(0..4)]
+  expect decode(datagram[..each(0..datagram.size)]) is none
 }
-
-const sample = Ticket { page: 0x0101, issued: 0x0101_0101_0101_0101, seal: 0x0101_0101_0101_0101 }
-const sample_bytes = [u8(1); 18]
 
 test "a view and an acknowledgment are read as they were written" (
   sequence: u32,

@@ -1,0 +1,66 @@
+// README.md's tables of datagrams, for claims. They share no code with the reader or the writer.
+part of wire
+
+// Whether the datagram ends with the CRC-32 of the rest of it.
+pub spec fn is_intact(datagram: [u8]) -> Bool {
+  datagram.size >= 4
+    and datagram.be32(datagram.size - 4) == crc.crc32_of(0, datagram[..datagram.size - 4])
+}
+
+// Whether the bytes before the datagram's checksum are this request.
+pub spec fn says(datagram: [u8], request: Request) -> Bool {
+  datagram.size >= 4 and spells(datagram[..datagram.size - 4], request)
+}
+
+spec fn spells(body: [u8], request: Request) -> Bool {
+  match request {
+    :open(page) => body.size == 44 and body[0] == 0x01 and body.be16(1) == page
+    :view(ticket, sequence, view) => {
+      body.size == 32
+        and body[0] == 0x02
+        and has_ticket(body, ticket)
+        and body.be32(19) == sequence
+        and has_view(body, view)
+    }
+    :acknowledge(ticket, tiles) => {
+      body.size == 19 + 5 * tiles.size
+        and body[0] == 0x03
+        and has_ticket(body, ticket)
+        and every i, tile in tiles { has_tile_at(body, 19 + 5 * i, tile) }
+    }
+    :close(ticket) => body.size == 19 and body[0] == 0x04 and has_ticket(body, ticket)
+  }
+}
+
+spec fn has_ticket(body: [u8], ticket: Ticket) -> Bool {
+  body.be16(1) == ticket.page and body.be64(3) == ticket.issued and body.be64(11) == ticket.seal
+}
+
+spec fn has_view(body: [u8], given: View?) -> Bool {
+  if body.size < 32 { return false }
+  (level, x, y) = (body[23], number_at(body, 24), number_at(body, 26))
+  (width, height) = (number_at(body, 28), number_at(body, 30))
+  view = given
+    else return not (level <= 10
+      and x < 32_768
+      and y < 32_768
+      and 1 <= width <= 8192
+      and 1 <= height <= 8192)
+
+  view.level == level
+    and view.x == x
+    and view.y == y
+    and view.width == width
+    and view.height == height
+}
+
+spec fn has_tile_at(body: [u8], at: Int, tile: Tile) -> Bool {
+  0 <= at <= body.size - 5
+    and tile.level == body[at]
+    and tile.column == number_at(body, at + 1)
+    and tile.row == number_at(body, at + 3)
+}
+
+spec fn number_at(body: [u8], at: Int) -> Int {
+  if 0 <= at <= body.size - 2 { 256 * body[at] + body[at + 1] } else { -1 }
+}
