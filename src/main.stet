@@ -13,6 +13,11 @@ import ./wire
 // Requests only reach the server through `handle`, whose claims say which ones do.
 claim never uses Server.handle except [handle]
 
+// The secret that seals tickets is 16 bytes from the system's random numbers.
+claim before Issuer.new(secret, _) {
+  any Random.bytes(_) returned drawn { drawn == secret[..] }
+}
+
 // The pages are kept in memory, where this many pixels take about 1.4 GB.
 const max_pixels = max_side * max_side
 
@@ -82,6 +87,8 @@ fn serve(socket: net.Socket, edit server: Server) -> Bool {
 }
 
 fn new_secret() -> [u8; 16] {
+  claim any Random.bytes(_) returned drawn { drawn == result[..] }
+
   var secret = [u8(0); 16]
   for i, byte in Random.bytes(16) { secret[i] = byte }
   secret

@@ -142,6 +142,28 @@ test "somebody else's ticket brings no tiles, and doesn't disturb its owner" {
   })
 }
 
+test "a ticket is no good after a restart, since each run has a secret of its own" {
+  with_server(() => {
+    ann = open("ann", 1)
+    scenarios.kill()
+    scenarios.start([])
+    expect send("ann", caller.view(ann.ticket, 1, top_left)) == caller.refused(2, ann.ticket)
+    expect open("ann", 1).look_at(1, top_left).size == 32
+  })
+}
+
+test "a ticket with any byte changed is refused, whether or not its reading has begun" {
+  with_server(() => {
+    ann = open("ann", 1)
+    if each(false, true) { _ = ann.look_at(1, top_left) }
+    for i in 0..18 {
+      var forged = copy ann.ticket
+      forged[i] ^= 3  // In the page's number, this turns 1 into 2.
+      expect send("ann", caller.view(forged, 2, bottom_right)) == caller.refused(2, forged)
+    }
+  })
+}
+
 test "closing stops the tiles, but only if the reader asks for it" {
   with_server(() => {
     ann = open("ann", 1)

@@ -15,24 +15,64 @@ pub data Ticket { page: u16, issued: u64, seal: u64 }
 pub type Issuer { secret: [u8; 16], started: MonotonicTime }
 
 pub fn Issuer.new(secret: [u8; 16], now: MonotonicTime) -> Issuer {
+  claim result.secret == secret and result.started == now
+
   Issuer { secret, started: now }
 }
 
 pub fn Issuer.issue(self, page: u16, caller: Endpoint, now: MonotonicTime) -> Ticket {
+  claim result.page == page and @has_sealed(result, caller) and @age_in_micros(result, now) <= 0
+  claim if now >= @started { @age_in_micros(result, now) == 0 }
+
   issued = u64((now - @started).micros().abs())
   Ticket { page, issued, seal: @seal(page, issued, caller) }
 }
 
 pub fn Issuer.accepts(self, ticket: Ticket, caller: Endpoint, now: MonotonicTime) -> Bool {
+  claim result == (@has_sealed(ticket, caller) and @age_in_micros(ticket, now) < 30_000_000)
+
   age = i128((now - @started).micros()) - i128(ticket.issued)
   ticket.seal == @seal(ticket.page, ticket.issued, caller) and age < lifetime.micros()
 }
 
 fn Issuer.seal(self, page: u16, issued: u64, caller: Endpoint) -> u64 {
+  claim result == siphash.siphash_spec(@secret, sealed_message(page, issued, caller), 2, 4)
+
   var message = List<u8>()
   message.put_be16(page)
   message.put_be64(issued)
   message.put_be16(caller.port)
   message.extend(caller.address.bytes())
   siphash.siphash(@secret, message)
+}
+
+// Whether the ticket's seal is the one that this issuer's secret gives it for that address and
+// port.
+pub spec fn Issuer.has_sealed(self, ticket: Ticket, caller: Endpoint) -> Bool {
+  opaque
+
+  message = sealed_message(ticket.page, ticket.issued, caller)
+  ticket.seal == siphash.siphash_spec(@secret, message, 2, 4)
+}
+
+spec fn Issuer.age_in_micros(self, ticket: Ticket, now: MonotonicTime) -> Int {
+  (now - @started).micros() - ticket.issued
+}
+
+spec fn sealed_message(page: u16, issued: u64, caller: Endpoint) -> [u8] {
+  address = match caller.address {
+    :v4(bits) => big_endian_bytes(bits, 4)
+    :v6(high, low) => big_endian_bytes(high, 8) + big_endian_bytes(low, 8)
+  }
+
+  big_endian_bytes(page, 2)
+    + big_endian_bytes(issued, 8)
+    + big_endian_bytes(caller.port, 2)
+    + address
+}
+
+// No two tickets or callers share a message, so using a seal for another takes a break of SipHash.
+pub proof fn a_seal_covers_everything(a: Ticket, ann: Endpoint, b: Ticket, bo: Endpoint) {
+  require sealed_message(a.page, a.issued, ann) == sealed_message(b.page, b.issued, bo)
+  claim a.page == b.page and a.issued == b.issued and ann == bo
 }
