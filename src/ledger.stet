@@ -66,3 +66,7 @@ pub fn Ledger.is_in_flight(self, tile: Tile) -> Bool {
 pub fn Ledger.is_in_flight_again(self, tile: Tile) -> Bool {
   @layout.has(tile) and @status(tile) is :in_flight_again
 }
+
+pub spec fn Ledger.is_acknowledged(self, tile: Tile) -> Bool {
+  @layout.has(tile) and @status(tile) is :acknowledged
+}

@@ -205,6 +205,19 @@ test "a silent reader is remembered for a minute, and then has to start again" {
   })
 }
 
+test "a reader who only acknowledges tiles isn't taken to be silent" {
+  with_server(() => {
+    ann = open("ann", 1)
+    tiles = ann.look_at(1, whole_page)
+    for tile in tiles[..18] {
+      wait(4s)
+      _ = ann.exchange(caller.acknowledge(ann.ticket, [tile]))
+    }
+
+    expect ann.retries() == tiles[18..]
+  })
+}
+
 test "one address can have 32 pages open, and closing one makes room" {
   with_server(() => {
     visits = List.filled_by(32, i => {

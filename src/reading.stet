@@ -26,9 +26,11 @@ fn Flight.is_lost(self, now: MonotonicTime) -> Bool {
 }
 
 pub type Reading {
-  schedule: Schedule,
-  view: View,  // The schedule only gets this when it's time to send, so a burst of views is cheap.
-  sequence: u32,  // The reader's number for `view`.
+  pub readonly schedule: Schedule,
+
+  // The schedule only gets this when it's time to send, so a burst of views is cheap.
+  pub readonly view: View,
+  pub readonly sequence: u32,  // The reader's number for `view`.
   flights: List<Flight> = [],  // Oldest first.
   pub readonly heard_at: MonotonicTime,
 }
@@ -42,6 +44,9 @@ pub type Reading {
   }
 
 pub fn Reading.new(layout: Layout, sequence: u32, view: View, now: MonotonicTime) -> Reading {
+  claim result.layout() == layout and result.schedule.sent.is_empty() and result.flights.is_empty()
+  claim result.view == view and result.sequence == sequence and result.heard_at == now
+
   Reading { schedule: Schedule(layout, view), view, sequence, heard_at: now }
 }
 
@@ -51,6 +56,8 @@ pub fn Reading.layout(self) -> Layout { @schedule.ledger.layout }
 pub fn Reading.look_at(edit self, sequence: u32, view: View, now: MonotonicTime) {
   claim @view == if sequence > old @sequence { view } else { old @view }
   claim @sequence == max(sequence, old @sequence)
+  claim @heard_at == now
+  claim identical(@schedule, old @schedule) and @flights == old @flights
 
   @heard_at = now
   if sequence > @sequence {
@@ -60,6 +67,17 @@ pub fn Reading.look_at(edit self, sequence: u32, view: View, now: MonotonicTime)
 }
 
 pub fn Reading.acknowledge(edit self, tile: Tile, now: MonotonicTime) {
+  claim @heard_at == now
+  claim @layout() == (old self).layout() and @schedule.sent == old @schedule.sent
+  claim @view == old @view and @sequence == old @sequence
+
+  // It settles that tile, if it was sent, and no other.
+  claim every other: Tile {
+    @schedule.ledger.is_acknowledged(other)
+      == ((old @schedule.ledger).is_acknowledged(other)
+        or (other == tile and @schedule.sent.has(tile)))
+  }
+
   @heard_at = now
   if @flights.find_where(flight => flight.tile == tile) is some(at) {
     // If the tile was sent twice, this may be for the first copy, which overtook nothing.
@@ -80,6 +98,13 @@ pub fn Reading.tiles_due(edit self, now: MonotonicTime) -> List<Tile> {
   claim @layout() == (old self).layout() and @view == old @view
   claim every tile in result { @layout().has(tile) }
   claim @schedule.sent == old @schedule.sent + result
+  claim @heard_at == old @heard_at and @sequence == old @sequence
+  claim if now - @heard_at >= 5s { result.is_empty() }
+
+  // Only the reader can settle a tile. Until it does, the tile is in flight or owed.
+  claim every tile: Tile {
+    @schedule.ledger.is_acknowledged(tile) == (old @schedule.ledger).is_acknowledged(tile)
+  }
 
   // If any tile is out of sight of the latest view, all that follow it are too, and no visible tile
   // has been kept waiting.
@@ -121,6 +146,9 @@ pub fn Reading.tiles_due(edit self, now: MonotonicTime) -> List<Tile> {
 
     invariant @owes_nothing_visible() or every tile in tiles { @view.shows(tile) }
     invariant every flight in @flights { now - flight.sent_at < 1s }
+    invariant every tile: Tile {
+      @schedule.ledger.is_acknowledged(tile) == at_first.is_acknowledged(tile)
+    }
 
     tiles.push(@launch(now) else return tiles)
   }
@@ -144,6 +172,9 @@ fn Reading.launch(edit self, now: MonotonicTime) -> Tile? {
   }
 
   claim if (old self).owes_nothing_visible() { @owes_nothing_visible() }
+  claim every tile: Tile {
+    @schedule.ledger.is_acknowledged(tile) == (old @schedule.ledger).is_acknowledged(tile)
+  }
 
   if @flights.size >= max_in_flight { return none }
   tile = try @schedule.next(has_time_to_spare: @flights.size < spare_time_below)
@@ -167,6 +198,10 @@ fn Reading.give_up_on_lost(edit self, now: MonotonicTime) {
   claim @layout() == (old self).layout() and @view == old @view and @heard_at == old @heard_at
   claim @schedule.sent == old @schedule.sent
   claim every flight in @flights { not flight.is_lost(now) }
+  claim every tile: Tile {
+    @schedule.ledger.is_acknowledged(tile) == (old @schedule.ledger).is_acknowledged(tile)
+  }
+
   claim every flight in old @flights {
     if flight.is_lost(now) and (old @schedule.ledger).is_in_flight(flight.tile) {
       @schedule.ledger.is_owed(flight.tile)

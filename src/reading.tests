@@ -80,3 +80,16 @@ test "a restless reader who loses half of everything still gets the whole page" 
 
   expect finest.size == 11 * 8
 }
+
+test "any view or acknowledgment ends a silence, even one that changes nothing else" {
+  var reading = start(whole)
+  first = reading.tiles_due(after(0s))
+  match each(0..3) {
+    0 => reading.acknowledge(first[63], after(9s))
+    1 => reading.acknowledge(Tile { level: 0, column: 0, row: 0 }, after(9s))  // It wasn't sent.
+    else => reading.look_at(0, corner, after(9s))
+  }
+
+  expect reading.tiles_due(after(13.999s))[..63] == first[..63]
+  expect reading.tiles_due(after(15s)).is_empty()
+}

@@ -50,7 +50,7 @@ pub fn Schedule.next(edit self, has_time_to_spare: Bool) -> Tile? {
   claim @sent == if result is some(tile) { old @sent + [tile] } else { old @sent }
 
   // No tile is sent while it's in flight, or once it's been acknowledged.
-  claim if result is some(tile) { (old @ledger).is_owed(tile) and not @ledger.is_owed(tile) }
+  claim if result is some(tile) { (old @ledger).is_owed(tile) and @ledger.is_in_flight(tile) }
 
   // No other tile's status changes.
   claim every other: Tile {
