@@ -106,15 +106,7 @@ pub fn Reading.tiles_due(edit self, now: MonotonicTime) -> List<Tile> {
     @schedule.ledger.is_acknowledged(tile) == (old @schedule.ledger).is_acknowledged(tile)
   }
 
-  // If any tile is out of sight of the latest view, all that follow it are too, and no visible tile
-  // has been kept waiting.
-  claim every j in 0..result.size {
-    if @view.shows(result[j]) {
-      every i in 0..j { @view.shows(result[i]) }
-    }
-  }
-
-  claim if any tile in result { not @view.shows(tile) } { @owes_nothing_visible() }
+  claim @is_in_order(result)
 
   // For a reader who's there, no tile stays in flight for good, and none that matters waits while
   // there's room for it.
@@ -144,7 +136,7 @@ pub fn Reading.tiles_due(edit self, now: MonotonicTime) -> List<Tile> {
       if at_first.is_owed(tile) { tiles.has(tile) or @schedule.ledger.is_owed(tile) }
     }
 
-    invariant @owes_nothing_visible() or every tile in tiles { @view.shows(tile) }
+    invariant @is_in_order(tiles)
     invariant every flight in @flights { now - flight.sent_at < 1s }
     invariant every tile: Tile {
       @schedule.ledger.is_acknowledged(tile) == at_first.is_acknowledged(tile)
@@ -163,7 +155,7 @@ fn Reading.launch(edit self, now: MonotonicTime) -> Tile? {
     @layout().has(tile)
       and @schedule.sent == old @schedule.sent + [tile]
       and @flights == old @flights + [Flight { tile, sent_at: now }]
-      and @view.shows(tile) == not (old self).owes_nothing_visible()
+      and (old @schedule.ledger).is_owed(tile)
   } else {
     @schedule.sent == old @schedule.sent
       and @flights == old @flights
@@ -171,7 +163,16 @@ fn Reading.launch(edit self, now: MonotonicTime) -> Tile? {
       and (@flights.size >= 32 or @owes_none_of_the_finest())
   }
 
-  claim if (old self).owes_nothing_visible() { @owes_nothing_visible() }
+  claim every owed: Tile {
+    if @view.shows(owed) and (old @schedule.ledger).is_owed(owed) {
+      if result is some(tile) { @view.may_lead(tile, owed) }
+    }
+  }
+
+  claim every other: Tile {
+    @schedule.ledger.is_owed(other) == ((old @schedule.ledger).is_owed(other) and result != other)
+  }
+
   claim every tile: Tile {
     @schedule.ledger.is_acknowledged(tile) == (old @schedule.ledger).is_acknowledged(tile)
   }
@@ -180,6 +181,22 @@ fn Reading.launch(edit self, now: MonotonicTime) -> Tile? {
   tile = try @schedule.next(has_time_to_spare: @flights.size < spare_time_below)
   @flights.push(Flight { tile, sent_at: now })
   tile
+}
+
+// Whether these tiles, which have just been chosen, are in the order that the latest view calls
+// for. Only a visible tile that's no finer, and in the same level no further from the center, goes
+// ahead of a visible one, whether that's later in the list or still owed.
+pub spec fn Reading.is_in_order(self, tiles: [Tile]) -> Bool {
+  (every j in 0..tiles.size {
+    if @view.shows(tiles[j]) {
+      every i in 0..j { @view.may_lead(tiles[i], tiles[j]) }
+    }
+  })
+    and every owed: Tile {
+      if @view.shows(owed) and @schedule.ledger.is_owed(owed) {
+        every tile in tiles { @view.may_lead(tile, owed) }
+      }
+    }
 }
 
 spec fn Reading.owes_nothing_visible(self) -> Bool {

@@ -64,10 +64,7 @@ pub fn Schedule.next(edit self, has_time_to_spare: Bool) -> Tile? {
   // that's sent, or as coarse and nearer the center.
   claim every owed: Tile {
     if @view.shows(owed) and (old @ledger).is_owed(owed) {
-      result is some(tile)
-        and @view.shows(tile)
-        and tile.level >= owed.level
-        and (tile.level > owed.level or @view.distance_to(tile) <= @view.distance_to(owed))
+      result is some(tile) and @view.may_lead(tile, owed)
     }
   }
 

@@ -73,6 +73,14 @@ pub fn View.distance_to(self, tile: Tile) -> Int {
 // Lower ranks are wanted sooner: coarser tiles, and within a level those nearer the center.
 pub fn View.rank(self, tile: Tile) -> Int { @distance_to(tile) - tile.level * (1 << 52) }
 
+// Whether `first` is visible, and is coarser than `second`, or as coarse and no further from the
+// center.
+pub spec fn View.may_lead(self, first: Tile, second: Tile) -> Bool {
+  @shows(first)
+    and first.level >= second.level
+    and (first.level > second.level or @distance_to(first) <= @distance_to(second))
+}
+
 // Whether these are the visible tiles, in the order that they're wanted.
 pub spec fn View.is_listed_by(self, tiles: [Tile], layout: Layout) -> Bool {
   (every tile: Tile { tiles.has(tile) == (layout.has(tile) and @shows(tile)) })
