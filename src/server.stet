@@ -119,7 +119,7 @@ pub fn Server.tiles_due(edit self, now: MonotonicTime) -> List<(Peer, Batch)> {
     tiles = session.reading.tiles_due(now)
     @throttle.charge(session.source, started, Clock.monotonic())
 
-    var batch = Batch {}
+    var batch = Batch()
     for tile in tiles {
       batch.add(:tile(reader.ticket, tile, session.pyramid.cut(tile)))
     }

@@ -120,15 +120,40 @@ fn read_tile(edit fields: Cursor) -> Tile? {
 }
 
 // Datagrams back to back, with the size of each, so that they can be sent in one call.
-pub data Batch { bytes: List<u8> = [], sizes: List<Int> = [] }
+pub type Batch {
+  pub readonly bytes: List<u8> = [],
+  pub readonly sizes: List<Int> = [],
+  pub readonly replies: ProofOnly<List<Reply>> = proof_only([]),
+}
+  claim @bytes == @replies.flat_map(datagram_of)
+  claim @sizes == @replies.map(reply => datagram_of(reply).size)
+
+pub fn Batch.new() -> Batch {
+  claim result.replies.is_empty()
+
+  Batch {}
+}
 
 pub fn Batch.add(edit self, reply: Reply) {
+  claim @replies == old @replies + [reply]
+
   datagram = encode(reply)
   @bytes.extend(datagram)
   @sizes.push(datagram.size)
+  @replies = proof_only(@replies + [reply])
 }
 
 pub fn encode(reply: Reply) -> List<u8> {
+  claim result == datagram_of(reply)
+
+  var bytes = encode_body(reply)
+  bytes.put_be32(crc.crc32(0, bytes))
+  bytes
+}
+
+fn encode_body(reply: Reply) -> List<u8> {
+  claim result == body_of(reply)
+
   var bytes = List<u8>()
   match reply {
     :opened(ticket, page_count, layout, checksum) => {
@@ -143,10 +168,10 @@ pub fn encode(reply: Reply) -> List<u8> {
       bytes.push(Kind.tile.code)
       put_ticket(edit bytes, ticket)
       bytes.push(u8(tile.level))
-      for number in [tile.column, tile.row, image.width, image.height] {
-        bytes.put_be16(u16(number))
-      }
-
+      bytes.put_be16(u16(tile.column))
+      bytes.put_be16(u16(tile.row))
+      bytes.put_be16(u16(image.width))
+      bytes.put_be16(u16(image.height))
       bytes.extend(image.pixels)
     }
     :refused(refusal, ticket) => {
@@ -156,11 +181,12 @@ pub fn encode(reply: Reply) -> List<u8> {
     }
   }
 
-  bytes.put_be32(crc.crc32(0, bytes))
   bytes
 }
 
 fn put_ticket(edit bytes: List<u8>, ticket: Ticket) {
+  claim bytes == old bytes + ticket_bytes(ticket)
+
   bytes.put_be16(ticket.page)
   bytes.put_be64(ticket.issued)
   bytes.put_be64(ticket.seal)

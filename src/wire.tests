@@ -48,3 +48,13 @@ test "a view with a number that's out of range is read as none" {
   datagram = caller.with_checksum(concat([[0x02], sample_bytes, [0, 0, 0, 1], numbers]))
   expect decode(datagram) == :view(sample, 1, none)
 }
+
+test "a batch of tiles, worked by hand" {
+  tile = Tile { level: 3, column: 258, row: 5 }
+  var batch = Batch()
+  batch.add(:tile(sample, tile, Image { width: 2, height: 1, pixels: [7, 9] }))
+  batch.add(:tile(sample, tile, Image { width: 32, height: 32, pixels: List.filled(1024, u8(0)) }))
+  expect batch.sizes == [34, 1056]
+  expect batch.bytes[..34]
+    == caller.with_checksum(concat([[0x82], sample_bytes, [3, 1, 2, 0, 5, 0, 2, 0, 1, 7, 9]]))
+}

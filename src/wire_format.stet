@@ -64,3 +64,47 @@ spec fn has_tile_at(body: [u8], at: Int, tile: Tile) -> Bool {
 spec fn number_at(body: [u8], at: Int) -> Int {
   if 0 <= at <= body.size - 2 { 256 * body[at] + body[at + 1] } else { -1 }
 }
+
+pub spec fn datagram_of(reply: Reply) -> [u8] {
+  body_of(reply) + big_endian_bytes(crc.crc32_of(0, body_of(reply)), 4)
+}
+
+spec fn body_of(reply: Reply) -> [u8] {
+  match reply {
+    :opened(ticket, page_count, layout, checksum) => {
+      [0x81]
+        + ticket_bytes(ticket)
+        + two_bytes(page_count)
+        + two_bytes(layout.width)
+        + two_bytes(layout.height)
+        + big_endian_bytes(checksum, 4)
+    }
+    :tile(ticket, tile, image) => {
+      [0x82]
+        + ticket_bytes(ticket)
+        + [u8(tile.level)]
+        + two_bytes(tile.column)
+        + two_bytes(tile.row)
+        + two_bytes(image.width)
+        + two_bytes(image.height)
+        + image.pixels
+    }
+    :refused(refusal, none) => [0x83, reason_of(refusal)]
+    :refused(refusal, some(ticket)) => [0x83, reason_of(refusal)] + ticket_bytes(ticket)
+  }
+}
+
+spec fn reason_of(refusal: Refusal) -> u8 {
+  match refusal {
+    :no_such_page => 1
+    :bad_ticket => 2
+    :bad_view => 3
+    :busy => 4
+  }
+}
+
+spec fn ticket_bytes(ticket: Ticket) -> [u8] {
+  two_bytes(ticket.page) + big_endian_bytes(ticket.issued, 8) + big_endian_bytes(ticket.seal, 8)
+}
+
+spec fn two_bytes(number: Int) -> [u8] { big_endian_bytes(number, 2) }
