@@ -132,6 +132,22 @@ test "a view that's off the page is refused, whether or not it's the first" {
   })
 }
 
+test "a refused view leaves the previous one in force, and doesn't use up its number" {
+  with_server(() => {
+    ann = open("ann", 1)
+    tiles = ann.look_at(1, top_left)
+    view = each(
+      View { ..bottom_right, x: 200 },
+      View { ..bottom_right, y: 150 },
+      View { ..bottom_right, level: 4 },
+    )
+    expect send("ann", caller.view(ann.ticket, 9, view)) == caller.refused(3, ann.ticket)
+    expect ann.exchange([]).is_empty()
+    expect ann.retries()[..4] == tiles[..4]
+    expect ann.look_at(2, bottom_right) == [at(2, 1, 1), at(1, 3, 2), at(0, 6, 4)]
+  })
+}
+
 test "somebody else's ticket brings no tiles, and doesn't disturb its owner" {
   with_server(() => {
     ann = open("ann", 1)

@@ -21,8 +21,11 @@ const forget_after = 1m
 
 // The checksum is of the whole scan, so that a reader can check the copy that it has put together.
 pub type Page { pyramid: Frozen<Pyramid>, checksum: u32 }
+  claim @checksum == crc.crc32_of(0, @pyramid.levels[0].pixels)
 
 pub fn Page.new(take scan: Image) -> Page {
+  claim result.pyramid.levels[0] == scan
+
   checksum = crc.crc32(0, scan.pixels)
   Page { pyramid: Frozen.of(Pyramid(scan)), checksum }
 }
@@ -33,7 +36,7 @@ pub type Pages = List<Page> where it.size <= 65_535
 data Reader { peer: Peer, ticket: Ticket }
 
 type Session { source: Source, pyramid: Frozen<Pyramid>, reading: Reading }
-  claim @reading.layout() == @pyramid.layout
+  claim @reading.layout() == @pyramid.layout and @reading.view.is_on(@pyramid.layout)
 
 pub type Server {
   pages: Pages,
@@ -41,14 +44,45 @@ pub type Server {
   sessions: Map<Reader, Session> = Map(),
   throttle: Throttle = Throttle {},
 }
-  claim @sessions.size <= max_sessions
+  claim @sessions.size <= 256
+  claim every source: Source {
+    @sessions.values().count(session => session.source == source) <= 32
+  }
 
-pub fn Server.new(take pages: Pages, issuer: Issuer) -> Server { Server { pages, issuer } }
+  // Every reader has shown a ticket that was sealed for its own address and port.
+  claim every reader, session in @sessions {
+    reader.peer.endpoint() is some(caller)
+      and @issuer.has_sealed(reader.ticket, caller)
+      and session.source == source_of(caller.address)
+  }
+
+  // It's reading the page that the ticket names.
+  claim every reader, session in @sessions {
+    @pages.get(reader.ticket.page - 1) is some(page) and session.pyramid == page.pyramid
+  }
+
+pub fn Server.new(take pages: Pages, issuer: Issuer) -> Server {
+  claim result.pages == pages and result.issuer == issuer and result.sessions.is_empty()
+
+  Server { pages, issuer }
+}
 
 pub fn Server.has_readers(self) -> Bool { not @sessions.is_empty() }
 
 // Returns the reply, if the request has one. Tiles come from `tiles_due`.
 pub fn Server.handle(edit self, peer: Peer, request: Request, now: MonotonicTime) -> Reply? {
+  claim @pages == old @pages and @issuer == old @issuer
+
+  // A request can only start, change or end its own sender's reading, with the ticket that it has.
+  claim every reader: Reader {
+    if reader.peer != peer or request.ticket() != reader.ticket {
+      identical(@sessions.get(reader), (old @sessions).get(reader))
+    }
+  }
+
+  // Opening a page changes nothing, and nor does a request that's refused.
+  claim if result is not none { identical(self, old self) }
+
   match request {
     :open(number) => return @open(peer, number, now)
     :view(ticket, sequence, view) => {
@@ -77,6 +111,12 @@ fn Server.open(self, peer: Peer, number: u16, now: MonotonicTime) -> Reply {
 // The first view with a ticket starts its session.
 fn Server.look_at(edit self, reader: Reader, sequence: u32, given: View?, now: MonotonicTime)
     fails Refusal {
+  claim @pages == old @pages and @issuer == old @issuer
+  claim if fails { identical(self, old self) }
+  claim every other: Reader {
+    other == reader or identical(@sessions.get(other), (old @sessions).get(other))
+  }
+
   view = given else fail :bad_view
   if edit @sessions.get(reader) is some(session) {
     if not view.is_on(session.pyramid.layout) { fail :bad_view }

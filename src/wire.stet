@@ -23,6 +23,13 @@ pub type Request =
   | acknowledge(Ticket, List<Tile>)
   | close(Ticket)
 
+pub spec fn Request.ticket(self) -> Ticket? {
+  match self {
+    :open(_) => none
+    :view(ticket, _, _) | :acknowledge(ticket, _) | :close(ticket) => ticket
+  }
+}
+
 pub table Refusal | code: u8 {
   no_such_page    | 1
   bad_ticket      | 2
