@@ -52,12 +52,24 @@ pub fn Reading.new(layout: Layout, sequence: u32, view: View, now: MonotonicTime
 
 pub fn Reading.layout(self) -> Layout { @schedule.ledger.layout }
 
+// Whether this is what `before` becomes when its reader reports a view.
+pub spec fn Reading.has_heard_view(
+  self,
+  before: Reading,
+  sequence: u32,
+  view: View,
+  now: MonotonicTime,
+) -> Bool {
+  @view == (if sequence > before.sequence { view } else { before.view })
+    and @sequence == max(sequence, before.sequence)
+    and @heard_at == now
+    and identical(@schedule, before.schedule)
+    and @flights == before.flights
+}
+
 // Datagrams can be reordered, so only a view with a higher number replaces the current one.
 pub fn Reading.look_at(edit self, sequence: u32, view: View, now: MonotonicTime) {
-  claim @view == if sequence > old @sequence { view } else { old @view }
-  claim @sequence == max(sequence, old @sequence)
-  claim @heard_at == now
-  claim identical(@schedule, old @schedule) and @flights == old @flights
+  claim @has_heard_view(old self, sequence, view, now)
 
   @heard_at = now
   if sequence > @sequence {
@@ -66,17 +78,21 @@ pub fn Reading.look_at(edit self, sequence: u32, view: View, now: MonotonicTime)
   }
 }
 
-pub fn Reading.acknowledge(edit self, tile: Tile, now: MonotonicTime) {
-  claim @heard_at == now
-  claim @layout() == (old self).layout() and @schedule.sent == old @schedule.sent
-  claim @view == old @view and @sequence == old @sequence
+// Whether this is `before` with just those tiles acknowledged, leaving out any that weren't sent.
+pub spec fn Reading.has_settled(self, before: Reading, tiles: [Tile]) -> Bool {
+  @layout() == before.layout()
+    and @schedule.sent == before.schedule.sent
+    and @view == before.view
+    and @sequence == before.sequence
+    and every tile: Tile {
+      @schedule.ledger.is_acknowledged(tile)
+        == (before.schedule.ledger.is_acknowledged(tile)
+          or (tiles.has(tile) and @schedule.sent.has(tile)))
+    }
+}
 
-  // It settles that tile, if it was sent, and no other.
-  claim every other: Tile {
-    @schedule.ledger.is_acknowledged(other)
-      == ((old @schedule.ledger).is_acknowledged(other)
-        or (other == tile and @schedule.sent.has(tile)))
-  }
+pub fn Reading.acknowledge(edit self, tile: Tile, now: MonotonicTime) {
+  claim @has_settled(old self, [tile]) and @heard_at == now
 
   @heard_at = now
   if @flights.find_where(flight => flight.tile == tile) is some(at) {

@@ -1,10 +1,13 @@
 // The register's pages and everyone who is reading them. It doesn't use the network itself.
 must only panic explicitly
 
+part server_rules
+
 import addr { Endpoint }
 import crc
 import net { Peer }
 import ./image { Image }
+import ./layout { Tile }
 import ./pyramid { Pyramid }
 import ./reading { Reading }
 import ./throttle { Source, Throttle, source_of }
@@ -38,6 +41,18 @@ data Reader { peer: Peer, ticket: Ticket }
 type Session { source: Source, pyramid: Frozen<Pyramid>, reading: Reading }
   claim @reading.layout() == @pyramid.layout and @reading.view.is_on(@pyramid.layout)
 
+fn Session.acknowledge(edit self, tiles: [Tile], now: MonotonicTime) {
+  claim @source == old @source and @pyramid == old @pyramid
+  claim @reading.has_settled(old @reading, tiles) and (tiles.is_empty() or @reading.heard_at == now)
+
+  for at, tile in tiles {
+    invariant @reading.has_settled(old @reading, tiles[..at])
+      and (at == 0 or @reading.heard_at == now)
+
+    @reading.acknowledge(tile, now)
+  }
+}
+
 pub type Server {
   pages: Pages,
   issuer: Issuer,
@@ -45,9 +60,7 @@ pub type Server {
   throttle: Throttle = Throttle {},
 }
   claim @sessions.size <= 256
-  claim every source: Source {
-    @sessions.values().count(session => session.source == source) <= 32
-  }
+  claim every source: Source { @sessions_from(source) <= 32 }
 
   // Every reader has shown a ticket that was sealed for its own address and port.
   claim every reader, session in @sessions {
@@ -83,6 +96,22 @@ pub fn Server.handle(edit self, peer: Peer, request: Request, now: MonotonicTime
   // Opening a page changes nothing, and nor does a request that's refused.
   claim if result is not none { identical(self, old self) }
 
+  claim match request {
+    :open(number) => result is some(reply) and @answers_open(peer, number, now, reply)
+    :view(ticket, sequence, view) => {
+      reader = Reader { peer, ticket }
+      if (old self).objection(reader, view, now) is some(refusal) {
+        result == :refused(refusal, ticket)
+      } else {
+        result is none and @has_taken_view(old self, reader, sequence, view, now)
+      }
+    }
+    :acknowledge(ticket, tiles) => {
+      result is none and @has_taken_acknowledgment(old self, Reader { peer, ticket }, tiles, now)
+    }
+    :close(ticket) => result is none and not @sessions.has(Reader { peer, ticket })
+  }
+
   match request {
     :open(number) => return @open(peer, number, now)
     :view(ticket, sequence, view) => {
@@ -92,7 +121,7 @@ pub fn Server.handle(edit self, peer: Peer, request: Request, now: MonotonicTime
     }
     :acknowledge(ticket, tiles) => {
       edit session = @sessions.get(Reader { peer, ticket }) else return none
-      for tile in tiles { session.reading.acknowledge(tile, now) }
+      session.acknowledge(tiles, now)
     }
     :close(ticket) => @sessions.swap_remove(Reader { peer, ticket })
   }
@@ -103,6 +132,8 @@ pub fn Server.handle(edit self, peer: Peer, request: Request, now: MonotonicTime
 fn Server.page(self, number: u16) -> read Page? { @pages.get(Int(number) - 1) }
 
 fn Server.open(self, peer: Peer, number: u16, now: MonotonicTime) -> Reply {
+  claim @answers_open(peer, number, now, result)
+
   page = @page(number) else return :refused(:no_such_page, none)
   ticket = @issuer.issue(number, endpoint_of(peer), now)
   :opened(ticket, u16(@pages.size), page.pyramid.layout, page.checksum)
@@ -112,7 +143,12 @@ fn Server.open(self, peer: Peer, number: u16, now: MonotonicTime) -> Reply {
 fn Server.look_at(edit self, reader: Reader, sequence: u32, given: View?, now: MonotonicTime)
     fails Refusal {
   claim @pages == old @pages and @issuer == old @issuer
-  claim if fails { identical(self, old self) }
+  claim if (old self).objection(reader, given, now) is some(objection) {
+    fails refusal and refusal == objection and identical(self, old self)
+  } else {
+    succeeds and @has_taken_view(old self, reader, sequence, given, now)
+  }
+
   claim every other: Reader {
     other == reader or identical(@sessions.get(other), (old @sessions).get(other))
   }
@@ -145,6 +181,15 @@ fn Server.has_room_for(self, source: Source) -> Bool {
 }
 
 pub fn Server.forget_silent_readers(edit self, now: MonotonicTime) {
+  claim @pages == old @pages and @issuer == old @issuer
+  claim every reader: Reader {
+    if (old @sessions).get(reader) is some(session) and now - session.reading.heard_at < 1m {
+      identical(@sessions.get(reader), some(session))
+    } else {
+      not @sessions.has(reader)
+    }
+  }
+
   @sessions.retain((_, session) => now - session.reading.heard_at < forget_after)
 }
 

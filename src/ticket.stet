@@ -55,7 +55,7 @@ pub spec fn Issuer.has_sealed(self, ticket: Ticket, caller: Endpoint) -> Bool {
   ticket.seal == siphash.siphash_spec(@secret, message, 2, 4)
 }
 
-spec fn Issuer.age_in_micros(self, ticket: Ticket, now: MonotonicTime) -> Int {
+pub spec fn Issuer.age_in_micros(self, ticket: Ticket, now: MonotonicTime) -> Int {
   (now - @started).micros() - ticket.issued
 }
 

@@ -1,0 +1,86 @@
+// What the server has to do with each request, in the terms that its claims use.
+part of server
+
+spec fn Server.answers_open(
+  self,
+  peer: Peer,
+  number: u16,
+  now: MonotonicTime,
+  reply: Reply,
+) -> Bool {
+  page = @pages.get(number - 1) else return reply == :refused(:no_such_page, none)
+  reply is :opened(ticket, page_count, layout, checksum)
+    and ticket.page == number
+    and @honors(Reader { peer, ticket }, now)
+    and page_count == @pages.size
+    and layout == page.pyramid.layout
+    and checksum == page.checksum
+}
+
+// Whether the ticket was sealed for the reader's address and port, less than 30 seconds ago.
+spec fn Server.honors(self, reader: Reader, now: MonotonicTime) -> Bool {
+  reader.peer.endpoint() is some(caller)
+    and @issuer.has_sealed(reader.ticket, caller)
+    and @issuer.age_in_micros(reader.ticket, now) < 30_000_000
+}
+
+// Why the view has to be refused, if it does.
+spec fn Server.objection(self, reader: Reader, given: View?, now: MonotonicTime) -> Refusal? {
+  view = given else return :bad_view
+  if not @sessions.has(reader) and not @honors(reader, now) { return :bad_ticket }
+  page = @pages.get(reader.ticket.page - 1) else return :no_such_page
+  layout = page.pyramid.layout
+  if view.level > layout.top or view.x >= layout.width or view.y >= layout.height {
+    return :bad_view
+  }
+
+  if @sessions.has(reader) { return none }
+  caller = reader.peer.endpoint() else return :bad_ticket
+  if @sessions.size == 256 or @sessions_from(source_of(caller.address)) == 32 {
+    :busy
+  } else {
+    none
+  }
+}
+
+spec fn Server.sessions_from(self, source: Source) -> Int {
+  @sessions.values().count(session => session.source == source)
+}
+
+// A first view starts a reading from nothing, unless its source is over its share of the time.
+spec fn Server.has_taken_view(
+  self,
+  before: Server,
+  reader: Reader,
+  sequence: u32,
+  given: View?,
+  now: MonotonicTime,
+) -> Bool {
+  view = given else return false
+  session = @sessions.get(reader)
+    else return identical(self, before)
+      and reader.peer.endpoint() is some(caller)
+      and not before.throttle.allows(source_of(caller.address), now)
+
+  if before.sessions.get(reader) is some(earlier) {
+    return session.reading.has_heard_view(earlier.reading, sequence, view, now)
+  }
+
+  session.reading.view == view
+    and session.reading.sequence == sequence
+    and session.reading.heard_at == now
+    and session.reading.schedule.sent.is_empty()
+}
+
+spec fn Server.has_taken_acknowledgment(
+  self,
+  before: Server,
+  reader: Reader,
+  tiles: [Tile],
+  now: MonotonicTime,
+) -> Bool {
+  earlier = before.sessions.get(reader) else return not @sessions.has(reader)
+  @sessions.get(reader) is some(session)
+    and session.reading.has_settled(earlier.reading, tiles)
+    and (tiles.is_empty() or session.reading.heard_at == now)
+}
