@@ -77,9 +77,9 @@ fn serve(socket: net.Socket, edit server: Server) -> Bool {
   while receive(socket, edit server) and tasks.yield_now() {
     now = Clock.monotonic()
     server.forget_silent_readers(now)
-    for (peer, batch) in server.tiles_due(now) {
+    for (reader, batch) in server.tiles_due(now) {
       // A tile that can't be sent is never acknowledged, so it's retried like any that's lost.
-      _ = Udp.reply_all(socket, peer, batch.bytes, batch.sizes)
+      _ = Udp.reply_all(socket, reader.peer, batch.bytes, batch.sizes)
     }
   }
 

@@ -111,35 +111,8 @@ pub fn Reading.acknowledge(edit self, tile: Tile, now: MonotonicTime) {
 
 // Returns the tiles to send now, in order.
 pub fn Reading.tiles_due(edit self, now: MonotonicTime) -> List<Tile> {
-  claim @layout() == (old self).layout() and @view == old @view
   claim every tile in result { @layout().has(tile) }
-  claim @schedule.sent == old @schedule.sent + result
-  claim @heard_at == old @heard_at and @sequence == old @sequence
-  claim if now - @heard_at >= 5s { result.is_empty() }
-
-  // Only the reader can settle a tile. Until it does, the tile is in flight or owed.
-  claim every tile: Tile {
-    @schedule.ledger.is_acknowledged(tile) == (old @schedule.ledger).is_acknowledged(tile)
-  }
-
-  claim @is_in_order(result)
-
-  // For a reader who's there, no tile stays in flight for good, and none that matters waits while
-  // there's room for it.
-  claim if now - @heard_at < 5s {
-    (every flight in @flights { now - flight.sent_at < 1s })
-      and (@flights.size == 64 or @owes_nothing_visible())
-      and (@flights.size >= 32 or @owes_none_of_the_finest())
-  }
-
-  // A tile that has gone unacknowledged for a second is sent again, or else is owed again.
-  claim every flight in old @flights {
-    if now - @heard_at < 5s
-        and now - flight.sent_at >= 1s
-        and (old @schedule.ledger).is_in_flight(flight.tile) {
-      result.has(flight.tile) or @schedule.ledger.is_owed(flight.tile)
-    }
-  }
+  claim @is_turn_after(old self, result, now)
 
   var tiles = List<Tile>()
   if now - @heard_at >= pause_after { return tiles }
@@ -197,6 +170,48 @@ fn Reading.launch(edit self, now: MonotonicTime) -> Tile? {
   tile = try @schedule.next(has_time_to_spare: @flights.size < spare_time_below)
   @flights.push(Flight { tile, sent_at: now })
   tile
+}
+
+// Whether this is what `before` becomes by a turn in which it's sent those tiles.
+pub spec fn Reading.is_turn_after(
+  self,
+  before: Reading,
+  tiles: [Tile],
+  now: MonotonicTime,
+) -> Bool {
+  opaque
+
+  @has_sent(before, tiles, now) and @is_in_order(tiles) and @has_kept_up(before, tiles, now)
+}
+
+// Whether this is `before` with those tiles sent.
+pub spec fn Reading.has_sent(self, before: Reading, tiles: [Tile], now: MonotonicTime) -> Bool {
+  @layout() == before.layout()
+    and @view == before.view
+    and @sequence == before.sequence
+    and @heard_at == before.heard_at
+    and @schedule.sent == before.schedule.sent + tiles
+    and (now - @heard_at < 5s or tiles.is_empty())
+    // Only the reader can settle a tile. Until it does, the tile is in flight or owed.
+    and every tile: Tile {
+      @schedule.ledger.is_acknowledged(tile) == before.schedule.ledger.is_acknowledged(tile)
+    }
+}
+
+// Whether those tiles were enough, for a reader who's there.
+pub spec fn Reading.has_kept_up(self, before: Reading, tiles: [Tile], now: MonotonicTime) -> Bool {
+  if now - @heard_at >= 5s { return true }
+
+  // No tile stays in flight for good, and none that matters waits while there's room for it.
+  (every flight in @flights { now - flight.sent_at < 1s })
+    and (@flights.size == 64 or @owes_nothing_visible())
+    and (@flights.size >= 32 or @owes_none_of_the_finest())
+    // A tile that has gone unacknowledged for a second is sent again, or else is owed again.
+    and every flight in before.flights {
+      if now - flight.sent_at >= 1s and before.schedule.ledger.is_in_flight(flight.tile) {
+        tiles.has(flight.tile) or @schedule.ledger.is_owed(flight.tile)
+      }
+    }
 }
 
 // Whether these tiles, which have just been chosen, are in the order that the latest view calls

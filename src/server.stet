@@ -36,7 +36,7 @@ pub fn Page.new(take scan: Image) -> Page {
 pub type Pages = List<Page> where it.size <= 65_535
 
 // A ticket only counts from the address and port that it was issued to.
-data Reader { peer: Peer, ticket: Ticket }
+pub data Reader { peer: Peer, ticket: Ticket }
 
 type Session { source: Source, pyramid: Frozen<Pyramid>, reading: Reading }
   claim @reading.layout() == @pyramid.layout and @reading.view.is_on(@pyramid.layout)
@@ -194,25 +194,88 @@ pub fn Server.forget_silent_readers(edit self, now: MonotonicTime) {
 }
 
 // Returns the datagrams to send to each reader now.
-pub fn Server.tiles_due(edit self, now: MonotonicTime) -> List<(Peer, Batch)> {
-  var batches = List<(Peer, Batch)>()
+pub fn Server.tiles_due(edit self, now: MonotonicTime) -> List<(Reader, Batch)> {
+  claim @pages == old @pages and @issuer == old @issuer
+  claim every reader: Reader { @sessions.has(reader) == (old @sessions).has(reader) }
+
+  // Each batch is one reader's turn, and no reader has two.
+  claim every (reader, batch) in result {
+    (old @sessions).get(reader) is some(before)
+      and @sessions.get(reader) is some(session)
+      and session.was_served(before, reader.ticket, batch, now)
+  }
+
+  claim has_no_reader_twice(result)
+
+  // A reader who gets no batch had nothing due, or else its source is over its share.
+  claim every reader, before in old @sessions {
+    has_batch_for(result, reader)
+      or (@sessions.get(reader) is some(session) and session.was_passed_over(before, now))
+  }
+
+  var batches = List<(Reader, Batch)>()
   @throttle.forget_paid_debts(now)
   for reader, edit session in @sessions {
-    // A source that's over its share gets nothing for now, and so no tiles for a view it has left.
-    if not @throttle.allows(session.source, now) { continue }
-    started = Clock.monotonic()
-    tiles = session.reading.tiles_due(now)
-    @throttle.charge(session.source, started, Clock.monotonic())
-
-    var batch = Batch()
-    for tile in tiles {
-      batch.add(:tile(reader.ticket, tile, session.pyramid.cut(tile)))
+    invariant every other: Reader {
+      if _rest.has(other) { identical(@sessions.get(other), (old @sessions).get(other)) }
     }
 
-    if not batch.sizes.is_empty() { batches.push((reader.peer, batch)) }
+    invariant has_no_reader_twice(batches)
+    invariant every (served, batch) in batches {
+      not _rest.has(served)
+        and (old @sessions).get(served) is some(before)
+        and @sessions.get(served) is some(after)
+        and after.was_served(before, served.ticket, batch, now)
+    }
+
+    invariant every other, before in old @sessions {
+      _rest.has(other)
+        or has_batch_for(batches, other)
+        or (@sessions.get(other) is some(after) and after.was_passed_over(before, now))
+    }
+
+    // A source that's over its share gets nothing for now, and so no tiles for a view it has left.
+    if not @throttle.allows(session.source, now) { continue }
+    if session.take_turn(reader.ticket, edit @throttle, now) is some(batch) {
+      batches.push((reader, batch))
+    }
   }
 
   batches
+}
+
+// Returns none if no tiles are due.
+fn Session.take_turn(
+  edit self,
+  ticket: Ticket,
+  edit throttle: Throttle,
+  now: MonotonicTime,
+) -> Batch? {
+  claim @source == old @source and @pyramid == old @pyramid
+  claim if result is some(batch) {
+    @was_served(old self, ticket, batch, now)
+  } else {
+    @reading.is_turn_after(old @reading, [], now)
+  }
+
+  started = Clock.monotonic()
+  tiles = @reading.tiles_due(now)
+  throttle.charge(@source, started, Clock.monotonic())
+  if tiles.is_empty() { none } else { batch_of(ticket, @pyramid, tiles) }
+}
+
+fn batch_of(ticket: Ticket, pyramid: Pyramid, tiles: [Tile]) -> Batch {
+  require every tile in tiles { pyramid.layout.has(tile) }
+  claim carries(result, ticket, pyramid, tiles)
+
+  var batch = Batch()
+  for at, tile in tiles {
+    invariant carries(batch, ticket, pyramid, tiles[..at])
+
+    batch.add(:tile(ticket, tile, pyramid.cut(tile)))
+  }
+
+  batch
 }
 
 fn endpoint_of(peer: Peer) -> Endpoint {

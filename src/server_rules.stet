@@ -84,3 +84,46 @@ spec fn Server.has_taken_acknowledgment(
     and session.reading.has_settled(earlier.reading, tiles)
     and (tiles.is_empty() or session.reading.heard_at == now)
 }
+
+// Whether the session has had a turn, and the batch has just that turn's tiles.
+spec fn Session.was_served(
+  self,
+  before: Session,
+  ticket: Ticket,
+  batch: Batch,
+  now: MonotonicTime,
+) -> Bool {
+  opaque
+
+  (earlier, sent) = (before.reading.schedule.sent, @reading.schedule.sent)
+  if earlier.size > sent.size { return false }
+  tiles = sent[earlier.size..]
+  @reading.is_turn_after(before.reading, tiles, now) and carries(batch, ticket, @pyramid, tiles)
+}
+
+// Whether the session has had a turn with no tiles, or was left alone as its source was held back.
+spec fn Session.was_passed_over(self, before: Session, now: MonotonicTime) -> Bool {
+  @reading.is_turn_after(before.reading, [], now)
+    or (identical(self, before)
+      and any Throttle.allows(_, source, _) returned false { source == @source })
+}
+
+spec fn has_batch_for(batches: [(Reader, Batch)], reader: Reader) -> Bool {
+  any (served, _) in batches { served == reader }
+}
+
+spec fn has_no_reader_twice(batches: [(Reader, Batch)]) -> Bool {
+  every j in 0..batches.size {
+    every i in 0..j { batches[i].0 != batches[j].0 }
+  }
+}
+
+// Whether the batch has a datagram for each of the tiles, in order, with the ticket and its pixels.
+spec fn carries(batch: Batch, ticket: Ticket, pyramid: Pyramid, tiles: [Tile]) -> Bool {
+  batch.replies.size == tiles.size and every i, reply in batch.replies {
+    reply is :tile(its_ticket, tile, picture)
+      and its_ticket == ticket
+      and tile == tiles[i]
+      and pyramid.has_at(tile, picture)
+  }
+}
