@@ -6,12 +6,16 @@ import serving
 import tasks
 import ./layout { Side, max_side }
 import ./scan/register
-import ./server { Page, Server }
+import ./server { Page, Reader, Server }
 import ./ticket { Issuer }
-import ./wire
+import ./wire { Batch }
 
 // Requests only reach the server through `handle`, whose claims say which ones do.
 claim never uses Server.handle except [handle]
+
+// Nothing is sent, and no tile is counted as sent, except as those functions' claims say.
+claim never uses Udp.reply except [handle, send_tiles]
+claim never uses Server.tiles_due except [send_tiles]
 
 // The secret that seals tickets is 16 bytes from the system's random numbers.
 claim before Issuer.new(secret, _) {
@@ -40,6 +44,13 @@ data Options is cli.Cli {
 // Handles the datagrams that are waiting, so that a new view takes effect before more tiles go out.
 // Returns false if the socket has closed or the task was canceled.
 fn receive(socket: net.Socket, edit server: Server) -> Bool {
+  claim before handle(_, _, sender, _) {
+    (last Udp.receive_now returned :ok(_, from) and from == sender)
+      or (Udp.receive_now never called
+        and last Udp.receive returned :ok(_, first)
+        and first == sender)
+  }
+
   var datagram = List<u8>()
   limit = if server.has_readers() { timer_interval } else { forever }
   match tasks.limit_waits(limit, () => Udp.receive(socket, edit datagram, wire.max_datagram_size)) {
@@ -67,9 +78,39 @@ fn handle(socket: net.Socket, edit server: Server, sender: net.Peer, datagram: [
   // Every such request gets to it.
   claim if wire.decode(datagram) is not none { Server.handle called }
 
+  // A forged sender gains nothing, since there's one reply at most, and it's the shorter of the
+  // two.
+  claim Udp.reply.calls.size <= 1 and Udp.reply_all never called
+  claim before Udp.reply(_, to, bytes) { to == sender and bytes.size < datagram.size }
+  claim before Udp.reply(_, _, bytes) {
+    last Server.handle returned some(reply) and bytes == wire.datagram_of(reply)
+  }
+
   request = wire.decode(datagram) else return
   reply = server.handle(sender, request, Clock.monotonic()) else return
   _ = Udp.reply(socket, sender, wire.encode(reply))  // If it's lost, the caller asks again.
+}
+
+fn send_tiles(socket: net.Socket, edit server: Server, now: MonotonicTime) {
+  // Every batch that's due is sent once, as it is, to its own reader, and nothing else is sent.
+  claim Server.tiles_due.calls.size == 1 and Udp.reply never called
+  claim any Server.tiles_due(_, _) returned due { has_sent(due) }
+
+  due = server.tiles_due(now)
+  for at, (reader, batch) in due {
+    invariant has_sent(due[..at])
+
+    // A tile that can't be sent is never acknowledged, so it's retried like any that's lost.
+    _ = Udp.reply_all(socket, reader.peer, batch.bytes, batch.sizes)
+  }
+}
+
+spec fn has_sent(batches: [(Reader, Batch)]) -> Bool {
+  Udp.reply_all.calls.size == batches.size and every i, call in Udp.reply_all.calls {
+    call.args.to == batches[i].0.peer
+      and call.args.bytes == batches[i].1.bytes
+      and call.args.sizes == batches[i].1.sizes
+  }
 }
 
 // Returns true if it was canceled, and false if the socket failed.
@@ -77,10 +118,7 @@ fn serve(socket: net.Socket, edit server: Server) -> Bool {
   while receive(socket, edit server) and tasks.yield_now() {
     now = Clock.monotonic()
     server.forget_silent_readers(now)
-    for (reader, batch) in server.tiles_due(now) {
-      // A tile that can't be sent is never acknowledged, so it's retried like any that's lost.
-      _ = Udp.reply_all(socket, reader.peer, batch.bytes, batch.sizes)
-    }
+    send_tiles(socket, edit server, now)
   }
 
   tasks.is_canceled()
