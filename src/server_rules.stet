@@ -11,6 +11,7 @@ spec fn Server.answers_open(
   page = @pages.get(number - 1) else return reply == :refused(:no_such_page, none)
   reply is :opened(ticket, page_count, layout, checksum)
     and ticket.page == number
+    and ticket.issued == (now - @issuer.started).micros().abs()
     and @honors(Reader { peer, ticket }, now)
     and page_count == @pages.size
     and layout == page.pyramid.layout
@@ -126,4 +127,31 @@ spec fn carries(batch: Batch, ticket: Ticket, pyramid: Pyramid, tiles: [Tile]) -
       and tile == tiles[i]
       and pyramid.has_at(tile, picture)
   }
+}
+
+// A reply only depends on the secret through a new ticket's seal, and through whether the ticket in
+// the request is good. Nor does it depend on other readers, except for how many there are.
+pub fn keeps_secrets(
+  edit one: Server,
+  edit other: Server,
+  peer: Peer,
+  request: Request,
+  now: MonotonicTime,
+) -> Bool fails nothing {
+  claim result
+  proved require one.pages == other.pages and one.issuer.started == other.issuer.started
+  proved require one.sessions.size == other.sessions.size
+  proved require every source: Source { one.sessions_from(source) == other.sessions_from(source) }
+  proved require if request.ticket() is some(ticket) {
+    one.sessions.has(Reader { peer, ticket }) == other.sessions.has(Reader { peer, ticket })
+      and one.honors(Reader { peer, ticket }, now) == other.honors(Reader { peer, ticket }, now)
+  }
+
+  without_new_seal(one.handle(peer, request, now))
+    == without_new_seal(other.handle(peer, request, now))
+}
+
+fn without_new_seal(reply: Reply?) -> Reply? {
+  some(:opened(ticket, page_count, layout, checksum)) = reply else return reply
+  :opened(Ticket { ..ticket, seal: 0 }, page_count, layout, checksum)
 }
