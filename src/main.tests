@@ -122,6 +122,27 @@ test "after a pan, the new view goes ahead of the old one's retries" {
   })
 }
 
+fn next_datagram(socket: net.Socket) -> List<u8> {
+  var datagram = List<u8>()
+  expect Udp.receive(socket, edit datagram, 1200) is :ok(_, _)
+  datagram
+}
+
+test "a view that's waiting behind an acknowledgment takes effect before more tiles go out" {
+  with_server(() => {
+    // A scene's own callers can't send two datagrams at once.
+    :ok(socket) = Udp.connect("127.0.0.1", 8090) else panic("couldn't connect")
+    _ = Udp.write(socket, caller.open(1))
+    ticket = next_datagram(socket)[1..19]
+    _ = Udp.write(socket, caller.view(ticket, 1, top_left))
+    tiles = List.filled_by(32, _ => caller.piece(ticket, next_datagram(socket)).tile)
+
+    burst = [caller.acknowledge(ticket, tiles), caller.view(ticket, 2, bottom_right)]
+    _ = Udp.write_all(socket, concat([burst[0], burst[1]]), burst.map(datagram => datagram.size))
+    expect caller.piece(ticket, next_datagram(socket)).tile == at(0, 6, 4)
+  })
+}
+
 test "a view that's off the page is refused, whether or not it's the first" {
   with_server(() => {
     ann = open("ann", 1)

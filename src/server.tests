@@ -1,0 +1,90 @@
+// These cover what a scene can't: callers at many addresses, and work that takes time.
+import clock { FakeClock }
+import net { fake_sender }
+import tasks
+
+const corner = View { level: 0, x: 0, y: 0, width: 1, height: 1 }
+
+// Its one page has five tiles.
+fn start() -> Server {
+  scan = Image { width: 64, height: 64, pixels: List.filled(64 * 64, u8(0)) }
+  Server([Page(scan)], Issuer([7; 16], Clock.monotonic()))
+}
+
+fn Server.visit(edit self, address: Str, port: u16 = 1) -> Reader {
+  peer = fake_sender((addr.parse(address) else panic("not an address")).bytes(), port)
+  some(:opened(ticket, _, _, _)) =
+    @handle(peer, :open(1), Clock.monotonic()) else panic("page 1 didn't open")
+  Reader { peer, ticket }
+}
+
+fn Server.look(edit self, reader: Reader) -> Reply? {
+  @handle(reader.peer, :view(reader.ticket, 1, corner), Clock.monotonic())
+}
+
+fn Server.close(edit self, reader: Reader) {
+  expect @handle(reader.peer, :close(reader.ticket), Clock.monotonic()) is none
+}
+
+fn Server.served(edit self) -> List<Reader> {
+  @tiles_due(Clock.monotonic()).map(((reader, _)) => reader)
+}
+
+fn Server.holds_back(self, source: Source) -> Bool {
+  not @throttle.allows(source, Clock.monotonic())
+}
+
+test "an IPv6 /48 shares its 32 pages, and the next one has its own" {
+  var server = start()
+  for i in 0..=32 {
+    reader = server.visit("2001:db8:1:{i}::1")
+    expect server.look(reader) == if i < 32 { none } else { :refused(:busy, reader.ticket) }
+  }
+
+  expect server.look(server.visit("2001:db8:2::1")) is none
+  expect server.served().size == 33
+}
+
+test "a view after a close starts the page afresh, but only within the ticket's 30 seconds" {
+  var server = start()
+  ann = server.visit("10.0.0.1")
+  for pause in [29.9s, 0.1s] {
+    expect server.look(ann) is none
+    expect server.tiles_due(Clock.monotonic())[0].1.sizes.size == 5
+    server.close(ann)
+    _ = tasks.sleep(pause)
+  }
+
+  expect server.look(ann) == :refused(:bad_ticket, ann.ticket)
+}
+
+test "a source that's over its share waits for tiles and for a new page, and nobody else does" {
+  var server = start()
+  (ann, bo) = (server.visit("10.0.0.1"), server.visit("10.0.0.2"))
+  for reader in [ann, bo] { _ = server.look(reader) }
+  now = Clock.monotonic()
+  server.throttle.charge(:v4(0x0a00_0001), now, now + 100ms)
+
+  expect server.look(server.visit("10.0.0.1", port: 2)) is none
+  expect server.served() == [bo]
+  _ = tasks.sleep(750ms)
+  expect server.served() == [ann]
+}
+
+// Each reading of this clock is 100 ms after the last, so any work is more than a source's share.
+test "starting a page, and choosing its tiles, both count toward the source's share"
+    with Clock = FakeClock { step: 100 } {
+  var server = start()
+  ann = server.visit("10.0.0.1")
+  _ = server.look(ann)
+  expect server.served().is_empty()
+
+  while server.holds_back(:v4(0x0a00_0001)) {}
+  expect server.served() == [ann]
+
+  // A debt outlasts the reading, but takes no memory once it's paid.
+  server.close(ann)
+  expect server.holds_back(:v4(0x0a00_0001))
+  _ = server.tiles_due(Clock.monotonic() + 2s)
+  expect server.throttle.in_debt_until.is_empty()
+}
