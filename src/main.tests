@@ -122,6 +122,18 @@ test "after a pan, the new view goes ahead of the old one's retries" {
   })
 }
 
+test "a lost tile is sent again on time, whenever the server last heard anything" {
+  with_server(() => {
+    ann = open("ann", 1)
+    since = checkpoint()
+    _ = ann.look_at(1, top_left)
+    wait(each(100ms, 430ms, 770ms))
+    expect send("bo", "hello").is_empty()
+    expect caller.piece(ann.ticket, send("ann", [], limit: 2s)).tile == at(3, 0, 0)
+    expect 1000 <= checkpoint().at - since.at < 1100
+  })
+}
+
 fn next_datagram(socket: net.Socket) -> List<u8> {
   var datagram = List<u8>()
   expect Udp.receive(socket, edit datagram, 1200) is :ok(_, _)
