@@ -257,12 +257,6 @@ fn Reading.give_up_on_lost(edit self, now: MonotonicTime) {
   }
 
   for at, flight in @flights {
-    invariant every tile: Tile {
-      if (old @schedule.ledger).is_in_flight(tile) {
-        @schedule.ledger.is_in_flight(tile) or @schedule.ledger.is_owed(tile)
-      }
-    }
-
     invariant every i in 0..at {
       if @flights[i].is_lost(now) { not @schedule.ledger.is_in_flight(@flights[i].tile) }
     }

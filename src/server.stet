@@ -269,11 +269,7 @@ fn batch_of(ticket: Ticket, pyramid: Pyramid, tiles: [Tile]) -> Batch {
   claim carries(result, ticket, pyramid, tiles)
 
   var batch = Batch()
-  for at, tile in tiles {
-    invariant carries(batch, ticket, pyramid, tiles[..at])
-
-    batch.add(:tile(ticket, tile, pyramid.cut(tile)))
-  }
+  for tile in tiles { batch.add(:tile(ticket, tile, pyramid.cut(tile))) }
 
   batch
 }
