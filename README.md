@@ -41,21 +41,48 @@ The reasons for a refusal are 1, no such page; 2, a bad or expired ticket, so op
 
 ## What's proved
 
-For one reader's session, whatever views, acknowledgments and losses it meets:
-- No tile is chosen for sending before the coarser tile beneath it has been.
+The numbers are those of the rules in NOTES.md. A *turn* is one round of choosing tiles for each reader and sending them.
+
+**The order of tiles (1 to 3),** whatever views, acknowledgments and losses a reader meets:
+- No tile is chosen before the coarser tile beneath it has been.
 - No tile that's out of sight is chosen, even as a retry, while one in the latest view is unsent or known to be lost. Every pixel inside the screen's edges counts as in view.
 - Of the visible tiles that are waiting, the coarsest is chosen, and of those the nearest to the center.
-- Each time that tiles are chosen for a reader who was heard from in the last 5 seconds, any that has been in flight for a second is taken for lost. Choosing then goes on until there's no room in flight, or no visible tile and none of the finest is waiting.
 
-And also:
-- The finest tiles hold every pixel of the scan in its place, and nothing more, ragged edges included.
-- Decoding and handling a request, and choosing and cutting tiles, can't panic, assuming that a UDP sender has an address.
+**Lost tiles (4):**
+- Only the reader's acknowledgment of a tile settles it.
+- In the turn of a reader who was heard from in the last 5 seconds, any tile that has been in flight for a second is taken for lost. Choosing then goes on until there's no room in flight, or no visible tile and none of the finest is waiting.
+- A reader only misses its turn if the check on its source's share of the time says no.
+- A view that's taken, or an acknowledgment that lists a tile, counts as hearing from the reader. It's sent no tiles after 5 seconds of silence, and is only forgotten after a minute of it, or a close.
+
+**The pixels (5):**
+- The finest tiles hold every pixel of the scan in its place, and nothing more, ragged edges included. The CRC-32 in the answer to an open is that scan's.
+- Each pixel of a coarser level is the rounded mean of the four that it covers, and a tile of any level is just its part of that level.
+
+**What's sent.** The datagrams that a turn hands to the socket for a reader are just its chosen tiles, once each and in that order, addressed to it. Each has its ticket, the pixels of the page that the ticket names, and the layout and checksum given above.
+
+**Damage (6).** A datagram is acted on exactly when its checksum is right and it's laid out as a request. Its fields are then read as the table above has them.
+
+**Strangers (7):**
+- A request changes no reading but its own sender's, with that ticket. An open, or a refused view, changes nothing at all.
+- A reading only starts with a ticket that was sealed for that address, port and page in the last 30 seconds, and tiles only go to such readers. The seal's secret is 16 bytes from the system's random numbers.
+- Besides tiles, a datagram gets one reply at most, which goes to its sender and is shorter than it was.
+- A reply depends on the secret only through a new ticket's seal, and whether the request's ticket is good. It depends on other readers only through how many there are, in all and from each source.
+- A view is only refused for the reasons above. Otherwise it takes effect, unless it's out of date, or it's a first view and its source is over its share of the time.
+- No more than 256 pages are open, or 32 from one source.
+- Nothing that arrives can make the server panic, assuming that a UDP sender has an address.
+
+The proofs stop at the socket, so they don't say that a datagram arrives, or in what order. They don't show that SipHash can't be forged, and they say nothing of memory or of how long anything takes, including what that could give away.
 
 ## What's only tested
 
-- That the chosen tiles reach the network in that order, with the right bytes, and that a reader on a lossy network ends up with the exact page.
+- That turns keep coming, that datagrams which are waiting get handled whole and before the next turn, and so that a reader on a lossy network ends up with the exact page.
 - That tiles off the screen don't count as visible, and how distance from the center is measured. These are compared with a slow model that goes pixel by pixel.
-- The pixels of the coarser levels, the checksums, tickets, early retries, timeouts, and the limits on each address.
-- Drawing the pages, whose arithmetic is checked as it runs, before the server listens.
+- That an acknowledgment makes room in flight, that spare time only uses half of that room, and when a tile is sent again early.
+- Which addresses make up a source, and how its share of the time is counted.
+- That each page's number gets the right scan.
 
 The scripts in test/ run the built server with 256 readers, a greedy neighbor, and the largest page.
+
+## What's checked as it runs
+
+The options, and the arithmetic that draws the pages, before the server listens.
