@@ -75,7 +75,7 @@ The proofs stop at the socket, so they don't say that a datagram arrives, or in 
 
 ## What's only tested
 
-- That turns keep coming, that datagrams which are waiting get handled whole and before the next turn, and so that a reader on a lossy network ends up with the exact page.
+- That turns keep coming and are given the right time, that datagrams which are waiting get handled whole and before the next turn, and so that a reader on a lossy network ends up with the exact page.
 - That tiles off the screen don't count as visible, and how distance from the center is measured. These are compared with a slow model that goes pixel by pixel.
 - That an acknowledgment makes room in flight, that spare time only uses half of that room, and when a tile is sent again early.
 - Which addresses make up a source, and how its share of the time is counted.
