@@ -88,3 +88,13 @@ test "starting a page, and choosing its tiles, both count toward the source's sh
   _ = server.tiles_due(Clock.monotonic() + 2s)
   expect server.throttle.in_debt_until.is_empty()
 }
+
+// Linux delivers such a datagram, and std gives its sender no address.
+test "a request from port 0 of the address :: is ignored" {
+  var server = start()
+  ann = server.visit("10.0.0.1")
+  _ = server.look(ann)
+  request: Request = each(:open(1), :view(ann.ticket, 2, corner), :close(ann.ticket))
+  expect server.handle(fake_sender([u8(0); 16], 0), request, Clock.monotonic()) is none
+  expect server.served() == [ann]
+}
