@@ -115,7 +115,7 @@ spec fn has_sent(batches: [(Reader, Batch)]) -> Bool {
 
 // Returns true if it was canceled, and false if the socket failed.
 fn serve(socket: net.Socket, edit server: Server) -> Bool {
-  claim never panics except [server.endpoint_of]
+  claim never panics
 
   while receive(socket, edit server) and tasks.yield_now() {
     now = Clock.monotonic()

@@ -1,5 +1,5 @@
 // The register's pages and everyone who is reading them. It doesn't use the network itself.
-must only panic explicitly
+must not panic
 
 part server_rules
 
