@@ -17,7 +17,7 @@ Then, in another terminal, with Python 3.10 or later:
 
 Level 0 is the scan, with a byte for each pixel and 0 for black. Each level above has half the width and height, rounded up, and the top level is the first that fits in one tile. Tiles are 32 by 32, and are cut short at the right and bottom edges.
 
-A datagram is one byte for its kind, then its fields, then a CRC-32 (zlib's) of all that, in at most 1,200 bytes. Numbers are big-endian, and their sizes in bytes are in brackets. The server ignores a datagram that's damaged or malformed.
+A datagram is one byte for its kind, then its fields, then a CRC-32 (zlib's) of all that, in at most 1,200 bytes. Numbers are big-endian, and their sizes in bytes are in brackets. The server ignores a datagram that's damaged or malformed, or whose sender has no address (`[::]:0`).
 
 | Kind | From the reader | Fields |
 |-|-|-|
@@ -60,7 +60,7 @@ The numbers are those of the rules in NOTES.md. A *turn* is one round of choosin
 
 **What's sent.** The datagrams that a turn hands to the socket for a reader are just its chosen tiles, once each and in that order, addressed to it. Each has its ticket, the pixels of the page that the ticket names, and the layout and checksum given above.
 
-**Damage (6).** A datagram is acted on exactly when its checksum is right and it's laid out as a request. Its fields are then read as the table above has them.
+**Damage (6).** A datagram is acted on exactly when its checksum is right, it's laid out as a request, and its sender has an address. Its fields are then read as the table above has them.
 
 **Strangers (7):**
 - A request changes no reading but its own sender's, with that ticket. An open, or a refused view, changes nothing at all.
@@ -69,7 +69,7 @@ The numbers are those of the rules in NOTES.md. A *turn* is one round of choosin
 - A reply depends on the secret only through a new ticket's seal, and whether the request's ticket is good. It depends on other readers only through how many there are, in all and from each source.
 - A view is only refused for the reasons above. Otherwise it takes effect, unless it's out of date, or it's a first view and its source is over its share of the time.
 - No more than 256 pages are open, or 32 from one source.
-- Nothing that arrives can make the server panic, assuming that a UDP sender has an address.
+- Nothing that arrives can make the server panic.
 
 The proofs stop at the socket, so they don't say that a datagram arrives, or in what order. They don't show that SipHash can't be forged, and they say nothing of memory or of how long anything takes, including what that could give away.
 

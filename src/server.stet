@@ -97,6 +97,7 @@ pub fn Server.handle(edit self, peer: Peer, request: Request, now: MonotonicTime
   claim if result is not none { identical(self, old self) }
 
   claim match request {
+    _ if peer.endpoint() is none => result is none and identical(self, old self)
     :open(number) => result is some(reply) and @answers_open(peer, number, now, reply)
     :view(ticket, sequence, view) => {
       reader = Reader { peer, ticket }
@@ -112,10 +113,12 @@ pub fn Server.handle(edit self, peer: Peer, request: Request, now: MonotonicTime
     :close(ticket) => result is none and not @sessions.has(Reader { peer, ticket })
   }
 
+  // A sender that's forged as [::]:0 has no address.
+  caller = try peer.endpoint()
   match request {
-    :open(number) => return @open(peer, number, now)
+    :open(number) => return @open(caller, number, now)
     :view(ticket, sequence, view) => {
-      @look_at(Reader { peer, ticket }, sequence, view, now) catch refusal {
+      @look_at(Reader { peer, ticket }, caller, sequence, view, now) catch refusal {
         return :refused(refusal, ticket)
       }
     }
@@ -131,17 +134,22 @@ pub fn Server.handle(edit self, peer: Peer, request: Request, now: MonotonicTime
 
 fn Server.page(self, number: u16) -> read Page? { @pages.get(Int(number) - 1) }
 
-fn Server.open(self, peer: Peer, number: u16, now: MonotonicTime) -> Reply {
-  claim @answers_open(peer, number, now, result)
-
+fn Server.open(self, caller: Endpoint, number: u16, now: MonotonicTime) -> Reply {
   page = @page(number) else return :refused(:no_such_page, none)
-  ticket = @issuer.issue(number, endpoint_of(peer), now)
+  ticket = @issuer.issue(number, caller, now)
   :opened(ticket, u16(@pages.size), page.pyramid.layout, page.checksum)
 }
 
 // The first view with a ticket starts its session.
-fn Server.look_at(edit self, reader: Reader, sequence: u32, given: View?, now: MonotonicTime)
-    fails Refusal {
+fn Server.look_at(
+  edit self,
+  reader: Reader,
+  caller: Endpoint,
+  sequence: u32,
+  given: View?,
+  now: MonotonicTime,
+) fails Refusal {
+  proved require reader.peer.endpoint() == caller
   claim @pages == old @pages and @issuer == old @issuer
   claim if (old self).objection(reader, given, now) is some(objection) {
     fails refusal and refusal == objection and identical(self, old self)
@@ -159,11 +167,11 @@ fn Server.look_at(edit self, reader: Reader, sequence: u32, given: View?, now: M
     return session.reading.look_at(sequence, view, now)
   }
 
-  if not @issuer.accepts(reader.ticket, endpoint_of(reader.peer), now) { fail :bad_ticket }
+  if not @issuer.accepts(reader.ticket, caller, now) { fail :bad_ticket }
   pyramid = (@page(reader.ticket.page) else fail :no_such_page).pyramid
   if not view.is_on(pyramid.layout) { fail :bad_view }
 
-  source = source_of(endpoint_of(reader.peer).address)
+  source = source_of(caller.address)
   if not @has_room_for(source) { fail :busy }
   if not @throttle.allows(source, now) { return }  // The caller will repeat its view.
   @sessions[reader] = Session {
@@ -272,8 +280,4 @@ fn batch_of(ticket: Ticket, pyramid: Pyramid, tiles: [Tile]) -> Batch {
   for tile in tiles { batch.add(:tile(ticket, tile, pyramid.cut(tile))) }
 
   batch
-}
-
-fn endpoint_of(peer: Peer) -> Endpoint {
-  peer.endpoint() else panic("only a sender on a Unix socket has no address")
 }
