@@ -98,3 +98,16 @@ test "a request from port 0 of the address :: is ignored" {
   expect server.handle(fake_sender([u8(0); 16], 0), request, Clock.monotonic()) is none
   expect server.served() == [ann]
 }
+
+test "a reader can start while a neighbor is using up their source's share" {
+  var server = start()
+  bo = server.visit("10.0.0.1")
+  for _ in 0..40 {
+    now = Clock.monotonic()
+    server.throttle.charge(:v4(0x0a00_0001), now, now + 100ms)
+    expect server.look(bo) is none
+    _ = tasks.sleep(1s)
+  }
+
+  expect server.served() == [bo]
+}
