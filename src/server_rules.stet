@@ -48,7 +48,7 @@ spec fn Server.sessions_from(self, source: Source) -> Int {
   @sessions.values().count(session => session.source == source)
 }
 
-// A first view starts a reading from nothing, unless its source is over its share of the time.
+// A first view starts a reading from nothing.
 spec fn Server.has_taken_view(
   self,
   before: Server,
@@ -58,11 +58,7 @@ spec fn Server.has_taken_view(
   now: MonotonicTime,
 ) -> Bool {
   view = given else return false
-  session = @sessions.get(reader)
-    else return identical(self, before)
-      and reader.peer.endpoint() is some(caller)
-      and not before.throttle.allows(source_of(caller.address), now)
-
+  session = @sessions.get(reader) else return false
   if before.sessions.get(reader) is some(earlier) {
     return session.reading.has_heard_view(earlier.reading, sequence, view, now)
   }
