@@ -25,4 +25,4 @@
 - A reader who has been silent for 5 seconds is sent nothing until it speaks again. After a minute it's forgotten, and has to open the page again from the start, as it does if the server restarts. A refused view, or an acknowledgment that lists no tiles, doesn't count as speaking.
 - A view that arrives after a close, within the ticket's 30 seconds, starts the page afresh.
 - At most 256 pages are open at once, and 32 from one source, which is an IPv4 address or an IPv6 /48.
-- A source gets a tenth of the server's time for choosing its tiles. While it's over that, its tiles wait, and a first view from it is ignored.
+- A source gets a tenth of the server's time for choosing its tiles. While it's over that, its tiles wait.

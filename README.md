@@ -67,7 +67,7 @@ The numbers are those of the rules in NOTES.md. A *turn* is one round of choosin
 - A reading only starts with a ticket that was sealed for that address, port and page in the last 30 seconds, and tiles only go to such readers. The seal's secret is 16 bytes from the system's random numbers.
 - Besides tiles, a datagram gets one reply at most, which goes to its sender and is shorter than it was.
 - A reply depends on the secret only through a new ticket's seal, and whether the request's ticket is good. It depends on other readers only through how many there are, in all and from each source.
-- A view is only refused for the reasons above. Otherwise it takes effect, unless it's out of date, or it's a first view and its source is over its share of the time.
+- A view is only refused for the reasons above. Otherwise it takes effect, unless it's out of date.
 - No more than 256 pages are open, or 32 from one source.
 - Nothing that arrives can make the server panic.
 

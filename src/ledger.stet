@@ -5,12 +5,10 @@ import ./layout { Layout, Tile }
 
 pub type Status = unsent | in_flight | lost | in_flight_again | acknowledged
 
-// The statuses are by level, row and column.
+// The statuses are by level, row and column. The lists grow as tiles are sent, so that a new ledger
+// is cheap however large its page is.
 pub type Ledger { pub readonly layout: Layout, statuses: List<List<List<Status>>> }
   claim @statuses.size == @layout.top + 1
-  claim every level, rows in @statuses {
-    rows.size == @layout.rows(level) and every row in rows { row.size == @layout.columns(level) }
-  }
 
 pub fn Ledger.new(layout: Layout) -> Ledger {
   claim result.layout == layout
@@ -18,17 +16,14 @@ pub fn Ledger.new(layout: Layout) -> Ledger {
     if layout.has(tile) { result.status(tile) is :unsent }
   }
 
-  statuses = List.filled_by(layout.top + 1, level => {
-    List.filled(layout.rows(level), List.filled(layout.columns(level), Status.unsent))
-  })
-
-  Ledger { layout, statuses }
+  Ledger { layout, statuses: List.filled(layout.top + 1, List<List<Status>>()) }
 }
 
 pub fn Ledger.status(self, tile: Tile) -> Status {
   require @layout.has(tile)
 
-  @statuses[tile.level][tile.row][tile.column]
+  row = @statuses[tile.level].get(tile.row) else return :unsent
+  row.get(tile.column) else :unsent
 }
 
 pub fn Ledger.set(edit self, tile: Tile, status: Status) {
@@ -40,7 +35,10 @@ pub fn Ledger.set(edit self, tile: Tile, status: Status) {
     }
   }
 
-  @statuses[tile.level][tile.row][tile.column] = status
+  edit rows = @statuses[tile.level]
+  rows.grow_to(@layout.rows(tile.level), [])
+  rows[tile.row].grow_to(@layout.columns(tile.level), :unsent)
+  rows[tile.row][tile.column] = status
 }
 
 // Whether the tile has never been sent, or was lost.

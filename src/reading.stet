@@ -47,7 +47,9 @@ pub fn Reading.new(layout: Layout, sequence: u32, view: View, now: MonotonicTime
   claim result.layout() == layout and result.schedule.sent.is_empty() and result.flights.is_empty()
   claim result.view == view and result.sequence == sequence and result.heard_at == now
 
-  Reading { schedule: Schedule(layout, view), view, sequence, heard_at: now }
+  // Like any later view, the first is only planned when it's time to send.
+  one_pixel = View { ..view, width: 1, height: 1 }
+  Reading { schedule: Schedule(layout, one_pixel), view, sequence, heard_at: now }
 }
 
 pub fn Reading.layout(self) -> Layout { @schedule.ledger.layout }

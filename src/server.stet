@@ -140,7 +140,7 @@ fn Server.open(self, caller: Endpoint, number: u16, now: MonotonicTime) -> Reply
   :opened(ticket, u16(@pages.size), page.pyramid.layout, page.checksum)
 }
 
-// The first view with a ticket starts its session.
+// The first view with a ticket starts its session. That isn't throttled, so it has to be cheap.
 fn Server.look_at(
   edit self,
   reader: Reader,
@@ -173,14 +173,11 @@ fn Server.look_at(
 
   source = source_of(caller.address)
   if not @has_room_for(source) { fail :busy }
-  if not @throttle.allows(source, now) { return }  // The caller will repeat its view.
   @sessions[reader] = Session {
     source,
     reading: Reading(pyramid.layout, sequence, view, now),
     pyramid,
   }
-
-  @throttle.charge(source, now, Clock.monotonic())
 }
 
 fn Server.has_room_for(self, source: Source) -> Bool {

@@ -58,28 +58,27 @@ test "a view after a close starts the page afresh, but only within the ticket's 
   expect server.look(ann) == :refused(:bad_ticket, ann.ticket)
 }
 
-test "a source that's over its share waits for tiles and for a new page, and nobody else does" {
+test "a source that's over its share waits for tiles, even of a new page, and nobody else does" {
   var server = start()
   (ann, bo) = (server.visit("10.0.0.1"), server.visit("10.0.0.2"))
   for reader in [ann, bo] { _ = server.look(reader) }
   now = Clock.monotonic()
   server.throttle.charge(:v4(0x0a00_0001), now, now + 100ms)
 
-  expect server.look(server.visit("10.0.0.1", port: 2)) is none
+  cy = server.visit("10.0.0.1", port: 2)
+  expect server.look(cy) is none
   expect server.served() == [bo]
   _ = tasks.sleep(750ms)
-  expect server.served() == [ann]
+  expect server.served() == [ann, cy]
 }
 
 // Each reading of this clock is 100 ms after the last, so any work is more than a source's share.
-test "starting a page, and choosing its tiles, both count toward the source's share"
+test "choosing a page's tiles counts toward the source's share"
     with Clock = FakeClock { step: 100 } {
   var server = start()
   ann = server.visit("10.0.0.1")
   _ = server.look(ann)
-  expect server.served().is_empty()
-
-  while server.holds_back(:v4(0x0a00_0001)) {}
+  expect not server.holds_back(:v4(0x0a00_0001))
   expect server.served() == [ann]
 
   // A debt outlasts the reading, but takes no memory once it's paid.
