@@ -110,3 +110,15 @@ test "a reader can start while a neighbor is using up their source's share" {
 
   expect server.served() == [bo]
 }
+
+test "a lost tile is sent again while an earlier reader is using up the source's share"
+    with Clock = FakeClock { step: 1 } {
+  var server = start()
+  (ann, bo) = (server.visit("10.0.0.1"), server.visit("10.0.0.1", port: 2))
+  for reader in [ann, bo] { _ = server.look(reader) }
+
+  var served = List<Reader>()
+  deadline = Clock.monotonic() + 3.5s
+  while Clock.monotonic() < deadline { served.append(server.served()) }
+  for reader in [ann, bo] { expect served.count(other => other == reader) == 4 }
+}
