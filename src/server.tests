@@ -122,3 +122,48 @@ test "a lost tile is sent again while an earlier reader is using up the source's
   while Clock.monotonic() < deadline { served.append(server.served()) }
   for reader in [ann, bo] { expect served.count(other => other == reader) == 4 }
 }
+
+// A reader either stays for the whole page, or closes it and starts again before every turn.
+type Habit = stays | restarts
+type Crowd = List<Habit> where it.size <= 32
+type JobMillis = Int where 5 <= it <= 100
+
+test "every reader who stays gets the whole page, whatever others at its address do" (
+  crowd: Crowd,
+  job: JobMillis,
+) with Clock = FakeClock { step: job } {
+  var server = start(), readers = List<Reader>()
+  for port in 1..=crowd.size {
+    readers.push(server.visit("10.0.0.1", u16(port)))
+    expect server.look(readers[port - 1]) is none
+  }
+
+  // Each loses its first two batches. At a tenth of the time, a turn for everybody takes a round.
+  var batches = Map<Reader, Int>()
+  round = Duration.from_ms(10 * job * crowd.size)
+  deadline = Clock.monotonic() + (round + 1s) * 4
+  var now = Clock.monotonic()
+  while now < deadline {
+    for i, edit reader in readers {
+      if crowd[i] is :restarts {
+        _ = server.handle(reader.peer, :close(reader.ticket), now)
+        some(:opened(ticket, _, _, _)) =
+          server.handle(reader.peer, :open(1), now) else panic("page 1 didn't open")
+        reader.ticket = ticket
+      }
+
+      expect server.handle(reader.peer, :view(reader.ticket, 1, corner), now) is none
+    }
+
+    for (reader, batch) in server.tiles_due(now) {
+      expect batch.sizes.size == 5
+      batches.increment(reader)
+    }
+
+    now = Clock.monotonic()
+  }
+
+  for i, habit in crowd {
+    if habit is :stays { expect (batches.get(readers[i]) else 0) >= 3 }
+  }
+}
