@@ -4,7 +4,7 @@
 - **When does a lost tile "still matter"?** Here it matters while it's visible, or if it's one of the finest, which saving needs. A lost coarse tile that's out of sight waits until the view comes back to it.
 - **Does "sent" mean "received"?** Here it doesn't. Detail follows the coarser tile without waiting for its acknowledgment, so after a loss it can arrive first.
 - **Are tiles only "checked" against accidents?** Here they are. Nothing is encrypted or signed, so someone who can see a reader's traffic could forge it.
-- **Should readers at one address be protected from each other?** Here they aren't. They share one allowance of time and pages, and those who started first are served first, so a greedy neighbor can slow the others for as long as it goes on. Rule 4 then only holds once it stops.
+- **Should readers at one address be protected from each other?** Here they only take turns. They share one allowance of time and pages, so a reader who gets over 150,000 tiles a second alone gets about 550 beside a neighbor who keeps panning the largest screen, and about 35 beside 31 of them. An allowance for each reader would mend that, but would leave less for one who is busy.
 
 ## Rules that must always hold
 1. I'm never sent detail before the coarser tile beneath it has been sent.
@@ -25,4 +25,4 @@
 - A reader who has been silent for 5 seconds is sent nothing until it speaks again. After a minute it's forgotten, and has to open the page again from the start, as it does if the server restarts. A refused view, or an acknowledgment that lists no tiles, doesn't count as speaking.
 - A view that arrives after a close, within the ticket's 30 seconds, starts the page afresh.
 - At most 256 pages are open at once, and 32 from one source, which is an IPv4 address or an IPv6 /48.
-- A source gets a tenth of the server's time for choosing its tiles. While it's over that, its tiles wait.
+- A source gets a tenth of the server's time for choosing its tiles. While it's over that, its tiles wait, and then its reader who has waited longest for a turn goes first.

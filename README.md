@@ -78,10 +78,10 @@ The proofs stop at the socket, so they don't say that a datagram arrives, or in 
 - That turns keep coming and are given the right time, that datagrams which are waiting get handled whole and before the next turn, and so that a reader on a lossy network ends up with the exact page.
 - That tiles off the screen don't count as visible, and how distance from the center is measured. These are compared with a slow model that goes pixel by pixel.
 - That an acknowledgment makes room in flight, that spare time only uses half of that room, and when a tile is sent again early.
-- Which addresses make up a source, and how its share of the time is counted.
+- Which addresses make up a source, how its share of the time is counted, and that its readers take turns at that share, so that none is starved.
 - That each page's number gets the right scan.
 
-The scripts in test/ run the built server with 256 readers, a greedy neighbor, and the largest page.
+The scripts in test/ run the built server with 256 readers, greedy neighbors at the same address and at another, and the largest page.
 
 ## What's checked as it runs
 

@@ -38,7 +38,12 @@ pub type Pages = List<Page> where it.size <= 65_535
 // A ticket only counts from the address and port that it was issued to.
 pub data Reader { peer: Peer, ticket: Ticket }
 
-type Session { source: Source, pyramid: Frozen<Pyramid>, reading: Reading }
+type Session {
+  source: Source,
+  pyramid: Frozen<Pyramid>,
+  reading: Reading,
+  waiting_since: MonotonicTime,  // Its last turn, or else its start.
+}
   claim @reading.layout() == @pyramid.layout and @reading.view.is_on(@pyramid.layout)
 
 fn Session.acknowledge(edit self, tiles: [Tile], now: MonotonicTime) {
@@ -177,6 +182,7 @@ fn Server.look_at(
     source,
     reading: Reading(pyramid.layout, sequence, view, now),
     pyramid,
+    waiting_since: now,
   }
 }
 
@@ -220,24 +226,27 @@ pub fn Server.tiles_due(edit self, now: MonotonicTime) -> List<(Reader, Batch)> 
 
   var batches = List<(Reader, Batch)>()
   @throttle.forget_paid_debts(now)
-  for reader, edit session in @sessions {
+  queue = @longest_waiting_first()
+  for at, reader in queue {
     invariant every other: Reader {
-      if _rest.has(other) { identical(@sessions.get(other), (old @sessions).get(other)) }
+      if queue[at..].has(other) { identical(@sessions.get(other), (old @sessions).get(other)) }
     }
 
     invariant has_no_reader_twice(batches)
     invariant every (served, batch) in batches {
-      not _rest.has(served)
+      not queue[at..].has(served)
         and (old @sessions).get(served) is some(before)
         and @sessions.get(served) is some(after)
         and after.was_served(before, served.ticket, batch, now)
     }
 
     invariant every other, before in old @sessions {
-      _rest.has(other)
+      queue[at..].has(other)
         or has_batch_for(batches, other)
         or (@sessions.get(other) is some(after) and after.was_passed_over(before, now))
     }
+
+    edit session = @sessions[reader]
 
     // A source that's over its share gets nothing for now, and so no tiles for a view it has left.
     if not @throttle.allows(session.source, now) { continue }
@@ -247,6 +256,16 @@ pub fn Server.tiles_due(edit self, now: MonotonicTime) -> List<(Reader, Batch)> 
   }
 
   batches
+}
+
+// A source's time can run out partway through its readers, and then the rest go first next time.
+fn Server.longest_waiting_first(self) -> List<Reader> {
+  claim every reader: Reader { result.has(reader) == @sessions.has(reader) }
+  claim every i, reader in result { not result[i + 1..].has(reader) }
+
+  var readers = @sessions.keys()
+  readers.sort_by_int(reader => (@sessions[reader].waiting_since - @issuer.started).micros())
+  readers
 }
 
 // Returns none if no tiles are due.
@@ -263,6 +282,7 @@ fn Session.take_turn(
     @reading.is_turn_after(old @reading, [], now)
   }
 
+  @waiting_since = now
   started = Clock.monotonic()
   tiles = @reading.tiles_due(now)
   throttle.charge(@source, started, Clock.monotonic())

@@ -54,8 +54,8 @@ def most_readers():
             reader.finish()
 
 
-def greedy_neighbor():
-    """One address asks for the largest views without a pause, while another reads."""
+def greedy_neighbor(address, count, tiles):
+    """Readers at that address ask for the largest views without a pause, while another reads."""
     def pester(readers, closes, stop):
         while not stop.wait(0.005):
             for reader in readers:
@@ -66,15 +66,15 @@ def greedy_neighbor():
     for closes in [False, True]:
         with server(1, 8192, 8192):
             stop = threading.Event()
-            greedy = [visit(1, "127.0.0.2") for _ in range(32)]
+            greedy = [visit(1, address) for _ in range(count)]
             threading.Thread(target=pester, args=(greedy, closes, stop), daemon=True).start()
             time.sleep(0.2)
             reader = visit(1)
             reader.look_at(0, 4000, 4000, 1920, 1080)
 
-            # This takes under a second, but misses the deadline if nothing holds the other back.
+            # This takes about a second, but misses the deadline if nothing holds the other back.
             deadline = time.monotonic() + 15
-            for _ in range(20_000):
+            for _ in range(tiles):
                 reader.next_tile()
                 assert time.monotonic() < deadline, "the reader was starved"
             stop.set()
@@ -83,4 +83,5 @@ def greedy_neighbor():
 
 ragged_page_over_a_bad_network()
 most_readers()
-greedy_neighbor()
+greedy_neighbor("127.0.0.2", count=32, tiles=20_000)
+greedy_neighbor("127.0.0.1", count=4, tiles=200)  # These use the reader's own share of the time.
