@@ -11,13 +11,13 @@ Then, in another terminal, with Python 3.10 or later:
 
     python3 demo/reader.py 127.0.0.1:9000 1 tmp/page.png
 
-`--pages`, `--width` and `--height` default to 4 pages of 9000 by 6500. There can be up to 1,000 pages of up to 32,768 pixels a side, and 2^30 pixels in all, which take 1.4 GB. SIGTERM or Ctrl-C stops the server.
+`--pages`, `--width` and `--height` default to 4 pages of 9000 by 6500. There can be up to 1,000 pages of up to 32,768 pixels a side, and 2^30 pixels in all, which take 1.4 GB. 256 readers of the largest page can take about 1 GB more. SIGTERM or Ctrl-C stops the server.
 
 ## The protocol
 
 Level 0 is the scan, with a byte for each pixel and 0 for black. Each level above has half the width and height, rounded up, and the top level is the first that fits in one tile. Tiles are 32 by 32, and are cut short at the right and bottom edges.
 
-A datagram is one byte for its kind, then its fields, then a CRC-32 (zlib's) of all that, in at most 1,200 bytes. Numbers are big-endian, and their sizes in bytes are in brackets. The server ignores a datagram that's damaged or malformed, or whose sender has no address (`[::]:0`).
+A datagram is one byte for its kind, then its fields, then a CRC-32 (zlib's) of all that, in at most 1,200 bytes. Numbers are big-endian, and their sizes in bytes are in brackets. The server ignores a datagram that's damaged or malformed, or whose sender has no address (`[::]:0`). An acknowledgment is malformed if it lists a level over 10, or a column or row over 1,023.
 
 | Kind | From the reader | Fields |
 |-|-|-|
@@ -75,7 +75,7 @@ The proofs stop at the socket, so they don't say that a datagram arrives, or in 
 
 ## What's only tested
 
-- That turns keep coming and are given the right time, that datagrams which are waiting get handled whole and before the next turn, and so that a reader on a lossy network ends up with the exact page.
+- That turns keep coming and are given the right time, that datagrams which are waiting get handled whole and before the next turn (up to 256 of them), and so that a reader on a lossy network ends up with the exact page.
 - That tiles off the screen don't count as visible, and how distance from the center is measured. These are compared with a slow model that goes pixel by pixel.
 - That an acknowledgment makes room in flight, that spare time only uses half of that room, and when a tile is sent again early.
 - Which addresses make up a source, how its share of the time is counted, and that its readers take turns at that share, so that none is starved.

@@ -58,3 +58,11 @@ test "a batch of tiles, worked by hand" {
   expect batch.bytes[..34]
     == caller.with_checksum(concat([[0x82], sample_bytes, [3, 1, 2, 0, 5, 0, 2, 0, 1, 7, 9]]))
 }
+
+test "an acknowledgment of a tile that no page could have is malformed" {
+  place: [u8; 5] = each([11, 0, 0, 0, 0], [0, 4, 0, 0, 0], [0, 0, 0, 4, 0])
+  body = concat([[0x03], sample_bytes, [10, 3, 255, 3, 255]])
+  expect decode(caller.with_checksum(body))
+    == :acknowledge(sample, [Tile { level: 10, column: 1023, row: 1023 }])
+  expect decode(caller.with_checksum(concat([body, place]))) is none
+}
