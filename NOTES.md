@@ -5,6 +5,9 @@
 - **Does "sent" mean "received"?** Here it doesn't. Detail follows the coarser tile without waiting for its acknowledgment, so after a loss it can arrive first.
 - **Are tiles only "checked" against accidents?** Here they are. Nothing is encrypted or signed, so someone who can see a reader's traffic could forge it.
 - **Should readers at one address be protected from each other?** Here they only take turns. They share one allowance of time and pages, so a reader who gets over 150,000 tiles a second alone gets about 550 beside a neighbor who keeps panning the largest screen, and about 35 beside 31 of them. An allowance for each reader would mend that, but would leave less for one who is busy.
+- **Should a reader have to keep showing that it's at its address?** Here it only shows that once. Someone who has had an address, and can forge it, can keep tiles going to its next owner for good, at about 330 KB for each view of 36 bytes. That's an exception to rule 7. Closing it takes a change to the protocol, such as a ticket that has to be renewed.
+- **Should a few callers be able to take the whole server?** Here they can. Eight sources can hold all 256 pages by speaking once a minute, and ten can use all of its time. If 255 sources move the largest view at once, one turn takes over a second, and newer views wait for it. The alternatives are to evict idle readers, and to limit the length of a turn.
+- **Should the pace adapt to a slow link?** Here it doesn't. Below about 550 kbit/s, tiles that are only queued are taken for lost. At 250 kbit/s with a queue of 100 datagrams, over half of what arrives is a repeat, and a new view waits behind that queue. The alternative is to set the retry time and the number in flight from the round trip.
 
 ## Rules that must always hold
 1. I'm never sent detail before the coarser tile beneath it has been sent.
@@ -17,7 +20,7 @@
 
 ## Other rules
 - A coarser pixel is the rounded mean of the four that it covers. On an odd edge, the last column or row counts twice.
-- At most 64 tiles are in flight to a reader, and one that's out of sight is sent only while fewer than 32 are. The limit doesn't adapt to the network. If an old view has filled it, a new one waits for an acknowledgment or a loss.
+- At most 64 tiles are in flight to a reader, and one that's out of sight is sent only while fewer than 32 are. If an old view has filled it, a new one waits for an acknowledgment or a loss.
 - Spare time goes through the page from the top level down, row by row.
 - A tile is taken for lost after a second, or once three later tiles have been acknowledged, not counting retries.
 - An acknowledgment of a tile that was never sent is ignored. So is an acknowledgment or a close with an unknown ticket.
