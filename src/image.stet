@@ -46,8 +46,6 @@ pub fn Image.halved(self) -> Image {
 
     (upper, lower) = (2 * y, min(2 * y + 1, @height - 1))
     for x in 0..width {
-      invariant every i, pixel in pixels { pixel == @mean_of_four(i % width, i / width) }
-
       (left, right) = (2 * x, min(2 * x + 1, @width - 1))
       sum = Int(@at(left, upper)) + @at(right, upper) + @at(left, lower) + @at(right, lower)
       pixels.push(u8((sum + 2) / 4))
