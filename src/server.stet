@@ -263,9 +263,9 @@ fn Server.longest_waiting_first(self) -> List<Reader> {
   claim every reader: Reader { result.has(reader) == @sessions.has(reader) }
   claim every i, reader in result { not result[i + 1..].has(reader) }
 
-  var readers = @sessions.keys()
-  readers.sort_by_int(reader => (@sessions[reader].waiting_since - @issuer.started).micros())
-  readers
+  var places = @sessions.map((reader, session) => (reader, session.waiting_since))
+  places.sort_by_int(((_, since)) => (since - @issuer.started).micros())
+  places.map(((reader, _)) => reader)
 }
 
 // Returns none if no tiles are due.
