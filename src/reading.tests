@@ -1,4 +1,5 @@
 import random
+import ./link { Link, Trial }
 
 // On a page of 1024 by 1024, the first shows 6 tiles, the second 5 others, and the third all.
 const corner = View { level: 0, x: 16, y: 16, width: 32, height: 32 }
@@ -92,4 +93,30 @@ test "any view or acknowledgment ends a silence, even one that changes nothing e
 
   expect reading.tiles_due(after(13.999s))[..63] == first[..63]
   expect reading.tiles_due(after(15s)).is_empty()
+}
+
+// These are on a page of 9000 by 6500.
+const one_line = View { level: 0, x: 3000, y: 3000, width: 1000, height: 100 }
+const another_line = View { ..one_line, x: 6500, y: 5000 }
+const full_screen = View { ..one_line, width: 1920, height: 1080 }
+
+test "on a slow link, a move to another line is followed at once and without repeats" {
+  (link, stay, limit) = each(
+    (Link { kbits: 250, round_trip: 50ms }, 20s, 10.5s),
+    (Link { kbits: 64, round_trip: 300ms }, 40s, 35s),
+  )
+  var trial = Trial(link, one_line)
+  expect another_line.tiles(trial.reading.layout()).size == 195
+  trial.wait(stay)
+  trial.look_at(another_line)
+  took = trial.sharpen()
+  expect took.first <= 2s and took.all <= limit
+  expect trial.has_few_repeats(since: stay)
+}
+
+test "on a fast link, a full screen is sharp in 4.7 seconds, or about 5 with losses" {
+  link = Link { kbits: none, round_trip: 100ms }
+  expect Trial(link, full_screen).sharpen().all <= 4.7s
+  expect Trial(Link { ..link, loss_percent: 2 }, full_screen, seed: each(0, 1, 2, 3)).sharpen().all
+    <= 5s
 }
