@@ -1,5 +1,7 @@
 import random
+import ./layout { Side }
 import ./link { Link, Trial }
+import ./view { Coordinate, ScreenSide }
 
 // On a page of 1024 by 1024, the first shows 6 tiles, the second 5 others, and the third all.
 const corner = View { level: 0, x: 16, y: 16, width: 32, height: 32 }
@@ -119,4 +121,55 @@ test "on a fast link, a full screen is sharp in 4.7 seconds, or about 5 with los
   expect Trial(link, full_screen).sharpen().all <= 4.7s
   expect Trial(Link { ..link, loss_percent: 2 }, full_screen, seed: each(0, 1, 2, 3)).sharpen().all
     <= 5s
+}
+
+// From 64 to 2,032 kbit/s. Above that, 64 tiles in flight can't fill the longest round trip.
+type Doublings = Int where 0 <= it <= 4
+type SlowestKbits = Int where 64 <= it < 128
+type RoundTripMillis = Int where 0 <= it <= 300
+data SteadyLink { slowest: SlowestKbits, doublings: Doublings, round_trip: RoundTripMillis }
+
+// The center is counted from the bottom right, where the tiles are smallest.
+type Zoom = Int where 0 <= it <= 2
+type LineHeight = Int where 1 <= it <= 100
+data Look { level: Zoom, x: Coordinate, y: Coordinate, width: ScreenSide, height: LineHeight }
+
+fn Look.on(self, layout: Layout) -> View {
+  View {
+    level: min(@level, layout.top),
+    x: layout.width - 1 - @x % layout.width,
+    y: layout.height - 1 - @y % layout.height,
+    width: @width,
+    height: @height,
+  }
+}
+
+type StayMillis = Int where 0 <= it <= 5000
+data Move { look: Look, waits_until_sharp: Bool, stay: StayMillis }
+type Moves = List<Move> where it.size <= 5
+
+test "on any steady link, views come promptly and few tiles come twice" (
+  steady: SteadyLink,
+  other_page: (Side, Side)?,
+  first: Look,
+  moves: Moves,
+) {
+  link = Link { kbits: steady.slowest << steady.doublings, round_trip: 1ms * steady.round_trip }
+  (width, height) = other_page else (9000, 6500)
+  layout = Layout(width, height)
+  var trial = Trial(link, first.on(layout), layout)
+  trial.wait(15s)
+  for move in moves {
+    trial.look_at(move.look.on(layout))
+
+    // A copy shows what would happen if the reader waited.
+    var patient = copy trial
+    took = patient.sharpen()
+    expect took.first <= 2s and took.all <= took.needed * 5 / 4 + 2s
+    if move.waits_until_sharp { trial = patient }
+    trial.wait(1ms * move.stay)
+  }
+
+  trial.wait(5s)
+  expect trial.has_few_repeats(since: 15s)
 }
