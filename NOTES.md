@@ -7,12 +7,12 @@
 - **Should readers at one address be protected from each other?** Here they only take turns. They share one allowance of time and pages, so a reader who gets over 150,000 tiles a second alone gets about 550 beside a neighbor who keeps panning the largest screen, and about 35 beside 31 of them. An allowance for each reader would mend that, but would leave less for one who is busy.
 - **Should a reader have to keep showing that it's at its address?** Here it only shows that once. Someone who has had an address, and can forge it, can keep tiles going to its next owner for good, at about 330 KB for each view of 36 bytes. That's an exception to rule 7. Closing it takes a change to the protocol, such as a ticket that has to be renewed.
 - **Should a few callers be able to take the whole server?** Here they can. Eight sources can hold all 256 pages by speaking once a minute, and ten can use all of its time. If 255 sources move the largest view at once, one turn takes over a second, and newer views wait for it. The alternatives are to evict idle readers, and to limit the length of a turn.
-- **Should the pace adapt to a slow link?** Here it doesn't. Below about 550 kbit/s, tiles that are only queued are taken for lost. At 250 kbit/s with a queue of 100 datagrams, over half of what arrives is a repeat, and a new view waits behind that queue. The alternative is to set the retry time and the number in flight from the round trip.
+- **May a long, fast link have over 64 tiles in flight?** Here it may not. That's at most 1.85 Mbit/s over a round trip of 300 ms, so on such a link of over 2.3 Mbit/s, a large view takes longer than the 1.25 times that's promised below. The limit and the promise can't both hold there.
 
 ## Rules that must always hold
 1. I'm never sent detail before the coarser tile beneath it has been sent.
 2. Once I move my view, the tiles that I can see go ahead of all others, including old retries.
-3. My view fills in with a rough picture first, and then with detail from its center outward.
+3. My view fills in with a rough picture first, and then with detail from its center outward. Rules 1 to 3 hold whatever the pace.
 4. A lost tile is sent again while it still matters, so if I stay, I get the whole page.
 5. The finest tiles fit together into the original scan exactly, ragged edges included.
 6. A datagram whose checksum is wrong is never acted on.
@@ -20,9 +20,10 @@
 
 ## Other rules
 - A coarser pixel is the rounded mean of the four that it covers. On an odd edge, the last column or row counts twice.
-- At most 64 tiles are in flight to a reader, and one that's out of sight is sent only while fewer than 32 are. If an old view has filled it, a new one waits for an acknowledgment or a loss.
+- The pace suits the link. Take a steady one of 64 kbit/s or more, with a queue of 100 datagrams, no other losses, an idle round trip of up to 300 ms, and a reader who acknowledges each tile as it arrives. From 15 seconds into the reading, at most a tenth of the tiles that arrive are repeats. A new view's first missing tile arrives within 2 seconds, and all of them within 1.25 times what the link needs for them, plus 2 seconds.
+- At most 64 tiles are in flight to a reader. Where tiles queue, it's only about what the link carries in a second, but never none. A tile that's out of sight is sent only while less than half of that room is used. If an old view has filled it, a new one waits for an acknowledgment or a loss.
 - Spare time goes through the page from the top level down, row by row.
-- A tile is taken for lost after a second, or once three later tiles have been acknowledged, not counting retries.
+- A tile is taken for lost after a second, or up to 10 if recent ones have waited long. It's also taken for lost once three later tiles have been acknowledged, not counting retries.
 - An acknowledgment of a tile that was never sent is ignored. So is an acknowledgment or a close with an unknown ticket.
 - A refused view leaves the previous one in force.
 - A reader who has been silent for 5 seconds is sent nothing until it speaks again. After a minute it's forgotten, and has to open the page again from the start, as it does if the server restarts. A refused view, or an acknowledgment that lists no tiles, doesn't count as speaking.

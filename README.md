@@ -43,14 +43,15 @@ The reasons for a refusal are 1, no such page; 2, a bad or expired ticket, so op
 
 The numbers are those of the rules in NOTES.md. A *turn* is one round of choosing tiles for each reader and sending them.
 
-**The order of tiles (1 to 3),** whatever views, acknowledgments and losses a reader meets:
+**The order of tiles (1 to 3),** whatever the pace, and whatever views, acknowledgments and losses a reader meets:
 - No tile is chosen before the coarser tile beneath it has been.
 - No tile that's out of sight is chosen, even as a retry, while one in the latest view is unsent or known to be lost. Every pixel inside the screen's edges counts as in view.
 - Of the visible tiles that are waiting, the coarsest is chosen, and of those the nearest to the center.
 
 **Lost tiles (4):**
 - Only the reader's acknowledgment of a tile settles it.
-- In the turn of a reader who was heard from in the last 5 seconds, any tile that has been in flight for a second is taken for lost. Choosing then goes on until there's no room in flight, or no visible tile and none of the finest is waiting.
+- In the turn of a reader who was heard from in the last 5 seconds, any tile that has been in flight for the retry time is taken for lost, and that time is from 1 to 10 seconds. Choosing then goes on until there's no room in flight, or no visible tile and none of the finest is waiting.
+- No more than 64 tiles are in flight. Whatever the pace, there's room for one when none is, even in spare time.
 - A reader only misses its turn if the check on its source's share of the time says no.
 - A view that's taken, or an acknowledgment that lists a tile, counts as hearing from the reader. It's sent no tiles after 5 seconds of silence, and is only forgotten after a minute of it, or a close.
 
@@ -77,6 +78,7 @@ The proofs stop at the socket, so they don't say that a datagram arrives, or in 
 
 - That turns keep coming and are given the right time, that datagrams which are waiting get handled whole and before the next turn (up to 256 of them), and so that a reader on a lossy network ends up with the exact page.
 - That tiles off the screen don't count as visible, and how distance from the center is measured. These are compared with a slow model that goes pixel by pixel.
+- That the retry time and the room in flight suit the link, and so the times and the share of repeats in NOTES.md. These are tried on simulated links.
 - That an acknowledgment makes room in flight, that spare time only uses half of that room, and when a tile is sent again early.
 - Which addresses make up a source, how its share of the time is counted, and that its readers take turns at that share, so that none is starved.
 - That each page's number gets the right scan.

@@ -44,6 +44,16 @@ pub fn Layout.has(self, tile: Tile) -> Bool {
   tile.level <= @top and tile.column < @columns(tile.level) and tile.row < @rows(tile.level)
 }
 
+// A tile on the right or bottom edge is cut short.
+pub fn Layout.pixels_in(self, tile: Tile) -> Int {
+  require @has(tile)
+  claim 1 <= result <= tile_side * tile_side
+
+  width = @width.ceil_div(scale(tile.level)) - tile.column * tile_side
+  height = @height.ceil_div(scale(tile.level)) - tile.row * tile_side
+  min(width, tile_side) * min(height, tile_side)
+}
+
 // The order of a whole page: level by level from the top, and within a level row by row.
 pub fn Tile.is_before(self, other: Tile) -> Bool {
   if @level != other.level { return @level > other.level }

@@ -40,7 +40,12 @@ pub type Trial {
 }
 
 // The reader has just sent its first view, which isn't lost.
-pub fn Trial.new(link: Link, view: View, layout: Layout = Layout(9000, 6500), seed: u64 = 0) -> Trial {
+pub fn Trial.new(
+  link: Link,
+  view: View,
+  layout: Layout = Layout(9000, 6500),
+  seed: u64 = 0,
+) -> Trial {
   now = MonotonicTime.distant_past()
   start = now + link.round_trip / 2
   Trial {

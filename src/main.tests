@@ -258,8 +258,9 @@ test "a reader who only acknowledges tiles isn't taken to be silent" {
   with_server(() => {
     ann = open("ann", 1)
     tiles = ann.look_at(1, whole_page)
-    for tile in tiles[..18] {
-      wait(4s)
+    for i, tile in tiles[..18] {
+      // It answers the fourth retry at once, since a late answer would slow the pace.
+      for _ in 0..4 { expect ann.retries() == tiles[i..] }
       _ = ann.exchange(caller.acknowledge(ann.ticket, [tile]))
     }
 

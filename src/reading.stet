@@ -3,6 +3,7 @@
 must not panic
 
 import ./layout { Layout, Tile }
+import ./pace { Bytes, Pace, Wait, bytes_of }
 import ./schedule { Schedule }
 import ./view { View }
 
@@ -12,16 +13,15 @@ const max_in_flight = 64
 // Tiles that are out of sight get only half of that, so that a new view finds room at once.
 const spare_time_below = 32
 
-// A tile is taken for lost after this long, or once this many later ones have been acknowledged.
-const retry_after = 1s
+// A tile is taken for lost when the pace says, or once this many later ones have been acknowledged.
 const max_overtakes = 3
 
 // Nothing is sent to a reader who has been silent for this long.
 const pause_after = 5s
 
-data Flight { tile: Tile, sent_at: MonotonicTime, overtakes: u8 = 0 }
+data Flight { tile: Tile, bytes: Bytes, sent_at: MonotonicTime, overtakes: u8 = 0 }
 
-fn Flight.is_lost(self, now: MonotonicTime) -> Bool {
+fn Flight.is_lost(self, retry_after: Duration, now: MonotonicTime) -> Bool {
   @overtakes >= max_overtakes or now - @sent_at >= retry_after
 }
 
@@ -32,9 +32,12 @@ pub type Reading {
   pub readonly view: View,
   pub readonly sequence: u32,  // The reader's number for `view`.
   flights: List<Flight> = [],  // Oldest first.
+  bytes_in_flight: Int = 0,
+  pace: Pace = Pace(),
   pub readonly heard_at: MonotonicTime,
 }
   claim @flights.size <= max_in_flight
+  claim @bytes_in_flight == @flights.sum(flight => flight.bytes)
 
   // No tile is left in flight with nothing to notice that it's lost.
   claim every tile: Tile {
@@ -67,6 +70,7 @@ pub spec fn Reading.has_heard_view(
     and @heard_at == now
     and identical(@schedule, before.schedule)
     and @flights == before.flights
+    and @pace == before.pace
 }
 
 // Datagrams can be reordered, so only a view with a higher number replaces the current one.
@@ -97,6 +101,9 @@ pub fn Reading.acknowledge(edit self, tile: Tile, now: MonotonicTime) {
   claim @has_settled(old self, [tile]) and @heard_at == now
 
   @heard_at = now
+  if not @schedule.ledger.was_sent(tile) { return }
+
+  @pace.learn(@wait_for(tile, now), bytes_of(@layout(), tile), @bytes_in_flight, now)
   if @flights.find_where(flight => flight.tile == tile) is some(at) {
     // If the tile was sent twice, this may be for the first copy, which overtook nothing.
     if not @schedule.ledger.is_in_flight_again(tile) {
@@ -105,10 +112,19 @@ pub fn Reading.acknowledge(edit self, tile: Tile, now: MonotonicTime) {
       }
     }
 
-    _ = @flights.remove(at)
+    @bytes_in_flight -= @flights.remove(at).bytes
   }
 
   @schedule.acknowledge(tile)
+}
+
+fn Reading.wait_for(self, tile: Tile, now: MonotonicTime) -> Wait {
+  sent_at = (@flights.first_where(flight => flight.tile == tile) else return :too_long).sent_at
+  if @schedule.ledger.is_in_flight_again(tile) {
+    :at_least(now - sent_at)
+  } else {
+    :exactly(now - sent_at)
+  }
 }
 
 // Returns the tiles to send now, in order.
@@ -128,7 +144,7 @@ pub fn Reading.tiles_due(edit self, now: MonotonicTime) -> List<Tile> {
     }
 
     invariant @is_in_order(tiles)
-    invariant every flight in @flights { now - flight.sent_at < 1s }
+    invariant every flight in @flights { now - flight.sent_at < @pace.retry_after() }
     invariant every tile: Tile {
       @schedule.ledger.is_acknowledged(tile) == at_first.is_acknowledged(tile)
     }
@@ -141,17 +157,15 @@ pub fn Reading.tiles_due(edit self, now: MonotonicTime) -> List<Tile> {
 fn Reading.launch(edit self, now: MonotonicTime) -> Tile? {
   proved require @schedule.view == @view
   claim @layout() == (old self).layout() and @heard_at == old @heard_at
-  claim @view == old @view and @schedule.view == @view
+  claim @view == old @view and @schedule.view == @view and @pace == old @pace
   claim if result is some(tile) {
     @layout().has(tile)
       and @schedule.sent == old @schedule.sent + [tile]
-      and @flights == old @flights + [Flight { tile, sent_at: now }]
+      and @flights
+        == old @flights + [Flight { tile, bytes: bytes_of(@layout(), tile), sent_at: now }]
       and (old @schedule.ledger).is_owed(tile)
   } else {
-    @schedule.sent == old @schedule.sent
-      and @flights == old @flights
-      and (@flights.size == 64 or @owes_nothing_visible())
-      and (@flights.size >= 32 or @owes_none_of_the_finest())
+    @schedule.sent == old @schedule.sent and @flights == old @flights and @has_used_its_room()
   }
 
   claim every owed: Tile {
@@ -168,9 +182,12 @@ fn Reading.launch(edit self, now: MonotonicTime) -> Tile? {
     @schedule.ledger.is_acknowledged(tile) == (old @schedule.ledger).is_acknowledged(tile)
   }
 
-  if @flights.size >= max_in_flight { return none }
-  tile = try @schedule.next(has_time_to_spare: @flights.size < spare_time_below)
-  @flights.push(Flight { tile, sent_at: now })
+  if @flights.size >= max_in_flight or not @pace.has_room(@bytes_in_flight) { return none }
+  has_time_to_spare = @flights.size < spare_time_below and @pace.has_time_to_spare(@bytes_in_flight)
+  tile = try @schedule.next(has_time_to_spare)
+  bytes = bytes_of(@schedule.ledger.layout, tile)
+  @flights.push(Flight { tile, bytes, sent_at: now })
+  @bytes_in_flight += bytes
   tile
 }
 
@@ -192,6 +209,7 @@ pub spec fn Reading.has_sent(self, before: Reading, tiles: [Tile], now: Monotoni
     and @view == before.view
     and @sequence == before.sequence
     and @heard_at == before.heard_at
+    and @pace == before.pace
     and @schedule.sent == before.schedule.sent + tiles
     and (now - @heard_at < 5s or tiles.is_empty())
     // Only the reader can settle a tile. Until it does, the tile is in flight or owed.
@@ -205,12 +223,13 @@ pub spec fn Reading.has_kept_up(self, before: Reading, tiles: [Tile], now: Monot
   if now - @heard_at >= 5s { return true }
 
   // No tile stays in flight for good, and none that matters waits while there's room for it.
-  (every flight in @flights { now - flight.sent_at < 1s })
-    and (@flights.size == 64 or @owes_nothing_visible())
-    and (@flights.size >= 32 or @owes_none_of_the_finest())
-    // A tile that has gone unacknowledged for a second is sent again, or else is owed again.
+  retry_after = @pace.retry_after()
+  1s <= retry_after <= 10s
+    and (every flight in @flights { now - flight.sent_at < retry_after })
+    and @has_used_its_room()
+    // A tile that has gone unacknowledged for that long is sent again, or else is owed again.
     and every flight in before.flights {
-      if now - flight.sent_at >= 1s and before.schedule.ledger.is_in_flight(flight.tile) {
+      if now - flight.sent_at >= retry_after and before.schedule.ledger.is_in_flight(flight.tile) {
         tiles.has(flight.tile) or @schedule.ledger.is_owed(flight.tile)
       }
     }
@@ -232,6 +251,14 @@ pub spec fn Reading.is_in_order(self, tiles: [Tile]) -> Bool {
     }
 }
 
+// Whether a tile that matters only waits because enough are in flight, and that's never none.
+spec fn Reading.has_used_its_room(self) -> Bool {
+  bytes = @bytes_in_flight
+  (@flights.size == 64 or not @pace.has_room(bytes) or @owes_nothing_visible())
+    and (@flights.size >= 32 or not @pace.has_time_to_spare(bytes) or @owes_none_of_the_finest())
+    and (@flights.size > 0 or (@owes_nothing_visible() and @owes_none_of_the_finest()))
+}
+
 spec fn Reading.owes_nothing_visible(self) -> Bool {
   every tile: Tile {
     if @view.shows(tile) { not @schedule.ledger.is_owed(tile) }
@@ -246,25 +273,30 @@ spec fn Reading.owes_none_of_the_finest(self) -> Bool {
 
 fn Reading.give_up_on_lost(edit self, now: MonotonicTime) {
   claim @layout() == (old self).layout() and @view == old @view and @heard_at == old @heard_at
-  claim @schedule.sent == old @schedule.sent
-  claim every flight in @flights { not flight.is_lost(now) }
+  claim @schedule.sent == old @schedule.sent and @pace == old @pace
+  claim every flight in @flights { not flight.is_lost(@pace.retry_after(), now) }
   claim every tile: Tile {
     @schedule.ledger.is_acknowledged(tile) == (old @schedule.ledger).is_acknowledged(tile)
   }
 
   claim every flight in old @flights {
-    if flight.is_lost(now) and (old @schedule.ledger).is_in_flight(flight.tile) {
+    if flight.is_lost(@pace.retry_after(), now)
+        and (old @schedule.ledger).is_in_flight(flight.tile) {
       @schedule.ledger.is_owed(flight.tile)
     }
   }
 
+  retry_after = @pace.retry_after()
   for at, flight in @flights {
     invariant every i in 0..at {
-      if @flights[i].is_lost(now) { not @schedule.ledger.is_in_flight(@flights[i].tile) }
+      if @flights[i].is_lost(retry_after, now) {
+        not @schedule.ledger.is_in_flight(@flights[i].tile)
+      }
     }
 
-    if flight.is_lost(now) { @schedule.mark_lost(flight.tile) }
+    if flight.is_lost(retry_after, now) { @schedule.mark_lost(flight.tile) }
   }
 
-  @flights.retain(flight => not flight.is_lost(now))
+  @flights.retain(flight => not flight.is_lost(retry_after, now))
+  @bytes_in_flight = @flights.sum(flight => flight.bytes)
 }

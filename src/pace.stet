@@ -1,0 +1,92 @@
+// What acknowledgments show of a reader's link: how many bytes it should be given at once, and how
+// long a tile may take to cross it.
+must not panic
+
+import ./layout { Layout, Tile, tile_side }
+
+// What a tile takes on a link beside its pixels: the rest of its datagram, and UDP's and IP's
+// headers.
+const overhead = 32 + 28
+const whole_tile = tile_side * tile_side + overhead
+
+pub type Bytes = Int where 0 <= it <= whole_tile
+
+pub fn bytes_of(layout: Layout, tile: Tile) -> Bytes {
+  require layout.has(tile)
+
+  layout.pixels_in(tile) + overhead
+}
+
+// The window tends to what the link carries in this time. That keeps it busy for a round trip, and
+// a new view waits behind little more.
+const horizon = 1s
+
+// But it only narrows if a whole window would spend longer than this in the link's queue.
+const max_queuing = 750ms
+
+// It takes two tiles sent together to show that a link has become faster.
+const min_window = 2 * whole_tile
+const max_window = 64 * whole_tile
+type Window = Int where min_window <= it <= max_window
+
+const min_retry_after = 1s
+const max_retry_after = 10s
+
+// How long a tile waited for its acknowledgment.
+pub type Wait =
+  | exactly(Duration)
+  | at_least(Duration)  // It was sent again, and either copy may be the one that arrived.
+  | too_long            // It was given up on, and yet it arrived.
+
+pub type Pace {
+  window: Window = max_window,  // In bytes, since a tile at the page's edge can be tiny.
+  quickest_wait: Duration? = none,
+  latest_wait: Duration = 0s,
+  acknowledged_at: MonotonicTime = MonotonicTime.distant_past(),
+}
+
+pub fn Pace.new() -> Pace { Pace {} }
+
+pub fn Pace.has_room(self, in_flight: Int) -> Bool { in_flight < @window }
+
+// Tiles that are out of sight get only half of the window, so that a new view finds room at once.
+pub fn Pace.has_time_to_spare(self, in_flight: Int) -> Bool { in_flight < @window / 2 }
+
+fn Pace.time_in_queue(self) -> Duration { @latest_wait - (@quickest_wait else 0s) }
+
+// A tile that's only queued waits little longer than the one ahead of it did.
+pub fn Pace.retry_after(self) -> Duration {
+  (@latest_wait + @time_in_queue() / 2).clamp(min_retry_after, max_retry_after)
+}
+
+// Takes in the acknowledgment of a tile of that size, which came with that much in flight.
+pub fn Pace.learn(edit self, wait: Wait, bytes: Bytes, in_flight: Int, now: MonotonicTime) {
+  gap = now - @acknowledged_at
+  @acknowledged_at = now
+  @learn_wait(wait, gap)
+
+  // Tiles arrive no closer together than the link's rate allows. But losses leave gaps too, so a
+  // long one only counts against the link if tiles are also queuing.
+  if gap * @window <= horizon * bytes {
+    @window = min(@window + bytes, max_window)
+  } else if @time_in_queue() * @window > max_queuing * in_flight {
+    @window = max(@window * 3 / 4, min_window)
+  }
+}
+
+fn Pace.learn_wait(edit self, wait: Wait, gap: Duration) {
+  match wait {
+    // The reader has missed its turns, or this tile would have been taken for lost by now.
+    :exactly(time) | :at_least(time) if time >= @retry_after() => {}
+    :exactly(time) => {
+      @latest_wait = time
+
+      // Even the first may have been in a long queue, which mustn't pass for the link's length.
+      @quickest_wait = min(@quickest_wait else min_retry_after, time)
+    }
+    :at_least(time) => @latest_wait = max(@latest_wait, time)
+
+    // It held up the tiles behind it. If they were sent again too, the queue would never clear.
+    :too_long => @latest_wait += min(gap, min_retry_after)
+  }
+}
