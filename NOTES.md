@@ -21,7 +21,7 @@
 ## Other rules
 - A coarser pixel is the rounded mean of the four that it covers. On an odd edge, the last column or row counts twice.
 - The pace suits the link. Take a steady one of 64 kbit/s or more, with a queue of 100 datagrams, no other losses, an idle round trip of up to 300 ms, and a reader who acknowledges each tile as it arrives. From 15 seconds into the reading, at most a tenth of the tiles that arrive are repeats. A new view's first missing tile arrives within 2 seconds, and all of them within 1.25 times what the link needs for them, plus 2 seconds.
-- At most 64 tiles are in flight to a reader. Where tiles queue, it's only about what the link carries in a second, but never none. A tile that's out of sight is sent only while less than half of that room is used. If an old view has filled it, a new one waits for an acknowledgment or a loss.
+- At most 64 tiles are in flight to a reader, and one that's out of sight is sent only while fewer than 32 are. Where tiles queue, there's only room for about what the link carries in a second, but never for none. If the room is full, a new view waits for an acknowledgment or a loss.
 - Spare time goes through the page from the top level down, row by row.
 - A tile is taken for lost after a second, or up to 10 if recent ones have waited long. It's also taken for lost once three later tiles have been acknowledged, not counting retries.
 - An acknowledgment of a tile that was never sent is ignored. So is an acknowledgment or a close with an unknown ticket.

@@ -79,7 +79,7 @@ The proofs stop at the socket, so they don't say that a datagram arrives, or in 
 - That turns keep coming and are given the right time, that datagrams which are waiting get handled whole and before the next turn (up to 256 of them), and so that a reader on a lossy network ends up with the exact page.
 - That tiles off the screen don't count as visible, and how distance from the center is measured. These are compared with a slow model that goes pixel by pixel.
 - That the retry time and the room in flight suit the link, and so the times and the share of repeats in NOTES.md. These are tried on simulated links.
-- That an acknowledgment makes room in flight, that spare time only uses half of that room, and when a tile is sent again early.
+- That an acknowledgment makes room in flight, that spare time stops at 32 tiles, and when a tile is sent again early.
 - Which addresses make up a source, how its share of the time is counted, and that its readers take turns at that share, so that none is starved.
 - That each page's number gets the right scan.
 

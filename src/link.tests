@@ -34,6 +34,7 @@ pub type Trial {
   sequence: u32 = 1,
   next_view: MonotonicTime,
   held: Set<Tile> = Set(),
+  busy_until: MonotonicTime = MonotonicTime.distant_past(),
   queue: Deque<MonotonicTime> = Deque(),  // When each waiting tile will have left.
   to_reader: Deque<(MonotonicTime, Tile)> = Deque(),
   to_server: Deque<(MonotonicTime, Message)> = Deque(),
@@ -71,6 +72,9 @@ pub fn Trial.wait(edit self, time: Duration) {
   @now = end
 }
 
+// The reader is busy for that long, and then finds what has arrived.
+pub fn Trial.stall(edit self, time: Duration) { @busy_until = @now + time }
+
 // How long a view's first missing tile took, how long all of them did, and what the link needs for
 // them.
 pub data Sharpening { first: Duration, all: Duration, needed: Duration }
@@ -96,15 +100,16 @@ pub fn Trial.has_few_repeats(self, since: Duration) -> Bool {
 }
 
 fn Trial.next_event(self) -> MonotonicTime {
-  var next = min(@next_turn, @next_view)
+  var next = @next_view
   if @to_reader.first() is some((at, _)) { next = min(next, at) }
+  next = min(max(next, @busy_until), @next_turn)
   if @to_server.first() is some((at, _)) { next = min(next, at) }
   next
 }
 
 fn Trial.step(edit self) {
   @now = max(@now, @next_event())
-  @run_reader()
+  if @now >= @busy_until { @run_reader() }
   @run_server()
 }
 

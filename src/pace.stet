@@ -49,14 +49,15 @@ pub fn Pace.new() -> Pace { Pace {} }
 
 pub fn Pace.has_room(self, in_flight: Int) -> Bool { in_flight < @window }
 
-// Tiles that are out of sight get only half of the window, so that a new view finds room at once.
-pub fn Pace.has_time_to_spare(self, in_flight: Int) -> Bool { in_flight < @window / 2 }
-
 fn Pace.time_in_queue(self) -> Duration { @latest_wait - (@quickest_wait else 0s) }
 
-// A tile that's only queued waits little longer than the one ahead of it did.
+// A tile that's only queued waits as long as the one ahead of it did, plus its own time on the
+// link. Until the window has narrowed, only the queue shows how long that may be.
 pub fn Pace.retry_after(self) -> Duration {
-  (@latest_wait + @time_in_queue() / 2).clamp(min_retry_after, max_retry_after)
+  time_per_tile = horizon * whole_tile / @window
+  (@latest_wait + max(time_per_tile * 2, @time_in_queue() / 2)).clamp(
+    min_retry_after, max_retry_after,
+  )
 }
 
 // Takes in the acknowledgment of a tile of that size, which came with that much in flight.

@@ -183,8 +183,7 @@ fn Reading.launch(edit self, now: MonotonicTime) -> Tile? {
   }
 
   if @flights.size >= max_in_flight or not @pace.has_room(@bytes_in_flight) { return none }
-  has_time_to_spare = @flights.size < spare_time_below and @pace.has_time_to_spare(@bytes_in_flight)
-  tile = try @schedule.next(has_time_to_spare)
+  tile = try @schedule.next(has_time_to_spare: @flights.size < spare_time_below)
   bytes = bytes_of(@schedule.ledger.layout, tile)
   @flights.push(Flight { tile, bytes, sent_at: now })
   @bytes_in_flight += bytes
@@ -253,10 +252,10 @@ pub spec fn Reading.is_in_order(self, tiles: [Tile]) -> Bool {
 
 // Whether a tile that matters only waits because enough are in flight, and that's never none.
 spec fn Reading.has_used_its_room(self) -> Bool {
-  bytes = @bytes_in_flight
-  (@flights.size == 64 or not @pace.has_room(bytes) or @owes_nothing_visible())
-    and (@flights.size >= 32 or not @pace.has_time_to_spare(bytes) or @owes_none_of_the_finest())
-    and (@flights.size > 0 or (@owes_nothing_visible() and @owes_none_of_the_finest()))
+  if @flights.size > 0 and not @pace.has_room(@bytes_in_flight) { return true }
+
+  (@flights.size == 64 or @owes_nothing_visible())
+    and (@flights.size >= 32 or @owes_none_of_the_finest())
 }
 
 spec fn Reading.owes_nothing_visible(self) -> Bool {

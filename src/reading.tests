@@ -129,6 +129,10 @@ type SlowestKbits = Int where 64 <= it < 128
 type RoundTripMillis = Int where 0 <= it <= 300
 data SteadyLink { slowest: SlowestKbits, doublings: Doublings, round_trip: RoundTripMillis }
 
+fn SteadyLink.link(self) -> Link {
+  Link { kbits: @slowest << @doublings, round_trip: 1ms * @round_trip }
+}
+
 // The center is counted from the bottom right, where the tiles are smallest.
 type Zoom = Int where 0 <= it <= 2
 type LineHeight = Int where 1 <= it <= 100
@@ -154,10 +158,9 @@ test "on any steady link, views come promptly and few tiles come twice" (
   first: Look,
   moves: Moves,
 ) {
-  link = Link { kbits: steady.slowest << steady.doublings, round_trip: 1ms * steady.round_trip }
   (width, height) = other_page else (9000, 6500)
   layout = Layout(width, height)
-  var trial = Trial(link, first.on(layout), layout)
+  var trial = Trial(steady.link(), first.on(layout), layout)
   trial.wait(15s)
   for move in moves {
     trial.look_at(move.look.on(layout))
@@ -172,4 +175,84 @@ test "on any steady link, views come promptly and few tiles come twice" (
 
   trial.wait(5s)
   expect trial.has_few_repeats(since: 15s)
+}
+
+type FastKbits = Int where 2000 <= it <= 100_000
+type LongRoundTripMillis = Int where 50 <= it <= 900
+type LossPercent = Int where 0 <= it <= 30
+
+test "a fast link keeps its room in flight and its quick retries, whatever it loses" (
+  kbits: FastKbits?,
+  round_trip: LongRoundTripMillis,
+  loss_percent: LossPercent,
+  seed: u64,
+) {
+  var trial =
+    Trial(Link { kbits, round_trip: 1ms * round_trip, loss_percent }, full_screen, seed: seed)
+
+  // The first 64 tiles do queue, which can take a long round trip past a second.
+  longest_queue = if kbits is some(rate) { 8ms * 64 * 1084 / rate } else { 0s }
+  limit = max(1s, 1ms * round_trip + longest_queue * 3 / 2)
+  for _ in 0..500 {
+    trial.wait(10ms)
+    expect trial.reading.pace.has_room(63 * 1084) and trial.reading.pace.retry_after() <= limit
+  }
+}
+
+type StallMillis = Int where 0 <= it <= 10_000
+
+test "a slow link recovers from the repeats that a stalled reader sets off" (
+  steady: SteadyLink,
+  before: StayMillis,
+  stall: StallMillis,
+) {
+  var trial = Trial(steady.link(), one_line)
+  trial.wait(1ms * before)
+  trial.stall(1ms * stall)
+  trial.wait(45s)
+  trial.look_at(View { ..another_line, y: 6400 })
+  expect trial.sharpen().first <= 2s
+  trial.wait(5s)
+  expect trial.has_few_repeats(since: 1ms * before + 45s)
+}
+
+test "the pace follows a link that slows down and then speeds up" {
+  var trial = Trial(Link { kbits: none, round_trip: 100ms }, one_line)
+  trial.wait(2s)
+  trial.link.kbits = 64
+  trial.wait(15s)
+  trial.look_at(another_line)
+  expect trial.sharpen().first <= 2s and trial.has_few_repeats(since: 0s)
+
+  // The view is sharp, so this is in spare time.
+  trial.link = Link { kbits: none, round_trip: each(100ms, 600ms, 900ms) }
+  trial.wait(trial.link.round_trip * 10 + 1s)
+  expect trial.reading.flights.size == 32
+}
+
+test "a fast link isn't slowed by a stall, or by a longer route" {
+  var trial = Trial(Link { kbits: none, round_trip: 100ms }, View { ..full_screen, height: 4000 })
+  trial.wait(1s)
+  if each(false, true) { trial.stall(each(0.9s, 2.9s)) } else { trial.link.round_trip = 900ms }
+  for _ in 0..50 {
+    trial.wait(100ms)
+    expect trial.reading.flights.size >= 32
+  }
+
+  expect trial.reading.flights.size == 64
+}
+
+test "below the slowest link that's promised, the whole page still arrives" {
+  layout = Layout(500, 400)
+  var trial = Trial(Link { kbits: each(8, 16, 32), round_trip: 300ms }, corner, layout)
+  trial.wait(10m)
+  expect trial.arrivals.count(arrival => arrival.tile.level == 0 and not arrival.is_repeat)
+    == 16 * 13
+}
+
+test "a late first acknowledgment doesn't hide a slow link's queue" {
+  var trial = Trial(Link { kbits: 65, round_trip: 82ms }, one_line)
+  trial.stall(868ms)
+  trial.wait(2m)
+  expect trial.has_few_repeats(since: 45s)
 }
