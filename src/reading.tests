@@ -256,3 +256,19 @@ test "a late first acknowledgment doesn't hide a slow link's queue" {
   trial.wait(2m)
   expect trial.has_few_repeats(since: 45s)
 }
+
+test "a run of tiny tiles along the page's edge doesn't let whole ones flood a slow link" {
+  layout = each(Layout(9000, 6500), Layout(32_768, 4097))
+  edge = View { level: 0, x: 0, y: layout.height - 1, width: 8192, height: 1 }
+  var trial = Trial(Link { kbits: each(64, 128, 200), round_trip: 300ms }, edge, layout)
+  for x in 4096..layout.width by 4096 {
+    _ = trial.sharpen()
+    trial.look_at(View { ..edge, x })
+  }
+
+  trial.wait(1s)
+  trial.look_at(full_screen)
+  trial.wait(0.5s)
+  trial.look_at(View { ..one_line, x: 6500 })
+  expect trial.sharpen().first <= 2s
+}
