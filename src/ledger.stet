@@ -3,7 +3,13 @@ must not panic
 
 import ./layout { Layout, Tile }
 
-pub type Status = unsent | in_flight | lost | in_flight_again | acknowledged
+pub type Status =
+  | unsent
+  | in_flight
+  | lost
+  | in_flight_again
+  | acknowledged_once  // It had been taken for lost, so another copy may still arrive.
+  | acknowledged
 
 // The statuses are by level, row and column. The lists grow as tiles are sent, so that a new ledger
 // is cheap however large its page is.
@@ -65,6 +71,11 @@ pub fn Ledger.is_in_flight_again(self, tile: Tile) -> Bool {
   @layout.has(tile) and @status(tile) is :in_flight_again
 }
 
+// Whether an acknowledgment of the tile could be of a copy that has just arrived.
+pub fn Ledger.may_be_on_its_way(self, tile: Tile) -> Bool {
+  @was_sent(tile) and @status(tile) is not :acknowledged
+}
+
 pub spec fn Ledger.is_acknowledged(self, tile: Tile) -> Bool {
-  @layout.has(tile) and @status(tile) is :acknowledged
+  @layout.has(tile) and @status(tile) is :acknowledged_once | :acknowledged
 }

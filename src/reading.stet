@@ -101,7 +101,7 @@ pub fn Reading.acknowledge(edit self, tile: Tile, now: MonotonicTime) {
   claim @has_settled(old self, [tile]) and @heard_at == now
 
   @heard_at = now
-  if not @schedule.ledger.was_sent(tile) { return }
+  if not @schedule.ledger.may_be_on_its_way(tile) { return }
 
   @pace.learn(@wait_for(tile, now), bytes_of(@layout(), tile), @bytes_in_flight, now)
   if @flights.find_where(flight => flight.tile == tile) is some(at) {

@@ -57,6 +57,15 @@ test "acknowledgments that were only late don't set off more retries" {
   expect reading.tiles_due(after(2ms)).all(tile => not first.has(tile))
 }
 
+test "repeating an acknowledgment doesn't slow the pace" {
+  var reading = start(whole)
+  first = reading.tiles_due(after(0s))
+  for tick in 1..=40 {
+    reading.acknowledge(first[0], after(250ms * tick))
+    expect reading.tiles_due(after(250ms * tick)).has(first[1]) == (tick % 4 == 0)
+  }
+}
+
 test "a silent reader is sent nothing until it speaks again" {
   var reading = start(whole)
   first = reading.tiles_due(after(0s))

@@ -148,7 +148,9 @@ pub fn Schedule.acknowledge(edit self, tile: Tile) {
       == ((old @ledger).is_owed(other) and not (other == tile and @sent.has(tile)))
   }
 
-  if @ledger.was_sent(tile) { @ledger.set(tile, :acknowledged) }
+  if not @ledger.was_sent(tile) { return }
+  was_lost = @ledger.status(tile) is :lost | :in_flight_again
+  @ledger.set(tile, if was_lost { :acknowledged_once } else { :acknowledged })
 }
 
 pub fn Schedule.mark_lost(edit self, tile: Tile) {
