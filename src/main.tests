@@ -361,3 +361,67 @@ test "every tile of every level arrives with its own size and pixels" {
     for piece in pieces { expect piece == expected_piece(scan, piece.tile) }
   })
 }
+
+// A caller who keeps to a timetable, in which times are from its first ticket's issue.
+type Tenant { socket: net.Socket, ticket: List<u8>, started: MonotonicTime }
+
+// What arrived: when each tile did, and the datagrams that weren't tiles.
+type Post { tiles: List<(Duration, Tile)> = [], others: List<List<u8>> = [] }
+
+fn move_in() -> Tenant {
+  :ok(socket) = Udp.connect("127.0.0.1", 8090) else panic("couldn't connect")
+  _ = Udp.write(socket, caller.open(1))
+  ticket = next_datagram(socket)[1..19]
+  Tenant { socket, ticket, started: Clock.monotonic() }
+}
+
+fn Tenant.time(self) -> Duration { Clock.monotonic() - @started }
+fn Tenant.send(self, datagram: [u8]) { _ = Udp.write(@socket, datagram) }
+
+fn Tenant.listen(self, until: Duration) -> Post {
+  var post = Post {}
+  while @time() < until {
+    var datagram = List<u8>()
+    :ok(_, _) = tasks.limit_waits(until - @time(), () => Udp.receive(@socket, edit datagram, 1200))
+      else continue
+    if datagram[0] == 0x82 {
+      post.tiles.push((@time(), caller.piece(@ticket, datagram).tile))
+    } else {
+      post.others.push(datagram)
+    }
+  }
+
+  post
+}
+
+fn Tenant.look(self, until: Duration, view: View = top_left) -> Post {
+  @send(caller.view(@ticket, 1, view))
+  @listen(until)
+}
+
+test "views alone bring tiles for 60 seconds, then refusals, and then the reading is forgotten" {
+  with_server(() => {
+    ann = move_in()
+    for second in 0..=120 by 5 {
+      post = ann.look(until: 1s * second + 5s)
+      expect post.tiles.is_empty() == (second >= 60)
+      if second < 60 { expect post.others.is_empty() }
+      if 60 <= second <= 110 { expect post.others == [caller.refused(5, ann.ticket)] }
+      if second == 120 { expect post.others == [caller.refused(2, ann.ticket)] }
+    }
+
+    expect caller.refused(5, ann.ticket).size == 24
+  })
+}
+
+test "acknowledgments keep a lapsed reading's place, but bring it no tiles" {
+  with_server(() => {
+    ann = move_in()
+    for second in 0..=130 by 5 {
+      ann.send(caller.acknowledge(ann.ticket, [at(3, 0, 0)]))
+      post = ann.look(until: 1s * second + 5s)
+      expect post.tiles.is_empty() == (second >= 60)
+      expect post.others == if second < 60 { [] } else { [caller.refused(5, ann.ticket)] }
+    }
+  })
+}
