@@ -218,6 +218,9 @@ pub fn Server.tiles_due(edit self, now: MonotonicTime) -> List<(Reader, Batch)> 
 
   claim has_no_reader_twice(result)
 
+  // Tiles only go to an address from which a ticket under 60 seconds old has been shown.
+  claim every (reader, _) in result { @has_shown_its_address(reader, now) }
+
   // A reader who gets no batch had nothing due, or else its source is over its share.
   claim every reader, before in old @sessions {
     has_batch_for(result, reader)

@@ -25,6 +25,14 @@ spec fn Server.honors(self, reader: Reader, now: MonotonicTime) -> Bool {
     and @issuer.age_in_micros(reader.ticket, now) < 30_000_000
 }
 
+// Whether the reading has shown a ticket that was sealed for its address and port, less than 60
+// seconds ago.
+spec fn Server.has_shown_its_address(self, reader: Reader, now: MonotonicTime) -> Bool {
+  reader.peer.endpoint() is some(caller)
+    and @issuer.has_sealed(reader.ticket, caller)
+    and @issuer.age_in_micros(reader.ticket, now) < 60_000_000
+}
+
 // Why the view has to be refused, if it does.
 spec fn Server.objection(self, reader: Reader, given: View?, now: MonotonicTime) -> Refusal? {
   view = given else return :bad_view
