@@ -5,7 +5,6 @@
 - **Does "sent" mean "received"?** Here it doesn't. Detail follows the coarser tile without waiting for its acknowledgment, so after a loss it can arrive first.
 - **Are tiles only "checked" against accidents?** Here they are. Nothing is encrypted or signed, so someone who can see a reader's traffic could forge it.
 - **Should readers at one address be protected from each other?** Here they only take turns. They share one allowance of time and pages, so a reader who gets over 150,000 tiles a second alone gets about 550 beside a neighbor who keeps panning the largest screen, and about 35 beside 31 of them. An allowance for each reader would mend that, but would leave less for one who is busy.
-- **Should a reader have to keep showing that it's at its address?** Here it only shows that once. Someone who has had an address, and can forge it, can keep tiles going to its next owner for good, at about 330 KB for each view of 36 bytes. That's an exception to rule 7. Closing it takes a change to the protocol, such as a ticket that has to be renewed.
 - **Should a few callers be able to take the whole server?** Here they can. Eight sources can hold all 256 pages by speaking once a minute, and ten can use all of its time. If 255 sources move the largest view at once, one turn takes over a second, and newer views wait for it. The alternatives are to evict idle readers, and to limit the length of a turn.
 - **May a long, fast link have over 64 tiles in flight?** Here it may not. That's at most 1.85 Mbit/s over a round trip of 300 ms, so on such a link of over 2.3 Mbit/s, a large view takes longer than the 1.25 times that's promised below. The limit and the promise can't both hold there.
 
@@ -13,10 +12,11 @@
 1. I'm never sent detail before the coarser tile beneath it has been sent.
 2. Once I move my view, the tiles that I can see go ahead of all others, including old retries.
 3. My view fills in with a rough picture first, and then with detail from its center outward. Rules 1 to 3 hold whatever the pace.
-4. A lost tile is sent again while it still matters, so if I stay, I get the whole page.
+4. A lost tile is sent again while it still matters, so if I stay and renew, I get the whole page, on a slow link too.
 5. The finest tiles fit together into the original scan exactly, ragged edges included.
 6. A datagram whose checksum is wrong is never acted on.
 7. A stranger can't steer my reading, bring the server down with a datagram, or have it flood me.
+8. No tile goes to an address more than 60 seconds after the issue of the newest ticket shown from it.
 
 ## Other rules
 - A coarser pixel is the rounded mean of the four that it covers. On an odd edge, the last column or row counts twice.
@@ -26,7 +26,8 @@
 - A tile is taken for lost after a second, or up to 10 if recent ones have waited long. It's also taken for lost once three later tiles have been acknowledged, not counting retries.
 - An acknowledgment of a tile that was never sent is ignored. So is an acknowledgment or a close with an unknown ticket.
 - A refused view leaves the previous one in force.
-- A reader who has been silent for 5 seconds is sent nothing until it speaks again. After a minute it's forgotten, and has to open the page again from the start, as it does if the server restarts. A refused view, or an acknowledgment that lists no tiles, doesn't count as speaking.
+- A reader who has been silent for 5 seconds is sent nothing until it speaks again. After a minute it's forgotten, and has to open the page again from the start, as it does if the server restarts. A refused view, a renewal, or an acknowledgment that lists no tiles, doesn't count as speaking.
+- A lapsed reading keeps its place among the open pages until it's closed or forgotten. Its acknowledgments still count, and so can keep it from being forgotten.
 - A view that arrives after a close, within the ticket's 30 seconds, starts the page afresh.
 - At most 256 pages are open at once, and 32 from one source, which is an IPv4 address or an IPv6 /48.
 - A source gets a tenth of the server's time for choosing its tiles. While it's over that, its tiles wait, and then its reader who has waited longest for a turn goes first.

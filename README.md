@@ -25,6 +25,7 @@ A datagram is one byte for its kind, then its fields, then a CRC-32 (zlib's) of 
 | 0x02 | view | ticket (18), sequence (4), level (1), x (2), y (2), width (2), height (2) |
 | 0x03 | acknowledge | ticket (18), and then for each tile: level (1), column (2), row (2) |
 | 0x04 | close | ticket (18) |
+| 0x05 | renew | the reading's ticket (18), a fresh ticket (18) |
 
 | Kind | From the server | Fields |
 |-|-|-|
@@ -35,9 +36,12 @@ A datagram is one byte for its kind, then its fields, then a CRC-32 (zlib's) of 
 1. Send **open** until it's answered. The ticket begins with the page's number, and works only from the same address and port.
 2. Within 30 seconds, send a **view**. That's a screen of `width` by `height` pixels (1 to 8,192), showing `level`, and centered on the scan's pixel (`x`, `y`). Give each new view a higher `sequence`, and repeat the latest every second, in case it was lost. A tile is *visible* if it's on that screen, at that level or a coarser one.
 3. **Acknowledge** each tile promptly and in the order of arrival, even one that you already have.
-4. Once you have every tile of level 0, put them together, check the scan's CRC-32, and **close**.
+4. Every 10 or 20 seconds, **open** the same page again from the same address and port, and send **renew** with the fresh ticket. Keep using the first ticket for everything else, as the server does.
+5. Once you have every tile of level 0, put them together, check the scan's CRC-32, and **close**.
 
-The reasons for a refusal are 1, no such page; 2, a bad or expired ticket, so open the page again; 3, a view whose center, level or size is out of range; and 4, too many readers.
+The reasons for a refusal are 1, no such page; 2, a bad or expired ticket, so open the page again; 3, a view whose center, level or size is out of range; 4, too many readers; and 5, the reading has lapsed, so renew it.
+
+A reading *lapses* once the newest ticket shown for it is 60 seconds old, counted from its issue. It's then sent no tiles, and its views are refused with reason 5, unless another applies. Until it's forgotten, a renewal revives it with nothing lost. A renewal gets no reply and never brings the lapse nearer. It's ignored unless the sender has that reading, and the fresh ticket was issued to it for that page under 30 seconds ago.
 
 ## What's proved
 
@@ -52,7 +56,7 @@ The numbers are those of the rules in NOTES.md. A *turn* is one round of choosin
 - Only the reader's acknowledgment of a tile settles it.
 - In the turn of a reader who was heard from in the last 5 seconds, any tile that has been in flight for the retry time is taken for lost, and that time is from 1 to 10 seconds. Choosing then goes on until there's no room in flight, or no visible tile and none of the finest is waiting.
 - No more than 64 tiles are in flight. Whatever the pace, there's room for one when none is, even in spare time.
-- A reader only misses its turn if the check on its source's share of the time says no.
+- A reader only misses its turn if it has lapsed, or if the check on its source's share of the time says no.
 - A view that's taken, or an acknowledgment that lists a tile, counts as hearing from the reader. It's sent no tiles after 5 seconds of silence, and is only forgotten after a minute of it, or a close.
 
 **The pixels (5):**
@@ -67,10 +71,15 @@ The numbers are those of the rules in NOTES.md. A *turn* is one round of choosin
 - A request changes no reading but its own sender's, with that ticket. An open, or a refused view, changes nothing at all.
 - A reading only starts with a ticket that was sealed for that address, port and page in the last 30 seconds, and tiles only go to such readers. The seal's secret is 16 bytes from the system's random numbers.
 - Besides tiles, a datagram gets one reply at most, which goes to its sender and is shorter than it was.
-- A reply depends on the secret only through a new ticket's seal, and whether the request's ticket is good. It depends on other readers only through how many there are, in all and from each source.
+- A reply depends on the secret only through a new ticket's seal, whether the request's ticket is good, and whether its reading has lapsed. It depends on other readers only through how many there are, in all and from each source.
 - A view is only refused for the reasons above. Otherwise it takes effect, unless it's out of date.
 - No more than 256 pages are open, or 32 from one source.
 - Nothing that arrives can make the server panic.
+
+**Lapses (8):**
+- Tiles are only chosen for a reading whose newest ticket was sealed for its address and port under 60 seconds before the turn.
+- That ticket is the one it started with, until a renewal replaces it. A renewal does so exactly when its fresh ticket is newer, and was sealed for that sender and page under 30 seconds ago. It changes nothing else, and gets no reply.
+- A turn leaves a lapsed reading just as it was.
 
 The proofs stop at the socket, so they don't say that a datagram arrives, or in what order. They don't show that SipHash can't be forged, and they say nothing of memory or of how long anything takes, including what that could give away.
 

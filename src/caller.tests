@@ -28,6 +28,10 @@ pub fn acknowledge(ticket: [u8], tiles: [Tile]) -> List<u8> {
 
 pub fn close(ticket: [u8]) -> List<u8> { with_checksum(concat([[0x04], ticket])) }
 
+pub fn renew(ticket: [u8], fresh: [u8]) -> List<u8> {
+  with_checksum(concat([[0x05], ticket, fresh]))
+}
+
 pub fn refused(code: u8, ticket: [u8] = []) -> List<u8> {
   with_checksum(concat([[0x83, code], ticket]))
 }

@@ -262,6 +262,7 @@ test "a reader who only acknowledges tiles isn't taken to be silent" {
       // It answers the fourth retry at once, since a late answer would slow the pace.
       for _ in 0..4 { expect ann.retries() == tiles[i..] }
       _ = ann.exchange(caller.acknowledge(ann.ticket, [tile]))
+      _ = ann.exchange(caller.renew(ann.ticket, open("ann", 1).ticket))
     }
 
     expect ann.retries() == tiles[18..]
@@ -321,7 +322,7 @@ test "no well-sealed nonsense stops the server" (requests: List<(RequestKind, Li
     ann = open("ann", 1)
     _ = ann.look_at(1, top_left)
     for (kind, fields) in requests {
-      size = if kind == 2 { 13 } else { fields.size / 5 * 5 }
+      size = if kind == 2 { 13 } else if kind == 5 { 18 } else { fields.size / 5 * 5 }
       _ = send("ann", caller.with_checksum(concat([[kind], ann.ticket, fields.first_items(size)])))
     }
 
@@ -365,8 +366,8 @@ test "every tile of every level arrives with its own size and pixels" {
 // A caller who keeps to a timetable, in which times are from its first ticket's issue.
 type Tenant { socket: net.Socket, ticket: List<u8>, started: MonotonicTime }
 
-// What arrived: when each tile did, and the datagrams that weren't tiles.
-type Post { tiles: List<(Duration, Tile)> = [], others: List<List<u8>> = [] }
+// What arrived: the tiles, and the datagrams that were something else.
+type Post { tiles: List<Tile> = [], others: List<List<u8>> = [] }
 
 fn move_in() -> Tenant {
   :ok(socket) = Udp.connect("127.0.0.1", 8090) else panic("couldn't connect")
@@ -385,7 +386,7 @@ fn Tenant.listen(self, until: Duration) -> Post {
     :ok(_, _) = tasks.limit_waits(until - @time(), () => Udp.receive(@socket, edit datagram, 1200))
       else continue
     if datagram[0] == 0x82 {
-      post.tiles.push((@time(), caller.piece(@ticket, datagram).tile))
+      post.tiles.push(caller.piece(@ticket, datagram).tile)
     } else {
       post.others.push(datagram)
     }
@@ -423,5 +424,94 @@ test "acknowledgments keep a lapsed reading's place, but bring it no tiles" {
       expect post.tiles.is_empty() == (second >= 60)
       expect post.others == if second < 60 { [] } else { [caller.refused(5, ann.ticket)] }
     }
+  })
+}
+
+// Repeats its view every second.
+fn Tenant.stay(self, until: Duration) -> Post {
+  var post = Post {}
+  while @time() < until {
+    more = @look(until: min(@time() + 1s, until))
+    post.tiles.append(more.tiles)
+    post.others.append(more.others)
+  }
+
+  post
+}
+
+// Opens a page, and returns the ticket.
+fn Tenant.open(self, page: u16 = 1) -> List<u8> {
+  @send(caller.open(page))
+  loop {
+    datagram = next_datagram(@socket)
+    if datagram[0] == 0x81 { return datagram[1..19] }
+  }
+}
+
+test "a renewal puts off the lapse, and one with an older ticket doesn't bring it back" {
+  with_server(() => {
+    ann = move_in()
+    _ = ann.stay(until: 30s)
+    older = ann.open()
+    _ = ann.stay(until: 40s)
+    newer = ann.open()
+    _ = ann.stay(until: 45s)
+    ann.send(caller.renew(ann.ticket, newer))
+    expect ann.stay(until: 50s).others.is_empty()
+    ann.send(caller.renew(ann.ticket, older))
+    expect ann.stay(until: 99s).others.is_empty()
+    expect not ann.stay(until: 100s).tiles.is_empty()
+    expect ann.stay(until: 110s).tiles.is_empty()
+  })
+}
+
+test "a renewal revives a lapsed reading with nothing lost" {
+  with_server(() => {
+    ann = move_in()
+    _ = ann.stay(until: 59s)
+    held = [at(3, 0, 0), at(1, 3, 2), at(0, 0, 0)]
+    ann.send(caller.acknowledge(ann.ticket, held))
+    _ = ann.listen(until: 70s)
+
+    ann.send(caller.view(ann.ticket, 2, bottom_right))
+    ann.send(caller.view(ann.ticket, 3, View { ..bottom_right, x: 200 }))
+    refusals = [caller.refused(5, ann.ticket), caller.refused(3, ann.ticket)]
+    expect ann.listen(until: 70.1s) == Post { others: refusals }
+
+    // It hasn't spoken since 59 seconds, and a renewal doesn't count.
+    ann.send(caller.renew(ann.ticket, ann.open()))
+    expect ann.listen(until: 70.2s) == Post {}
+    ann.send(caller.view(ann.ticket, 2, bottom_right))
+    tiles = ann.listen(until: 70.21s).tiles
+    expect tiles[..3] == [at(2, 1, 1), at(0, 6, 4), at(0, 1, 0)]
+    expect tiles.all(tile => not held.has(tile))
+  })
+}
+
+type Flaw = other_page | other_port | too_old | bad_seal | other_sender | bad_checksum | too_long
+
+test "a renewal with any flaw is ignored" {
+  with_server(() => {
+    (ann, bo) = (move_in(), move_in())
+    _ = ann.stay(until: 20s)
+    too_old = ann.open()
+    _ = ann.stay(until: 50s)
+    var fresh = ann.open()
+    good = caller.renew(ann.ticket, fresh)
+    fresh[17] ^= 1
+    match each(Flaw.all) {
+      :other_page => ann.send(caller.renew(ann.ticket, ann.open(page: 2)))
+      :other_port => ann.send(caller.renew(ann.ticket, bo.open()))
+      :too_old => ann.send(caller.renew(ann.ticket, too_old))
+      :bad_seal => ann.send(caller.renew(ann.ticket, fresh))
+      :other_sender => bo.send(good)
+      :bad_checksum => ann.send(concat([good[..40], [good[40] ^ 1]]))
+      :too_long => ann.send(caller.with_checksum(concat([good[..37], [0]])))
+    }
+
+    expect ann.stay(until: 59.9s).others.is_empty()
+    expect bo.listen(until: 60s) == Post {}
+    _ = ann.listen(until: 60.1s)
+    expect ann.look(until: 65s) == Post { others: [caller.refused(5, ann.ticket)] }
   })
 }

@@ -42,12 +42,13 @@ type Session {
   source: Source,
   pyramid: Frozen<Pyramid>,
   reading: Reading,
+  newest_ticket: Ticket,         // Its first, or one that it was renewed with.
   waiting_since: MonotonicTime,  // Its last turn, or else its start.
 }
   claim @reading.layout() == @pyramid.layout and @reading.view.is_on(@pyramid.layout)
 
 fn Session.acknowledge(edit self, tiles: [Tile], now: MonotonicTime) {
-  claim @source == old @source and @pyramid == old @pyramid
+  claim @source == old @source and @pyramid == old @pyramid and @newest_ticket == old @newest_ticket
   claim @reading.has_settled(old @reading, tiles) and (tiles.is_empty() or @reading.heard_at == now)
 
   for at, tile in tiles {
@@ -67,10 +68,11 @@ pub type Server {
   claim @sessions.size <= 256
   claim every source: Source { @sessions_from(source) <= 32 }
 
-  // Every reader has shown a ticket that was sealed for its own address and port.
+  // Every reader has shown tickets that were sealed for its own address and port.
   claim every reader, session in @sessions {
     reader.peer.endpoint() is some(caller)
       and @issuer.has_sealed(reader.ticket, caller)
+      and @issuer.has_sealed(session.newest_ticket, caller)
       and session.source == source_of(caller.address)
   }
 
@@ -116,6 +118,9 @@ pub fn Server.handle(edit self, peer: Peer, request: Request, now: MonotonicTime
       result is none and @has_taken_acknowledgment(old self, Reader { peer, ticket }, tiles, now)
     }
     :close(ticket) => result is none and not @sessions.has(Reader { peer, ticket })
+    :renew(ticket, fresh) => {
+      result is none and @has_taken_renewal(old self, Reader { peer, ticket }, fresh, now)
+    }
   }
 
   // A sender that's forged as [::]:0 has no address.
@@ -132,6 +137,11 @@ pub fn Server.handle(edit self, peer: Peer, request: Request, now: MonotonicTime
       session.acknowledge(tiles, now)
     }
     :close(ticket) => @sessions.swap_remove(Reader { peer, ticket })
+    :renew(ticket, fresh) => {
+      if fresh.page != ticket.page or not @issuer.accepts(fresh, caller, now) { return none }
+      edit session = @sessions.get(Reader { peer, ticket }) else return none
+      if fresh.issued > session.newest_ticket.issued { session.newest_ticket = fresh }
+    }
   }
 
   none
@@ -169,6 +179,7 @@ fn Server.look_at(
   view = given else fail :bad_view
   if edit @sessions.get(reader) is some(session) {
     if not view.is_on(session.pyramid.layout) { fail :bad_view }
+    if @issuer.has_lapsed(session.newest_ticket, now) { fail :renew }
     return session.reading.look_at(sequence, view, now)
   }
 
@@ -182,6 +193,7 @@ fn Server.look_at(
     source,
     reading: Reading(pyramid.layout, sequence, view, now),
     pyramid,
+    newest_ticket: reader.ticket,
     waiting_since: now,
   }
 }
@@ -221,10 +233,10 @@ pub fn Server.tiles_due(edit self, now: MonotonicTime) -> List<(Reader, Batch)> 
   // Tiles only go to an address from which a ticket under 60 seconds old has been shown.
   claim every (reader, _) in result { @has_shown_its_address(reader, now) }
 
-  // A reader who gets no batch had nothing due, or else its source is over its share.
+  // A reader who gets no batch had nothing due, or has lapsed, or its source is over its share.
   claim every reader, before in old @sessions {
     has_batch_for(result, reader)
-      or (@sessions.get(reader) is some(session) and session.was_passed_over(before, now))
+      or (@sessions.get(reader) is some(session) and session.was_passed_over(before, @issuer, now))
   }
 
   var batches = List<(Reader, Batch)>()
@@ -241,15 +253,17 @@ pub fn Server.tiles_due(edit self, now: MonotonicTime) -> List<(Reader, Batch)> 
         and (old @sessions).get(served) is some(before)
         and @sessions.get(served) is some(after)
         and after.was_served(before, served.ticket, batch, now)
+        and @issuer.age_in_micros(after.newest_ticket, now) < 60_000_000
     }
 
     invariant every other, before in old @sessions {
       queue[at..].has(other)
         or has_batch_for(batches, other)
-        or (@sessions.get(other) is some(after) and after.was_passed_over(before, now))
+        or (@sessions.get(other) is some(after) and after.was_passed_over(before, @issuer, now))
     }
 
     edit session = @sessions[reader]
+    if @issuer.has_lapsed(session.newest_ticket, now) { continue }
 
     // A source that's over its share gets nothing for now, and so no tiles for a view it has left.
     if not @throttle.allows(session.source, now) { continue }
@@ -278,7 +292,7 @@ fn Session.take_turn(
   edit throttle: Throttle,
   now: MonotonicTime,
 ) -> Batch? {
-  claim @source == old @source and @pyramid == old @pyramid
+  claim @source == old @source and @pyramid == old @pyramid and @newest_ticket == old @newest_ticket
   claim if result is some(batch) {
     @was_served(old self, ticket, batch, now)
   } else {

@@ -145,11 +145,13 @@ test "every reader who stays gets the whole page, whatever others at its address
   var now = Clock.monotonic()
   while now < deadline {
     for i, edit reader in readers {
+      some(:opened(ticket, _, _, _)) =
+        server.handle(reader.peer, :open(1), now) else panic("page 1 didn't open")
       if crowd[i] is :restarts {
         _ = server.handle(reader.peer, :close(reader.ticket), now)
-        some(:opened(ticket, _, _, _)) =
-          server.handle(reader.peer, :open(1), now) else panic("page 1 didn't open")
         reader.ticket = ticket
+      } else {
+        _ = server.handle(reader.peer, :renew(reader.ticket, ticket), now)
       }
 
       expect server.handle(reader.peer, :view(reader.ticket, 1, corner), now) is none

@@ -29,8 +29,9 @@ spec fn Server.honors(self, reader: Reader, now: MonotonicTime) -> Bool {
 // seconds ago.
 spec fn Server.has_shown_its_address(self, reader: Reader, now: MonotonicTime) -> Bool {
   reader.peer.endpoint() is some(caller)
-    and @issuer.has_sealed(reader.ticket, caller)
-    and @issuer.age_in_micros(reader.ticket, now) < 60_000_000
+    and @sessions.get(reader) is some(session)
+    and @issuer.has_sealed(session.newest_ticket, caller)
+    and @issuer.age_in_micros(session.newest_ticket, now) < 60_000_000
 }
 
 // Why the view has to be refused, if it does.
@@ -43,7 +44,10 @@ spec fn Server.objection(self, reader: Reader, given: View?, now: MonotonicTime)
     return :bad_view
   }
 
-  if @sessions.has(reader) { return none }
+  if @sessions.has(reader) {
+    return if @has_shown_its_address(reader, now) { none } else { :renew }
+  }
+
   caller = reader.peer.endpoint() else return :bad_ticket
   if @sessions.size == 256 or @sessions_from(source_of(caller.address)) == 32 {
     :busy
@@ -68,10 +72,12 @@ spec fn Server.has_taken_view(
   view = given else return false
   session = @sessions.get(reader) else return false
   if before.sessions.get(reader) is some(earlier) {
-    return session.reading.has_heard_view(earlier.reading, sequence, view, now)
+    return session.newest_ticket == earlier.newest_ticket
+      and session.reading.has_heard_view(earlier.reading, sequence, view, now)
   }
 
-  session.reading.view == view
+  session.newest_ticket == reader.ticket
+    and session.reading.view == view
     and session.reading.sequence == sequence
     and session.reading.heard_at == now
     and session.reading.schedule.sent.is_empty()
@@ -86,8 +92,26 @@ spec fn Server.has_taken_acknowledgment(
 ) -> Bool {
   earlier = before.sessions.get(reader) else return not @sessions.has(reader)
   @sessions.get(reader) is some(session)
+    and session.newest_ticket == earlier.newest_ticket
     and session.reading.has_settled(earlier.reading, tiles)
     and (tiles.is_empty() or session.reading.heard_at == now)
+}
+
+// A renewal changes nothing but the newest ticket, and that only for a good one that's newer.
+spec fn Server.has_taken_renewal(
+  self,
+  before: Server,
+  reader: Reader,
+  fresh: Ticket,
+  now: MonotonicTime,
+) -> Bool {
+  earlier = before.sessions.get(reader) else return not @sessions.has(reader)
+  counts = fresh.page == reader.ticket.page
+    and @honors(Reader { peer: reader.peer, ticket: fresh }, now)
+    and fresh.issued > earlier.newest_ticket.issued
+  newest_ticket = if counts { fresh } else { earlier.newest_ticket }
+  @sessions.get(reader) is some(session)
+    and identical(session, Session { ..earlier, newest_ticket })
 }
 
 // Whether the session has had a turn, and the batch has just that turn's tiles.
@@ -103,14 +127,20 @@ spec fn Session.was_served(
   (earlier, sent) = (before.reading.schedule.sent, @reading.schedule.sent)
   if earlier.size > sent.size { return false }
   tiles = sent[earlier.size..]
-  @reading.is_turn_after(before.reading, tiles, now) and carries(batch, ticket, @pyramid, tiles)
+  @newest_ticket == before.newest_ticket
+    and @reading.is_turn_after(before.reading, tiles, now)
+    and carries(batch, ticket, @pyramid, tiles)
 }
 
-// Whether the session has had a turn with no tiles, or was left alone as its source was held back.
-spec fn Session.was_passed_over(self, before: Session, now: MonotonicTime) -> Bool {
-  @reading.is_turn_after(before.reading, [], now)
+// Whether the session has had a turn with no tiles, or was left alone as it had lapsed or its
+// source was held back.
+spec fn Session.was_passed_over(self, before: Session, issuer: Issuer, now: MonotonicTime) -> Bool {
+  has_lapsed = issuer.age_in_micros(before.newest_ticket, now) >= 60_000_000
+  (not has_lapsed
+      and @newest_ticket == before.newest_ticket
+      and @reading.is_turn_after(before.reading, [], now))
     or (identical(self, before)
-      and any Throttle.allows(_, source, _) returned false { source == @source })
+      and (has_lapsed or any Throttle.allows(_, source, _) returned false { source == @source }))
 }
 
 spec fn has_batch_for(batches: [(Reader, Batch)], reader: Reader) -> Bool {
@@ -134,7 +164,8 @@ spec fn carries(batch: Batch, ticket: Ticket, pyramid: Pyramid, tiles: [Tile]) -
 }
 
 // A reply only depends on the secret through a new ticket's seal, and through whether the ticket in
-// the request is good. Nor does it depend on other readers, except for how many there are.
+// the request is good and its reading has lapsed. Nor does it depend on other readers, except for
+// how many there are.
 pub fn keeps_secrets(
   edit one: Server,
   edit other: Server,
@@ -149,6 +180,8 @@ pub fn keeps_secrets(
   proved require if request.ticket() is some(ticket) {
     one.sessions.has(Reader { peer, ticket }) == other.sessions.has(Reader { peer, ticket })
       and one.honors(Reader { peer, ticket }, now) == other.honors(Reader { peer, ticket }, now)
+      and one.has_shown_its_address(Reader { peer, ticket }, now)
+        == other.has_shown_its_address(Reader { peer, ticket }, now)
   }
 
   without_new_seal(one.handle(peer, request, now))

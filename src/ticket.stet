@@ -6,8 +6,12 @@ must not panic
 import addr { Endpoint }
 import siphash
 
-// How long a caller has to start reading. After that, its address may have gone to somebody else.
+// How long a caller has to start or renew a reading. After that, its address may have gone to
+// somebody else.
 const lifetime = 30s
+
+// A reading lapses once the newest ticket that was shown for it is this old.
+const lapse_after = 1m
 
 // `issued` is in microseconds since the server started, and tells a caller's tickets apart.
 pub data Ticket { page: u16, issued: u64, seal: u64 }
@@ -31,8 +35,17 @@ pub fn Issuer.issue(self, page: u16, caller: Endpoint, now: MonotonicTime) -> Ti
 pub fn Issuer.accepts(self, ticket: Ticket, caller: Endpoint, now: MonotonicTime) -> Bool {
   claim result == (@has_sealed(ticket, caller) and @age_in_micros(ticket, now) < 30_000_000)
 
-  age = i128((now - @started).micros()) - i128(ticket.issued)
-  ticket.seal == @seal(ticket.page, ticket.issued, caller) and age < lifetime.micros()
+  ticket.seal == @seal(ticket.page, ticket.issued, caller) and @is_younger(ticket, lifetime, now)
+}
+
+pub fn Issuer.has_lapsed(self, ticket: Ticket, now: MonotonicTime) -> Bool {
+  claim result == (@age_in_micros(ticket, now) >= 60_000_000)
+
+  not @is_younger(ticket, lapse_after, now)
+}
+
+fn Issuer.is_younger(self, ticket: Ticket, age: Duration, now: MonotonicTime) -> Bool {
+  i128((now - @started).micros()) - i128(ticket.issued) < age.micros()
 }
 
 fn Issuer.seal(self, page: u16, issued: u64, caller: Endpoint) -> u64 {

@@ -22,11 +22,12 @@ pub type Request =
   | view(Ticket, sequence: u32, View?)  // It's none if one of its numbers is out of range.
   | acknowledge(Ticket, List<Tile>)
   | close(Ticket)
+  | renew(Ticket, fresh: Ticket)
 
 pub spec fn Request.ticket(self) -> Ticket? {
   match self {
     :open(_) => none
-    :view(ticket, _, _) | :acknowledge(ticket, _) | :close(ticket) => ticket
+    :view(ticket, _, _) | :acknowledge(ticket, _) | :close(ticket) | :renew(ticket, _) => ticket
   }
 }
 
@@ -35,6 +36,7 @@ pub table Refusal | code: u8 {
   bad_ticket      | 2
   bad_view        | 3
   busy            | 4
+  renew           | 5
 }
 
 pub type Reply =
@@ -48,6 +50,7 @@ table Kind    | code: u8 {
   view        | 0x02
   acknowledge | 0x03
   close       | 0x04
+  renew       | 0x05
   opened      | 0x81
   tile        | 0x82
   refused     | 0x83
@@ -98,6 +101,7 @@ fn parse(body: [u8]) -> Request {
       :acknowledge(ticket, tiles)
     }
     :close => :close(read_ticket(edit fields))
+    :renew => :renew(read_ticket(edit fields), read_ticket(edit fields))
     :opened | :tile | :refused => fail Malformed {}
   }
 

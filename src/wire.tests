@@ -14,18 +14,19 @@ fn one_of_each_kind() -> List<List<u8>> {
     caller.view(sample_bytes, 1, View { level: 0, x: 1, y: 2, width: 3, height: 4 }),
     caller.acknowledge(sample_bytes, [Tile { level: 1, column: 2, row: 3 }]),
     caller.close(sample_bytes),
+    caller.renew(sample_bytes, [2; 18]),
   ]
 }
 
 test "a request of any kind with a damaged byte is dropped" {
-  var datagram = copy one_of_each_kind()[each(0..4)]
+  var datagram = copy one_of_each_kind()[each(0..5)]
   expect decode(datagram) is not none
   datagram[each(0..datagram.size)] ^= each(0x01, 0x80, 0xff)
   expect decode(datagram) is none
 }
 
 test "a request of any kind that's cut short is dropped" {
-  datagram = one_of_each_kind()[each(0..4)]
+  datagram = one_of_each_kind()[each(0..5)]
   expect decode(datagram[..each(0..datagram.size)]) is none
 }
 

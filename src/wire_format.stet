@@ -18,22 +18,31 @@ spec fn spells(body: [u8], request: Request) -> Bool {
     :view(ticket, sequence, view) => {
       body.size == 32
         and body[0] == 0x02
-        and has_ticket(body, ticket)
+        and has_ticket_at(body, 1, ticket)
         and body.be32(19) == sequence
         and has_view(body, view)
     }
     :acknowledge(ticket, tiles) => {
       body.size == 19 + 5 * tiles.size
         and body[0] == 0x03
-        and has_ticket(body, ticket)
+        and has_ticket_at(body, 1, ticket)
         and every i, tile in tiles { has_tile_at(body, 19 + 5 * i, tile) }
     }
-    :close(ticket) => body.size == 19 and body[0] == 0x04 and has_ticket(body, ticket)
+    :close(ticket) => body.size == 19 and body[0] == 0x04 and has_ticket_at(body, 1, ticket)
+    :renew(ticket, fresh) => {
+      body.size == 37
+        and body[0] == 0x05
+        and has_ticket_at(body, 1, ticket)
+        and has_ticket_at(body, 19, fresh)
+    }
   }
 }
 
-spec fn has_ticket(body: [u8], ticket: Ticket) -> Bool {
-  body.be16(1) == ticket.page and body.be64(3) == ticket.issued and body.be64(11) == ticket.seal
+spec fn has_ticket_at(body: [u8], at: Int, ticket: Ticket) -> Bool {
+  0 <= at <= body.size - 18
+    and body.be16(at) == ticket.page
+    and body.be64(at + 2) == ticket.issued
+    and body.be64(at + 10) == ticket.seal
 }
 
 spec fn has_view(body: [u8], given: View?) -> Bool {
@@ -100,6 +109,7 @@ spec fn reason_of(refusal: Refusal) -> u8 {
     :bad_ticket => 2
     :bad_view => 3
     :busy => 4
+    :renew => 5
   }
 }
 
