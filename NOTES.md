@@ -27,6 +27,7 @@
 - An acknowledgment of a tile that was never sent is ignored. So is an acknowledgment or a close with an unknown ticket.
 - A refused view leaves the previous one in force.
 - A reader who has been silent for 5 seconds is sent nothing until it speaks again. After a minute it's forgotten, and has to open the page again from the start, as it does if the server restarts. A refused view, a renewal, or an acknowledgment that lists no tiles, doesn't count as speaking.
+- If a reading lapses between the choosing of its tiles and their sending, they count as sent and lost on the way.
 - A lapsed reading keeps its place among the open pages until it's closed or forgotten. Its acknowledgments still count, and so can keep it from being forgotten.
 - A view that arrives after a close, within the ticket's 30 seconds, starts the page afresh.
 - At most 256 pages are open at once, and 32 from one source, which is an IPv4 address or an IPv6 /48.

@@ -63,7 +63,7 @@ The numbers are those of the rules in NOTES.md. A *turn* is one round of choosin
 - The finest tiles hold every pixel of the scan in its place, and nothing more, ragged edges included. The CRC-32 in the answer to an open is that scan's.
 - Each pixel of a coarser level is the rounded mean of the four that it covers, and a tile of any level is just its part of that level.
 
-**What's sent.** The datagrams that a turn hands to the socket for a reader are just its chosen tiles, once each and in that order, addressed to it. Each has its ticket, the pixels of the page that the ticket names, and the layout and checksum given above.
+**What's sent.** The datagrams that a turn hands to the socket for a reader are just its chosen tiles, once each and in that order, addressed to it. They're left out only if its reading has lapsed by then. Each has its ticket, the pixels of the page that the ticket names, and the layout and checksum given above.
 
 **Damage (6).** A datagram is acted on exactly when its checksum is right, it's laid out as a request, and its sender has an address. Its fields are then read as the table above has them.
 
@@ -77,7 +77,7 @@ The numbers are those of the rules in NOTES.md. A *turn* is one round of choosin
 - Nothing that arrives can make the server panic.
 
 **Lapses (8):**
-- Tiles are only chosen for a reading whose newest ticket was sealed for its address and port under 60 seconds before the turn.
+- Tiles are only chosen for a reading whose newest ticket was sealed for its address and port under 60 seconds ago. That also holds by the clock's last reading before they're handed to the socket.
 - That ticket is the one it started with, until a renewal replaces it. A renewal does so exactly when its fresh ticket is newer, and was sealed for that sender and page under 30 seconds ago. It changes nothing else, and gets no reply.
 - A turn leaves a lapsed reading just as it was.
 

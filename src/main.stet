@@ -14,7 +14,8 @@ import ./wire { Batch }
 claim never uses Server.handle except [handle]
 
 // Nothing is sent, and no tile is counted as sent, except as those functions' claims say.
-claim never uses Udp.reply except [handle, send_tiles]
+claim never uses Udp.reply except [handle, send_batch]
+claim never uses send_batch except [send_tiles]
 claim never uses Server.tiles_due except [send_tiles]
 
 // The secret that seals tickets is 16 bytes from the system's random numbers.
@@ -92,25 +93,34 @@ fn handle(socket: net.Socket, edit server: Server, sender: net.Peer, datagram: [
 }
 
 fn send_tiles(socket: net.Socket, edit server: Server, now: MonotonicTime) {
-  // Every batch that's due is sent once, as it is, to its own reader, and nothing else is sent.
-  claim Server.tiles_due.calls.size == 1 and Udp.reply never called
-  claim any Server.tiles_due(_, _) returned due { has_sent(due) }
-
-  due = server.tiles_due(now)
-  for at, (reader, batch) in due {
-    invariant has_sent(due[..at])
-
-    // A tile that can't be sent is never acknowledged, so it's retried like any that's lost.
-    _ = Udp.reply_all(socket, reader.peer, batch.bytes, batch.sizes)
+  // Every batch that's due is passed on once, as it is, with its own reader, and nothing else is.
+  claim Server.tiles_due.calls.size == 1
+  claim any Server.tiles_due(_, _) returned due { send_batch.calls.size == due.size }
+  claim before send_batch(_, _, reader, batch) {
+    last Server.tiles_due returned due and due.get(send_batch.calls.size) == (reader, batch)
   }
+
+  for (reader, batch) in server.tiles_due(now) { send_batch(socket, server, reader, batch) }
 }
 
-spec fn has_sent(batches: [(Reader, Batch)]) -> Bool {
-  Udp.reply_all.calls.size == batches.size and every i, call in Udp.reply_all.calls {
-    call.args.to == batches[i].0.peer
-      and call.args.bytes == batches[i].1.bytes
-      and call.args.sizes == batches[i].1.sizes
+fn send_batch(socket: net.Socket, server: Server, reader: Reader, batch: Batch) {
+  // It's sent once, as it is, exactly when the clock shows that its reading hasn't lapsed.
+  claim last Clock.monotonic returned now
+    and Udp.reply_all.calls.size == if server.may_send_to(reader, now) { 1 } else { 0 }
+  claim Udp.reply never called
+  claim before Udp.reply_all(_, to, bytes, sizes) {
+    last Clock.monotonic returned now
+      and server.may_send_to(reader, now)
+      and to == reader.peer
+      and bytes == batch.bytes
+      and sizes == batch.sizes
   }
+
+  // A crowded turn can take over a second, and a reading may lapse during it.
+  if not server.may_send_to(reader, Clock.monotonic()) { return }
+
+  // A tile that can't be sent is never acknowledged, so it's retried like any that's lost.
+  _ = Udp.reply_all(socket, reader.peer, batch.bytes, batch.sizes)
 }
 
 // Returns true if it was canceled, and false if the socket failed.

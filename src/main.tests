@@ -515,3 +515,19 @@ test "a renewal with any flaw is ignored" {
     expect ann.look(until: 65s) == Post { others: [caller.refused(5, ann.ticket)] }
   })
 }
+
+test "tiles aren't sent if their reading lapses during the turn that chose them" {
+  var server = Server([Page(register.scan(1, 200, 150))], Issuer([7; 16], Clock.monotonic()))
+  peer = net.fake_sender([10, 0, 0, 1], 1)
+  start = Clock.monotonic()
+  some(:opened(ticket, _, _, _)) = server.handle(peer, :open(1), start) else panic("it didn't open")
+  for time in [0s, 59s] {
+    _ = server.handle(peer, :view(ticket, 1, top_left), start + time)
+  }
+
+  socket = net.listen_udp("127.0.0.1", 8090)
+  turn = each(0.9s, 1s)
+  _ = tasks.sleep(59s + turn)
+  send_tiles(socket, edit server, start + 59s)
+  expect Udp.reply_all.calls.size == if turn < 1s { 1 } else { 0 }
+}

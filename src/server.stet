@@ -89,6 +89,12 @@ pub fn Server.new(take pages: Pages, issuer: Issuer) -> Server {
 
 pub fn Server.has_readers(self) -> Bool { not @sessions.is_empty() }
 
+pub fn Server.may_send_to(self, reader: Reader, now: MonotonicTime) -> Bool {
+  claim result == @has_shown_its_address(reader, now)
+
+  @sessions.get(reader) is some(session) and not @issuer.has_lapsed(session.newest_ticket, now)
+}
+
 // Returns the reply, if the request has one. Tiles come from `tiles_due`.
 pub fn Server.handle(edit self, peer: Peer, request: Request, now: MonotonicTime) -> Reply? {
   claim @pages == old @pages and @issuer == old @issuer
