@@ -531,3 +531,32 @@ test "tiles aren't sent if their reading lapses during the turn that chose them"
   send_tiles(socket, edit server, start + 59s)
   expect Udp.reply_all.calls.size == if turn < 1s { 1 } else { 0 }
 }
+
+// The socket's buffer is the link's queue, which the reader empties at 64 kbit/s.
+test "a reader who stays and renews gets the whole page over a slow link, coarse tiles first" {
+  settings = ["--listen", "127.0.0.1:8090", "--pages", "1", "--width", "900", "--height", "650"]
+  scenarios.run(main, settings: settings, () => {
+    ann = move_in()
+    var held = Set<Tile>(), next_open = 20s
+    ann.send(caller.view(ann.ticket, 1, top_left))
+    while held.count(tile => tile.level == 0) < 29 * 21 {
+      if ann.time() >= next_open {
+        ann.send(caller.open(1))
+        next_open += 20s
+      }
+
+      datagram = next_datagram(ann.socket)
+      _ = tasks.sleep(8ms * (datagram.size + 28) / 64)
+      if datagram[0] == 0x81 {
+        ann.send(caller.renew(ann.ticket, datagram[1..19]))
+        continue
+      }
+
+      tile = caller.piece(ann.ticket, datagram).tile
+      expect held.add(tile) and (tile.level == 5 or held.has(tile.parent()))
+      ann.send(caller.acknowledge(ann.ticket, [tile]))
+    }
+
+    expect 100s < ann.time() < 110s
+  })
+}

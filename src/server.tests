@@ -169,3 +169,62 @@ test "every reader who stays gets the whole page, whatever others at its address
     if habit is :stays { expect (batches.get(readers[i]) else 0) >= 3 }
   }
 }
+
+test "a reading holds one place, whether it's renewed or has lapsed" {
+  var server = start()
+  ann = server.visit("10.0.0.1")
+  _ = server.look(ann)
+  _ = tasks.sleep(40s)
+  fresh = server.visit("10.0.0.1").ticket
+  if each(false, true) {
+    _ = server.handle(ann.peer, :renew(ann.ticket, fresh), Clock.monotonic())
+  }
+
+  _ = server.look(ann)
+  _ = tasks.sleep(40s)
+  server.forget_silent_readers(Clock.monotonic())
+  expect server.sessions.keys() == [ann]
+}
+
+type Port = u16 where 1 <= it <= 2
+type Seconds = Int where 0 <= it <= 35
+
+// A ticket is picked by how many have been issued since.
+type Deed = open(Port) | renew(Port, u8) | look | wait(Seconds)
+
+test "tiles go to a reader just while the newest ticket that it has shown is under a minute old" (
+  deeds: List<Deed>,
+) {
+  var server = start()
+  ann = server.visit("10.0.0.1")
+  _ = server.look(ann)
+  var newest = Clock.monotonic()
+  var issued: List<(Reader, MonotonicTime)> = [(ann, newest)]
+  for deed in deeds {
+    now = Clock.monotonic()
+    match deed {
+      :open(port) => issued.push((server.visit("10.0.0.1", port), now))
+      :renew(port, back) => {
+        (owner, at) = issued[issued.size - 1 - back % issued.size]
+        peer = server.visit("10.0.0.1", port).peer
+        expect server.handle(peer, :renew(ann.ticket, owner.ticket), now) is none
+        if port == 1 and owner.peer == peer and now - at < 30s { newest = max(newest, at) }
+      }
+      :look => {
+        expect server.look(ann)
+          == if now - newest < 1m { none } else { :refused(:renew, ann.ticket) }
+      }
+      :wait(seconds) => _ = tasks.sleep(1s * seconds)
+    }
+
+    // She acknowledges a tile that the page lacks, so she's heard and all five are always due.
+    _ = tasks.sleep(1s)
+    later = Clock.monotonic()
+    _ = server.handle(
+      ann.peer,
+      :acknowledge(ann.ticket, [Tile { level: 9, column: 0, row: 0 }]),
+      later,
+    )
+    expect server.served().has(ann) == (later - newest < 1m)
+  }
+}
