@@ -11,6 +11,8 @@ Then, in another terminal, with Python 3.10 or later:
 
     python3 demo/reader.py 127.0.0.1:9000 1 tmp/page.png
 
+That reader renews by itself. Every 10 seconds, and at once if it's told that its reading has lapsed, it opens the page again and sends the fresh ticket in a renewal.
+
 `--pages`, `--width` and `--height` default to 4 pages of 9000 by 6500. There can be up to 1,000 pages of up to 32,768 pixels a side, and 2^30 pixels in all, which take 1.4 GB. 256 readers of the largest page can take about 1 GB more. SIGTERM or Ctrl-C stops the server.
 
 ## The protocol
@@ -92,7 +94,7 @@ The proofs stop at the socket, so they don't say that a datagram arrives, or in 
 - Which addresses make up a source, how its share of the time is counted, and that its readers take turns at that share, so that none is starved.
 - That each page's number gets the right scan.
 
-The scripts in test/ run the built server with 256 readers, greedy neighbors at the same address and at another, and the largest page.
+The scripts in test/ run the built server with 256 readers, greedy neighbors at the same address and at another, and the largest page. slow/real_links.py takes over two minutes, so it's run by hand. It has the demo reader renew, and save pages over delayed and slow links.
 
 ## What's checked as it runs
 

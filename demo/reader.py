@@ -3,17 +3,22 @@
 
 Usage: reader.py HOST:PORT PAGE FILE
 """
+import select
 import socket
 import struct
 import sys
 import time
 import zlib
 
-OPEN, VIEW, ACKNOWLEDGE, CLOSE = 0x01, 0x02, 0x03, 0x04
+OPEN, VIEW, ACKNOWLEDGE, CLOSE, RENEW = 0x01, 0x02, 0x03, 0x04, 0x05
 OPENED, TILE, REFUSED = 0x81, 0x82, 0x83
 REASONS = {1: "no such page", 2: "bad ticket", 3: "bad view", 4: "busy"}
+LAPSED = 5
 SIDE = 32
 PATIENCE = 10  # seconds
+
+# A reading lasts for 60 seconds, and a renewal gets no reply, so this allows for a few being lost.
+RENEW_AFTER = 10
 
 
 class Refused(Exception):
@@ -25,9 +30,11 @@ class Reader:
 
     def __init__(self, connection, page):
         self.connection = connection
-        connection.settimeout(0.25)
+        self.page = page
+        self.unacknowledged = []
+        connection.setblocking(False)
         for _ in range(4 * PATIENCE):
-            self.send(OPEN, struct.pack(">H41x", page))
+            self.open()
             kind, fields = self.receive()
             if kind == REFUSED and len(fields) == 1:
                 raise Refused(REASONS[fields[0]])
@@ -38,8 +45,8 @@ class Reader:
 
         self.ticket, self.page_count, self.width, self.height, self.checksum = struct.unpack(
             ">18sHHHI", fields)
+        self.renew_at = time.monotonic() + RENEW_AFTER
         self.sequence = 0
-        self.unacknowledged = []
         self.finest = {}  # pixels, by column and row
         self.columns, self.rows = -(-self.width // SIDE), -(-self.height // SIDE)
 
@@ -47,16 +54,22 @@ class Reader:
         body = bytes([kind]) + fields
         self.connection.send(body + struct.pack(">I", zlib.crc32(body)))
 
-    def receive(self):
+    def receive(self, patience=0.25):
         """Returns a kind and its fields. The kind is None if nothing undamaged arrives."""
         try:
             datagram = self.connection.recv(1200)
-        except TimeoutError:
+        except BlockingIOError:
+            self.acknowledge()  # The server sets its pace by these, so they mustn't wait.
+            if patience and select.select([self.connection], [], [], patience)[0]:
+                return self.receive(patience=0)
             return None, b""
         body = datagram[:-4]
         if not body or datagram[-4:] != struct.pack(">I", zlib.crc32(body)):
             return None, b""
         return body[0], body[1:]
+
+    def open(self):
+        self.send(OPEN, struct.pack(">H41x", self.page))
 
     def look_at(self, level, x, y, width, height):
         self.sequence += 1
@@ -73,9 +86,17 @@ class Reader:
         while (now := time.monotonic()) < deadline:
             if now - self.view_sent_at >= 1:
                 self.repeat_view()
+            if now >= self.renew_at:
+                self.open()
+                self.renew_at = now + 1  # It asks again if there's no answer.
             kind, fields = self.receive()
+            if kind == OPENED and fields[:2] == self.ticket[:2]:
+                self.send(RENEW, self.ticket + fields[:18])
+                self.renew_at = now + RENEW_AFTER
             if kind == REFUSED and fields[1:] == self.ticket:
-                raise Refused(REASONS[fields[0]])
+                if fields[0] != LAPSED:
+                    raise Refused(REASONS[fields[0]])
+                self.renew_at = now
             if kind == TILE and fields.startswith(self.ticket):
                 level, column, row = struct.unpack_from(">BHH", fields, 18)
                 if level == 0:
@@ -84,7 +105,6 @@ class Reader:
                 if len(self.unacknowledged) == 8:
                     self.acknowledge()
                 return level, column, row
-            self.acknowledge()
         raise TimeoutError("the server doesn't answer")
 
     def acknowledge(self):

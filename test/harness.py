@@ -25,8 +25,8 @@ def server(pages, width, height):
         process.kill()
 
 
-def visit(page, address="127.0.0.1", network=socket.socket):
+def visit(page, address="127.0.0.1", network=socket.socket, port=PORT):
     connection = network(socket.AF_INET, socket.SOCK_DGRAM)
     connection.bind((address, 0))
-    connection.connect(("127.0.0.1", PORT))
+    connection.connect(("127.0.0.1", port))
     return Reader(connection, page)

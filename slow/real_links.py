@@ -1,0 +1,100 @@
+#!/usr/bin/env python3
+"""Runs the demo reader against the built server, over links that are delayed or slow.
+
+Usage: PROGRAM=tmp/main PORT=9000 slow/real_links.py
+"""
+import collections
+import concurrent.futures
+import pathlib
+import select
+import socket
+import subprocess
+import sys
+import tempfile
+import threading
+import time
+
+TOP = pathlib.Path(__file__).resolve().parent.parent
+sys.path.insert(0, str(TOP / "test"))
+from harness import PORT, server, visit
+
+
+def link(round_trip, kbits=float("inf"), loses=lambda request: False):
+    """Relays one reader's datagrams, with a queue of 100 on the way to it, and returns the port."""
+    near, far = (socket.socket(socket.AF_INET, socket.SOCK_DGRAM) for _ in range(2))
+    near.bind(("127.0.0.1", 0))
+    far.connect(("127.0.0.1", PORT))
+
+    def relay():
+        up, down, free_at = collections.deque(), collections.deque(), 0
+        while True:
+            due = min((way[0][0] for way in (up, down) if way), default=time.monotonic() + 1)
+            ready, _, _ = select.select([near, far], [], [], max(due - time.monotonic(), 0))
+            now = time.monotonic()
+            if near in ready:
+                request, reader = near.recvfrom(1200)
+                if not loses(request):
+                    up.append((now + round_trip / 2, request))
+            if far in ready:
+                reply = far.recv(1200)
+                if sum(arrives - round_trip / 2 > now for arrives, _ in down) < 100:
+                    free_at = max(free_at, now) + (len(reply) + 28) * 8 / (kbits * 1000)
+                    down.append((free_at + round_trip / 2, reply))
+            while up and up[0][0] <= now:
+                far.send(up.popleft()[1])
+            while down and down[0][0] <= now:
+                near.sendto(down.popleft()[1], reader)
+
+    threading.Thread(target=relay, daemon=True).start()
+    return near.getsockname()[1]
+
+
+def save_the_page(**options):
+    """The reader fails unless the page matches its checksum."""
+    started = time.monotonic()
+    with tempfile.NamedTemporaryFile() as file:
+        address = f"127.0.0.1:{link(0.05, **options)}"
+        subprocess.run([sys.executable, TOP / "demo/reader.py", address, "1", file.name], check=True)
+    assert time.monotonic() - started > 60
+
+
+def save_the_page_after_a_lapse():
+    until = time.monotonic() + 63
+    save_the_page(loses=lambda request: request[0] == 0x05 and time.monotonic() < until)
+
+
+def move_to_another_line(kbits, round_trip, stay, limit):
+    reader = visit(1, port=link(round_trip, kbits))
+    reader.look_at(0, 3000, 3000, 1000, 100)
+    held, moved = set(), time.monotonic() + stay
+    while time.monotonic() < moved:
+        held.add(reader.next_tile())
+
+    reader.look_at(0, 6500, 5000, 1000, 100)
+    visible = [(level, column, row) for level in range(9, -1, -1)
+               for column in range(6000 >> 5 + level, (6999 >> 5 + level) + 1)
+               for row in range(4950 >> 5 + level, (5049 >> 5 + level) + 1)]
+    assert len(visible) == 195
+    missing, times, arrivals, repeats = set(visible) - held, [], 0, 0
+    while missing:
+        tile = reader.next_tile()
+        arrivals += 1
+        repeats += tile in held
+        held.add(tile)
+        if tile in missing:
+            missing.remove(tile)
+            times.append(time.monotonic() - moved)
+
+    print(f"{kbits} kbit/s: first in {times[0]:.1f} s, all in {times[-1]:.1f} s, {repeats} repeats")
+    assert times[0] <= 2 and times[-1] <= limit and 10 * repeats <= arrivals
+    reader.close()
+
+
+with server(1, 9000, 6500), concurrent.futures.ThreadPoolExecutor(4) as pool:
+    for job in [
+        pool.submit(save_the_page),
+        pool.submit(save_the_page_after_a_lapse),
+        pool.submit(move_to_another_line, 250, 0.05, stay=20, limit=10.5),
+        pool.submit(move_to_another_line, 64, 0.3, stay=40, limit=35),
+    ]:
+        job.result()
