@@ -1,11 +1,6 @@
 # Notes
 
 ## Open questions about the spec
-- **When does a lost tile "still matter"?** Here it matters while it's visible, or if it's one of the finest, which saving needs. A lost coarse tile that's out of sight waits until the view comes back to it.
-- **Does "sent" mean "received"?** Here it doesn't. Detail follows the coarser tile without waiting for its acknowledgment, so after a loss it can arrive first.
-- **Are tiles only "checked" against accidents?** Here they are. Nothing is encrypted or signed, so someone who can see a reader's traffic could forge it.
-- **Should readers at one address be protected from each other?** Here they only take turns. They share one allowance of time and pages, so a reader who gets over 150,000 tiles a second alone gets about 550 beside a neighbor who keeps panning the largest screen, and about 35 beside 31 of them. An allowance for each reader would mend that, but would leave less for one who is busy.
-- **Should a few callers be able to take the whole server?** Here they can. Eight sources can hold all 256 pages by speaking once a minute, and ten can use all of its time. If 255 sources move the largest view at once, one turn takes over a second, and newer views wait for it. The alternatives are to evict idle readers, and to limit the length of a turn.
 - **May a long, fast link have over 64 tiles in flight?** Here it may not. That's at most 1.85 Mbit/s over a round trip of 300 ms, so on such a link of over 2.3 Mbit/s, a large view takes longer than the 1.25 times that's promised below. The limit and the promise can't both hold there.
 
 ## Rules that must always hold
@@ -19,6 +14,9 @@
 8. No tile goes to an address more than 60 seconds after the issue of the newest ticket shown from it.
 
 ## Other rules
+- A lost tile matters while it's visible, or if it's one of the finest, which saving needs. A lost coarse tile that's out of sight waits until the view comes back to it.
+- "Sent" doesn't mean received. Detail follows the coarser tile without waiting for its acknowledgment, so after a loss it can arrive first.
+- Checksums only guard against accidents. Nothing is encrypted or signed, so someone who can see a reader's traffic could forge it.
 - A coarser pixel is the rounded mean of the four that it covers. On an odd edge, the last column or row counts twice.
 - The pace suits the link. Take a steady one of 64 kbit/s or more, with a queue of 100 datagrams, no other losses, an idle round trip of up to 300 ms, and a reader who acknowledges each tile as it arrives. From 15 seconds into the reading, at most a tenth of the tiles that arrive are repeats. A new view's first missing tile arrives within 2 seconds, and all of them within 1.25 times what the link needs for them, plus 2 seconds.
 - At most 64 tiles are in flight to a reader, and one that's out of sight is sent only while fewer than 32 are. Where tiles queue, there's only room for about what the link carries in a second, but never for none. If the room is full, a new view waits for an acknowledgment or a loss.
@@ -31,4 +29,4 @@
 - A lapsed reading keeps its place among the open pages until it's closed or forgotten. Its acknowledgments still count, and so can keep it from being forgotten.
 - A view that arrives after a close, within the ticket's 30 seconds, starts the page afresh.
 - At most 256 pages are open at once, and 32 from one source, which is an IPv4 address or an IPv6 /48.
-- A source gets a tenth of the server's time for choosing its tiles. While it's over that, its tiles wait, and then its reader who has waited longest for a turn goes first.
+- A source gets a tenth of the server's time for choosing its tiles. Its readers share that and take turns, so a busy one slows the others. While it's over that, its tiles wait, and then its reader who has waited longest for a turn goes first.

@@ -15,6 +15,8 @@ That reader renews by itself. Every 10 seconds, and at once if it's told that it
 
 `--pages`, `--width` and `--height` default to 4 pages of 9000 by 6500. There can be up to 1,000 pages of up to 32,768 pixels a side, and 2^30 pixels in all, which take 1.4 GB. 256 readers of the largest page can take about 1 GB more. SIGTERM or Ctrl-C stops the server.
 
+A few sources can fill or slow the server. A source is an IPv4 address or an IPv6 /48. Eight of them can hold all 256 open pages by speaking once a minute, and ten can use all of its time. If 255 move the largest view at once, a round of sending takes over a second, and newer views wait for it.
+
 ## The protocol
 
 Level 0 is the scan, with a byte for each pixel and 0 for black. Each level above has half the width and height, rounded up, and the top level is the first that fits in one tile. Tiles are 32 by 32, and are cut short at the right and bottom edges.
@@ -37,7 +39,7 @@ A datagram is one byte for its kind, then its fields, then a CRC-32 (zlib's) of 
 
 1. Send **open** until it's answered. The ticket begins with the page's number, and works only from the same address and port.
 2. Within 30 seconds, send a **view**. That's a screen of `width` by `height` pixels (1 to 8,192), showing `level`, and centered on the scan's pixel (`x`, `y`). Give each new view a higher `sequence`, and repeat the latest every second, in case it was lost. A tile is *visible* if it's on that screen, at that level or a coarser one.
-3. **Acknowledge** each tile promptly and in the order of arrival, even one that you already have.
+3. **Acknowledge** each tile as it arrives, even one that you already have. The server sets its pace by when these come, so only put several in a datagram if they arrived together, and keep their order.
 4. Every 10 or 20 seconds, **open** the same page again from the same address and port, and send **renew** with the fresh ticket. Keep using the first ticket for everything else, as the server does.
 5. Once you have every tile of level 0, put them together, check the scan's CRC-32, and **close**.
 
@@ -80,7 +82,7 @@ The numbers are those of the rules in NOTES.md. A *turn* is one round of choosin
 
 **Lapses (8):**
 - Tiles are only chosen for a reading whose newest ticket was sealed for its address and port under 60 seconds ago. That also holds by the clock's last reading before they're handed to the socket.
-- That ticket is the one it started with, until a renewal replaces it. A renewal does so exactly when its fresh ticket is newer, and was sealed for that sender and page under 30 seconds ago. It changes nothing else, and gets no reply.
+- That ticket is the one it started with, until a renewal replaces it. A renewal does so exactly when its fresh ticket is newer, and was sealed for that sender and page under 30 seconds ago. It changes nothing else about any reading, and gets no reply.
 - A turn leaves a lapsed reading just as it was.
 
 The proofs stop at the socket, so they don't say that a datagram arrives, or in what order. They don't show that SipHash can't be forged, and they say nothing of memory or of how long anything takes, including what that could give away.
