@@ -93,6 +93,7 @@ The proofs stop at the socket, so they don't say that a datagram arrives, or in 
 - That tiles off the screen don't count as visible, and how distance from the center is measured. These are compared with a slow model that goes pixel by pixel.
 - That the retry time and the room in flight suit the link, and so the times and the share of repeats in NOTES.md. These are tried on simulated links.
 - That an acknowledgment makes room in flight, that spare time stops at 32 tiles, and when a tile is sent again early.
+- That the demo reader renews.
 - Which addresses make up a source, how its share of the time is counted, and that its readers take turns at that share, so that none is starved.
 - That each page's number gets the right scan.
 

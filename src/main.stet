@@ -94,7 +94,7 @@ fn handle(socket: net.Socket, edit server: Server, sender: net.Peer, datagram: [
 
 fn send_tiles(socket: net.Socket, edit server: Server, now: MonotonicTime) {
   // Every batch that's due is passed on once, as it is, with its own reader, and nothing else is.
-  claim Server.tiles_due.calls.size == 1
+  claim Server.tiles_due.calls.size == 1 and Udp.reply never called
   claim any Server.tiles_due(_, _) returned due { send_batch.calls.size == due.size }
   claim before send_batch(_, _, reader, batch) {
     last Server.tiles_due returned due and due.get(send_batch.calls.size) == (reader, batch)

@@ -55,9 +55,8 @@ fn Pace.time_in_queue(self) -> Duration { @latest_wait - (@quickest_wait else 0s
 // link. Until the window has narrowed, only the queue shows how long that may be.
 pub fn Pace.retry_after(self) -> Duration {
   time_per_tile = horizon * whole_tile / @window
-  (@latest_wait + max(time_per_tile * 2, @time_in_queue() / 2)).clamp(
-    min_retry_after, max_retry_after,
-  )
+  margin = max(time_per_tile * 2, @time_in_queue() / 2)
+  (@latest_wait + margin).clamp(min_retry_after, max_retry_after)
 }
 
 // Takes in the acknowledgment of a tile of that size, which came with that much in flight.
