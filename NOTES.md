@@ -1,32 +1,32 @@
 # Notes
 
 ## Open questions about the spec
-- **May a long, fast link have over 64 tiles in flight?** Here it may not. That's at most 1.85 Mbit/s over a round trip of 300 ms, so on such a link of over 2.3 Mbit/s, a large view takes longer than the 1.25 times that's promised below. The limit and the promise can't both hold there.
+None.
 
 ## Rules that must always hold
-1. I'm never sent detail before the coarser tile beneath it has been sent.
+1. I'm never sent detail before the coarser tile beneath it has been sent. A tile that's held back doesn't count as sent.
 2. Once I move my view, the tiles that I can see go ahead of all others, including old retries.
 3. My view fills in with a rough picture first, and then with detail from its center outward. Rules 1 to 3 hold whatever the pace.
-4. A lost tile is sent again while it still matters, so if I stay and renew, I get the whole page, on a slow link too.
-5. The finest tiles fit together into the original scan exactly, ragged edges included.
+4. A lost tile is sent again while it still matters, so if I stay and renew, I get all of each rectangle that I've clipped, and the whole page unless my clip has rest 0, on a slow link too.
+5. The finest tiles fit together into the original scan exactly, ragged edges included, and a clipped rectangle's pixels match its checksum.
 6. A datagram whose checksum is wrong is never acted on.
 7. A stranger can't steer my reading, bring the server down with a datagram, or have it flood me.
-8. No tile goes to an address more than 60 seconds after the issue of the newest ticket shown from it.
+8. No tile goes to an address more than 60 seconds after the issue of the newest ticket shown from it. That's judged as each reader's tiles are chosen, and they then go out at once.
+9. While my clip has rest 0, I'm sent no tile that's neither visible nor touching one of its rectangles. Rules 1 to 3, 7 and 8 hold whatever I clip.
 
 ## Other rules
-- A lost tile matters while it's visible, or if it's one of the finest, which saving needs. A lost coarse tile that's out of sight waits until the view comes back to it.
+- A lost tile matters while it's visible, or if it's one of the finest and the clip in force calls for it. A lost coarse tile that's out of sight waits until the view comes back to it.
 - "Sent" doesn't mean received. Detail follows the coarser tile without waiting for its acknowledgment, so after a loss it can arrive first.
 - Checksums only guard against accidents. Nothing is encrypted or signed, so someone who can see a reader's traffic could forge it.
 - A coarser pixel is the rounded mean of the four that it covers. On an odd edge, the last column or row counts twice.
-- The pace suits the link. Take a steady one of 64 kbit/s or more, with a queue of 100 datagrams, no other losses, an idle round trip of up to 300 ms, and a reader who acknowledges each tile as it arrives. From 15 seconds into the reading, at most a tenth of the tiles that arrive are repeats. A new view's first missing tile arrives within 2 seconds, and all of them within 1.25 times what the link needs for them, plus 2 seconds.
+- The pace suits the link. Take a steady one of 64 kbit/s or more, with a queue of 100 datagrams, no other losses, an idle round trip of up to 300 ms, and a reader who acknowledges each tile as it arrives. From 15 seconds into the reading, at most a tenth of the tiles that arrive are repeats. A new view's first missing tile arrives within 2 seconds, and all of them within 1.25 times what the link needs for them, plus 2 seconds. The limit of 64 in flight outranks that, so a large view takes longer on a link of over 2.3 Mbit/s with a round trip of 300 ms.
 - At most 64 tiles are in flight to a reader, and one that's out of sight is sent only while fewer than 32 are. Where tiles queue, there's only room for about what the link carries in a second, but never for none. If the room is full, a new view waits for an acknowledgment or a loss.
-- Spare time goes through the page from the top level down, row by row.
+- Spare time goes through the clip's rectangles in the order given, and then through the rest of the page if rest is 1. It takes each from the top level down, row by row, and a lost tile goes in its place in that order.
 - A tile is taken for lost after a second, or up to 10 if recent ones have waited long. It's also taken for lost once three later tiles have been acknowledged, not counting retries.
 - An acknowledgment of a tile that was never sent is ignored. So is an acknowledgment or a close with an unknown ticket.
 - A refused view leaves the previous one in force.
-- A reader who has been silent for 5 seconds is sent nothing until it speaks again. After a minute it's forgotten, and has to open the page again from the start, as it does if the server restarts. A refused view, a renewal, or an acknowledgment that lists no tiles, doesn't count as speaking.
-- If a reading lapses between the choosing of its tiles and their sending, they count as sent and lost on the way.
+- A reader who has been silent for 5 seconds is sent nothing until it speaks again. After a minute it's forgotten, and has to open the page again from the start, as it does if the server restarts. A refused view, a renewal, a clip that isn't answered with checksums, or an acknowledgment that lists no tiles, doesn't count as speaking.
 - A lapsed reading keeps its place among the open pages until it's closed or forgotten. Its acknowledgments still count, and so can keep it from being forgotten.
 - A view that arrives after a close, within the ticket's 30 seconds, starts the page afresh.
 - At most 256 pages are open at once, and 32 from one source, which is an IPv4 address or an IPv6 /48.
-- A source gets a tenth of the server's time for choosing its tiles. Its readers share that and take turns, so a busy one slows the others. While it's over that, its tiles wait, and then its reader who has waited longest for a turn goes first.
+- A source gets a tenth of the server's time for choosing its tiles and working out its clips' checksums. Its readers share that and take turns, so a busy one slows the others. While it's over that, its tiles wait, and then its reader who has waited longest for a turn goes first. Its clips may be ignored meanwhile.
