@@ -8,15 +8,15 @@ import ./layout { Side, max_side }
 import ./scan/register
 import ./server { Page, Reader, Server }
 import ./ticket { Issuer }
-import ./wire { Batch }
+import ./wire
 
 // Requests only reach the server through `handle`, whose claims say which ones do.
 claim never uses Server.handle except [handle]
 
 // Nothing is sent, and no tile is counted as sent, except as those functions' claims say.
-claim never uses Udp.reply except [handle, send_batch]
-claim never uses send_batch except [send_tiles]
-claim never uses Server.tiles_due except [send_tiles]
+claim never uses Udp.reply except [handle, give_turn]
+claim never uses give_turn except [send_tiles]
+claim never uses Server.tiles_due except [give_turn]
 
 // The secret that seals tickets is 16 bytes from the system's random numbers.
 claim before Issuer.new(secret, _) {
@@ -92,32 +92,40 @@ fn handle(socket: net.Socket, edit server: Server, sender: net.Peer, datagram: [
   _ = Udp.reply(socket, sender, wire.encode(reply))  // If it's lost, the caller asks again.
 }
 
+// Runs a round, in which each reader has a turn.
 fn send_tiles(socket: net.Socket, edit server: Server, now: MonotonicTime) {
-  // Every batch that's due is passed on once, as it is, with its own reader, and nothing else is.
-  claim Server.tiles_due.calls.size == 1 and Udp.reply never called
-  claim any Server.tiles_due(_, _) returned due { send_batch.calls.size == due.size }
-  claim before send_batch(_, _, reader, batch) {
-    last Server.tiles_due returned due and due.get(send_batch.calls.size) == (reader, batch)
+  claim Server.start_round.calls.size == 1 and Udp.reply never called
+  claim any Server.start_round(_, _) returned queue { give_turn.calls.size == queue.size }
+  claim before give_turn(_, _, reader, began) {
+    last Server.start_round returned queue
+      and queue.get(give_turn.calls.size) == reader
+      and began == now
   }
 
-  for (reader, batch) in server.tiles_due(now) { send_batch(socket, server, reader, batch) }
+  for reader in server.start_round(now) { give_turn(socket, edit server, reader, now) }
 }
 
-fn send_batch(socket: net.Socket, server: Server, reader: Reader, batch: Batch) {
-  // It's sent once, as it is, exactly when the clock shows that its reading hasn't lapsed.
-  claim last Clock.monotonic returned now
-    and Udp.reply_all.calls.size == if server.may_send_to(reader, now) { 1 } else { 0 }
-  claim Udp.reply never called
+fn give_turn(socket: net.Socket, edit server: Server, reader: Reader, began: MonotonicTime) {
+  // A crowded round can take over a second, so a lapse is judged by a fresh look at the clock.
+  claim Server.tiles_due.calls.size == 1 and Udp.reply never called
+  claim before Server.tiles_due(_, its_reader, round_began, now) {
+    its_reader == reader
+      and round_began == began
+      and last Clock.monotonic returned time
+      and now == time
+  }
+
+  // Tiles count as sent once they're chosen, so they always go out, once and as they are.
+  claim last Server.tiles_due returned due
+    and Udp.reply_all.calls.size == if due is none { 0 } else { 1 }
   claim before Udp.reply_all(_, to, bytes, sizes) {
-    last Clock.monotonic returned now
-      and server.may_send_to(reader, now)
+    last Server.tiles_due returned some(batch)
       and to == reader.peer
       and bytes == batch.bytes
       and sizes == batch.sizes
   }
 
-  // A crowded turn can take over a second, and a reading may lapse during it.
-  if not server.may_send_to(reader, Clock.monotonic()) { return }
+  batch = server.tiles_due(reader, began, Clock.monotonic()) else return
 
   // A tile that can't be sent is never acknowledged, so it's retried like any that's lost.
   _ = Udp.reply_all(socket, reader.peer, batch.bytes, batch.sizes)

@@ -516,7 +516,7 @@ test "a renewal with any flaw is ignored" {
   })
 }
 
-test "tiles aren't sent if their reading lapses during the turn that chose them" {
+test "tiles that a lapse holds back during a round don't count as sent" {
   var server = Server([Page(register.scan(1, 200, 150))], Issuer([7; 16], Clock.monotonic()))
   peer = net.fake_sender([10, 0, 0, 1], 1)
   start = Clock.monotonic()
@@ -526,10 +526,18 @@ test "tiles aren't sent if their reading lapses during the turn that chose them"
   }
 
   socket = net.listen_udp("127.0.0.1", 8090)
-  turn = each(0.9s, 1s)
-  _ = tasks.sleep(59s + turn)
+  round = each(0.9s, 1s)
+  _ = tasks.sleep(59s + round)
   send_tiles(socket, edit server, start + 59s)
-  expect Udp.reply_all.calls.size == if turn < 1s { 1 } else { 0 }
+  expect Udp.reply_all.calls.size == if round < 1s { 1 } else { 0 }
+
+  // Either way, the reader is sent one batch, which starts from the top.
+  now = Clock.monotonic()
+  some(:opened(fresh, _, _, _)) = server.handle(peer, :open(1), now) else panic("it didn't open")
+  _ = server.handle(peer, :renew(ticket, fresh), now)
+  send_tiles(socket, edit server, start + 59s)
+  expect Udp.reply_all.calls.size == 1
+  expect Udp.reply_all.calls[0].args.bytes[19..24] == [3, 0, 0, 0, 0]
 }
 
 // The socket's buffer is the link's queue, which the reader empties at 64 kbit/s.

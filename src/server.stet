@@ -89,12 +89,6 @@ pub fn Server.new(take pages: Pages, issuer: Issuer) -> Server {
 
 pub fn Server.has_readers(self) -> Bool { not @sessions.is_empty() }
 
-pub fn Server.may_send_to(self, reader: Reader, now: MonotonicTime) -> Bool {
-  claim result == @has_shown_its_address(reader, now)
-
-  @sessions.get(reader) is some(session) and not @issuer.has_lapsed(session.newest_ticket, now)
-}
-
 // Returns the reply, if the request has one. Tiles come from `tiles_due`.
 pub fn Server.handle(edit self, peer: Peer, request: Request, now: MonotonicTime) -> Reply? {
   claim @pages == old @pages and @issuer == old @issuer
@@ -222,73 +216,58 @@ pub fn Server.forget_silent_readers(edit self, now: MonotonicTime) {
   @sessions.retain((_, session) => now - session.reading.heard_at < forget_after)
 }
 
-// Returns the datagrams to send to each reader now.
-pub fn Server.tiles_due(edit self, now: MonotonicTime) -> List<(Reader, Batch)> {
-  claim @pages == old @pages and @issuer == old @issuer
-  claim every reader: Reader { @sessions.has(reader) == (old @sessions).has(reader) }
-
-  // Each batch is one reader's turn, and no reader has two.
-  claim every (reader, batch) in result {
-    (old @sessions).get(reader) is some(before)
-      and @sessions.get(reader) is some(session)
-      and session.was_served(before, reader.ticket, batch, now)
-  }
-
-  claim has_no_reader_twice(result)
-
-  // Tiles only go to an address from which a ticket under 60 seconds old has been shown.
-  claim every (reader, _) in result { @has_shown_its_address(reader, now) }
-
-  // A reader who gets no batch had nothing due, or has lapsed, or its source is over its share.
-  claim every reader, before in old @sessions {
-    has_batch_for(result, reader)
-      or (@sessions.get(reader) is some(session) and session.was_passed_over(before, @issuer, now))
-  }
-
-  var batches = List<(Reader, Batch)>()
-  @throttle.forget_paid_debts(now)
-  queue = @longest_waiting_first()
-  for at, reader in queue {
-    invariant every other: Reader {
-      if queue[at..].has(other) { identical(@sessions.get(other), (old @sessions).get(other)) }
-    }
-
-    invariant has_no_reader_twice(batches)
-    invariant every (served, batch) in batches {
-      not queue[at..].has(served)
-        and (old @sessions).get(served) is some(before)
-        and @sessions.get(served) is some(after)
-        and after.was_served(before, served.ticket, batch, now)
-        and @issuer.age_in_micros(after.newest_ticket, now) < 60_000_000
-    }
-
-    invariant every other, before in old @sessions {
-      queue[at..].has(other)
-        or has_batch_for(batches, other)
-        or (@sessions.get(other) is some(after) and after.was_passed_over(before, @issuer, now))
-    }
-
-    edit session = @sessions[reader]
-    if @issuer.has_lapsed(session.newest_ticket, now) { continue }
-
-    // A source that's over its share gets nothing for now, and so no tiles for a view it has left.
-    if not @throttle.allows(session.source, now) { continue }
-    if session.take_turn(reader.ticket, edit @throttle, now) is some(batch) {
-      batches.push((reader, batch))
-    }
-  }
-
-  batches
-}
-
-// A source's time can run out partway through its readers, and then the rest go first next time.
-fn Server.longest_waiting_first(self) -> List<Reader> {
+// Returns the readers in the order of their turns. A source's time can run out partway through its
+// readers, and then the rest go first next time.
+pub fn Server.start_round(edit self, now: MonotonicTime) -> List<Reader> {
+  claim identical(self, Server { ..old self, throttle: @throttle })
   claim every reader: Reader { result.has(reader) == @sessions.has(reader) }
   claim every i, reader in result { not result[i + 1..].has(reader) }
 
+  @throttle.forget_paid_debts(now)
   var places = @sessions.map((reader, session) => (reader, session.waiting_since))
   places.sort_by_int(((_, since)) => (since - @issuer.started).micros())
   places.map(((reader, _)) => reader)
+}
+
+// Returns the datagrams to send to the reader at once. Losses and silence are judged by when the
+// round `began`, since nothing that has arrived after that has been read yet.
+pub fn Server.tiles_due(
+  edit self,
+  reader: Reader,
+  began: MonotonicTime,
+  now: MonotonicTime,
+) -> Batch? {
+  claim @pages == old @pages and @issuer == old @issuer
+  claim @sessions.has(reader) == (old @sessions).has(reader)
+  claim every other: Reader {
+    other == reader or identical(@sessions.get(other), (old @sessions).get(other))
+  }
+
+  // Tiles only go to an address from which a ticket under 60 seconds old has been shown.
+  claim if result is not none { @has_shown_its_address(reader, now) }
+
+  // A reader who gets no batch had nothing due, or has lapsed, or its source is over its share.
+  claim if (old @sessions).get(reader) is some(before) {
+    @sessions.get(reader) is some(session)
+      and if result is some(batch) {
+        session.was_served(before, reader.ticket, batch, began)
+      } else {
+        session.was_passed_over(before, @issuer, began, now)
+      }
+  }
+
+  // The only tiles that count as sent are those in the batch.
+  claim if result is none and (old @sessions).get(reader) is some(before) {
+    @sessions.get(reader) is some(session)
+      and session.reading.schedule.sent == before.reading.schedule.sent
+  }
+
+  edit session = @sessions.get(reader) else return none
+  if @issuer.has_lapsed(session.newest_ticket, now) { return none }
+
+  // A source that's over its share gets nothing for now, and so no tiles for a view it has left.
+  if not @throttle.allows(session.source, began) { return none }
+  session.take_turn(reader.ticket, edit @throttle, began)
 }
 
 // Returns none if no tiles are due.
@@ -303,6 +282,7 @@ fn Session.take_turn(
     @was_served(old self, ticket, batch, now)
   } else {
     @reading.is_turn_after(old @reading, [], now)
+      and @reading.schedule.sent == old @reading.schedule.sent
   }
 
   @waiting_since = now

@@ -26,8 +26,17 @@ fn Server.close(edit self, reader: Reader) {
   expect @handle(reader.peer, :close(reader.ticket), Clock.monotonic()) is none
 }
 
+fn Server.round(edit self, now: MonotonicTime) -> List<(Reader, Batch)> {
+  var batches = List<(Reader, Batch)>()
+  for reader in @start_round(now) {
+    if @tiles_due(reader, now, now) is some(batch) { batches.push((reader, batch)) }
+  }
+
+  batches
+}
+
 fn Server.served(edit self) -> List<Reader> {
-  @tiles_due(Clock.monotonic()).map(((reader, _)) => reader)
+  @round(Clock.monotonic()).map(((reader, _)) => reader)
 }
 
 fn Server.holds_back(self, source: Source) -> Bool {
@@ -50,7 +59,7 @@ test "a view after a close starts the page afresh, but only within the ticket's 
   ann = server.visit("10.0.0.1")
   for pause in [29.9s, 0.1s] {
     expect server.look(ann) is none
-    expect server.tiles_due(Clock.monotonic())[0].1.sizes.size == 5
+    expect server.round(Clock.monotonic())[0].1.sizes.size == 5
     server.close(ann)
     _ = tasks.sleep(pause)
   }
@@ -84,7 +93,7 @@ test "choosing a page's tiles counts toward the source's share"
   // A debt outlasts the reading, but takes no memory once it's paid.
   server.close(ann)
   expect server.holds_back(:v4(0x0a00_0001))
-  _ = server.tiles_due(Clock.monotonic() + 2s)
+  _ = server.round(Clock.monotonic() + 2s)
   expect server.throttle.in_debt_until.is_empty()
 }
 
@@ -157,7 +166,7 @@ test "every reader who stays gets the whole page, whatever others at its address
       expect server.handle(reader.peer, :view(reader.ticket, 1, corner), now) is none
     }
 
-    for (reader, batch) in server.tiles_due(now) {
+    for (reader, batch) in server.round(now) {
       expect batch.sizes.size == 5
       batches.increment(reader)
     }

@@ -134,23 +134,19 @@ spec fn Session.was_served(
 
 // Whether the session has had a turn with no tiles, or was left alone as it had lapsed or its
 // source was held back.
-spec fn Session.was_passed_over(self, before: Session, issuer: Issuer, now: MonotonicTime) -> Bool {
+spec fn Session.was_passed_over(
+  self,
+  before: Session,
+  issuer: Issuer,
+  began: MonotonicTime,
+  now: MonotonicTime,
+) -> Bool {
   has_lapsed = issuer.age_in_micros(before.newest_ticket, now) >= 60_000_000
   (not has_lapsed
       and @newest_ticket == before.newest_ticket
-      and @reading.is_turn_after(before.reading, [], now))
+      and @reading.is_turn_after(before.reading, [], began))
     or (identical(self, before)
       and (has_lapsed or any Throttle.allows(_, source, _) returned false { source == @source }))
-}
-
-spec fn has_batch_for(batches: [(Reader, Batch)], reader: Reader) -> Bool {
-  any (served, _) in batches { served == reader }
-}
-
-spec fn has_no_reader_twice(batches: [(Reader, Batch)]) -> Bool {
-  every j in 0..batches.size {
-    every i in 0..j { batches[i].0 != batches[j].0 }
-  }
 }
 
 // Whether the batch has a datagram for each of the tiles, in order, with the ticket and its pixels.
