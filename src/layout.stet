@@ -69,19 +69,6 @@ pub fn Layout.first(self) -> Tile {
   Tile { level: @top, column: 0, row: 0 }
 }
 
-// Returns the next tile in the order of `is_before`, or none after the last.
-pub fn Layout.after(self, tile: Tile) -> Tile? {
-  require @has(tile)
-  claim if result is some(next) { @has(next) and tile.is_before(next) }
-  claim every other: Tile {
-    if @has(other) and tile.is_before(other) { result is some(next) and not other.is_before(next) }
-  }
-
-  if tile.column + 1 < @columns(tile.level) { return Tile { ..tile, column: tile.column + 1 } }
-  if tile.row + 1 < @rows(tile.level) { return Tile { ..tile, column: 0, row: tile.row + 1 } }
-  if tile.level > 0 { Tile { level: tile.level - 1, column: 0, row: 0 } } else { none }
-}
-
 pub proof fn parent_is_on_the_page(layout: Layout, tile: Tile) {
   require layout.has(tile) and tile.level < layout.top
   claim layout.has(tile.parent())

@@ -3,6 +3,8 @@ must not panic
 
 import ./layout { Layout, Tile, parent_is_on_the_page }
 import ./ledger { Ledger }
+import ./rectangle { whole_page }
+import ./sweep { Sweep }
 import ./view { View, parent_is_visible_and_ranks_sooner }
 
 pub type Schedule {
@@ -10,7 +12,7 @@ pub type Schedule {
   pub readonly view: View,
   visible: List<Tile>,
   visible_done: Size = 0,  // How many of `visible`, from the first, are known not to be owed.
-  sweep: Tile?,  // How far idle time has got through the page, or none if it has reached the end.
+  page_sweep: Sweep,
 
   // Every tile that `next` has returned, in order.
   pub readonly sent: ProofOnly<List<Tile>> = proof_only([]),
@@ -23,15 +25,13 @@ pub type Schedule {
   claim @view.is_listed_by(@visible, @ledger.layout)
   claim @visible_done <= @visible.size
   claim every i in 0..@visible_done { not @ledger.is_owed(@visible[i]) }
-  claim if @sweep is some(place) { @ledger.layout.has(place) }
-  claim every tile: Tile {
-    if @ledger.is_needed_to_save(tile) { @sweep is some(place) and not tile.is_before(place) }
-  }
+  claim @page_sweep.area == whole_page(@ledger.layout) and @page_sweep.misses_nothing(@ledger)
 
 pub fn Schedule.new(layout: Layout, view: View) -> Schedule {
   claim result.ledger.layout == layout and result.view == view and result.sent.is_empty()
 
-  Schedule { ledger: Ledger(layout), view, visible: view.tiles(layout), sweep: layout.first() }
+  page_sweep = Sweep(layout, whole_page(layout))
+  Schedule { ledger: Ledger(layout), view, visible: view.tiles(layout), page_sweep }
 }
 
 pub fn Schedule.look_at(edit self, view: View) {
@@ -120,19 +120,12 @@ fn Schedule.first_to_save(edit self) -> Tile? {
     every tile: Tile { not @ledger.is_needed_to_save(tile) }
   }
 
-  while @sweep is some(tile) {
-    if @ledger.is_needed_to_save(tile) {
-      prove if tile.level < @ledger.layout.top { @ledger.was_sent(tile.parent()) } by {
-        parent_is_on_the_page(@ledger.layout, tile)
-      }
-
-      return tile
-    }
-
-    @sweep = @ledger.layout.after(tile)
+  tile = try @page_sweep.first_needed(@ledger)
+  prove if tile.level < @ledger.layout.top { @ledger.was_sent(tile.parent()) } by {
+    parent_is_on_the_page(@ledger.layout, tile)
   }
 
-  none
+  tile
 }
 
 // Whether the coarser tile beneath this one has been sent, if there is one.
@@ -167,5 +160,5 @@ pub fn Schedule.mark_lost(edit self, tile: Tile) {
   if not @ledger.is_in_flight(tile) { return }
   @ledger.set(tile, :lost)
   if @view.shows(tile) { @visible_done = 0 }
-  if tile.level == 0 and (@sweep?.is_before(tile) != true) { @sweep = tile }
+  if tile.level == 0 { @page_sweep.go_back_to(tile) }
 }
