@@ -52,15 +52,20 @@ pub fn Ledger.is_owed(self, tile: Tile) -> Bool {
   @layout.has(tile) and @status(tile) is :unsent | :lost
 }
 
-// Whether the tile is worth sending when it's out of sight. Saving the page takes the finest tiles.
-// A coarser one has to be sent once, since they can't go before it, but after that it can stay
-// lost.
+// Whether the tile is worth sending when it's out of sight, if the clip calls for it. Saving takes
+// the finest tiles. A coarser one has to be sent once, since they can't go before it, but after
+// that it can stay lost.
 pub fn Ledger.is_needed_to_save(self, tile: Tile) -> Bool {
   @is_owed(tile) and (tile.level == 0 or @status(tile) is :unsent)
 }
 
 pub fn Ledger.was_sent(self, tile: Tile) -> Bool {
   @layout.has(tile) and @status(tile) is not :unsent
+}
+
+// Whether the coarser tile beneath this one has been sent, if there is one.
+pub spec fn Ledger.is_supported(self, tile: Tile) -> Bool {
+  tile.level >= @layout.top or @was_sent(tile.parent())
 }
 
 pub fn Ledger.is_in_flight(self, tile: Tile) -> Bool {

@@ -255,7 +255,7 @@ spec fn Reading.has_used_its_room(self) -> Bool {
   if @flights.size > 0 and not @pace.has_room(@bytes_in_flight) { return true }
 
   (@flights.size == 64 or @owes_nothing_visible())
-    and (@flights.size >= 32 or @owes_none_of_the_finest())
+    and (@flights.size >= 32 or @owes_nothing_to_save())
 }
 
 spec fn Reading.owes_nothing_visible(self) -> Bool {
@@ -264,9 +264,9 @@ spec fn Reading.owes_nothing_visible(self) -> Bool {
   }
 }
 
-spec fn Reading.owes_none_of_the_finest(self) -> Bool {
+spec fn Reading.owes_nothing_to_save(self) -> Bool {
   every tile: Tile {
-    if tile.level == 0 { not @schedule.ledger.is_owed(tile) }
+    if tile.level == 0 and @schedule.clip.calls_for(tile) { not @schedule.ledger.is_owed(tile) }
   }
 }
 

@@ -57,3 +57,26 @@ pub fn Rectangle.after(self, tile: Tile, layout: Layout) -> Tile? {
   Corner { column, row } = @first_corner(tile.level - 1)
   Tile { level: tile.level - 1, column, row }
 }
+
+// A tile touches a rectangle just when it covers one of its pixels, which is said here without the
+// helpers above.
+pub proof fn a_pixels_tiles_touch_it(area: Rectangle, x: Int, y: Int, tile: Tile) {
+  require area.left <= x < area.left + area.width and area.top <= y < area.top + area.height
+  require tile.column == x >> (5 + tile.level) and tile.row == y >> (5 + tile.level)
+
+  claim area.touches(tile)
+}
+
+pub proof fn no_other_tile_touches_it(area: Rectangle, tile: Tile) {
+  require area.width > 0 and area.height > 0 and area.touches(tile)
+
+  claim tile.column << (5 + tile.level) < area.left + area.width
+  claim tile.row << (5 + tile.level) < area.top + area.height
+  claim area.left < (tile.column + 1) << (5 + tile.level)
+  claim area.top < (tile.row + 1) << (5 + tile.level)
+}
+
+pub proof fn parent_touches_it_too(area: Rectangle, tile: Tile) {
+  require area.touches(tile) and tile.level < 10
+  claim area.touches(tile.parent())
+}

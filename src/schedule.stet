@@ -1,6 +1,7 @@
 // Decides which tile a reader is sent next. It knows nothing of time or of the network.
 must not panic
 
+import ./clip { Clip, everything }
 import ./layout { Layout, Tile, parent_is_on_the_page }
 import ./ledger { Ledger }
 import ./rectangle { whole_page }
@@ -12,6 +13,8 @@ pub type Schedule {
   pub readonly view: View,
   visible: List<Tile>,
   visible_done: Size = 0,  // How many of `visible`, from the first, are known not to be owed.
+  pub readonly clip: Clip = everything(),
+  sweeps: List<Sweep> = [],  // One for each of the clip's rectangles.
   page_sweep: Sweep,
 
   // Every tile that `next` has returned, in order.
@@ -25,17 +28,22 @@ pub type Schedule {
   claim @view.is_listed_by(@visible, @ledger.layout)
   claim @visible_done <= @visible.size
   claim every i in 0..@visible_done { not @ledger.is_owed(@visible[i]) }
+  claim @sweeps.size == @clip.rectangles.size
+  claim every i, sweep in @sweeps {
+    sweep.area == @clip.rectangles[i] and sweep.misses_nothing(@ledger)
+  }
   claim @page_sweep.area == whole_page(@ledger.layout) and @page_sweep.misses_nothing(@ledger)
 
 pub fn Schedule.new(layout: Layout, view: View) -> Schedule {
   claim result.ledger.layout == layout and result.view == view and result.sent.is_empty()
+  claim result.clip == everything()
 
   page_sweep = Sweep(layout, whole_page(layout))
   Schedule { ledger: Ledger(layout), view, visible: view.tiles(layout), page_sweep }
 }
 
 pub fn Schedule.look_at(edit self, view: View) {
-  claim @view == view and @ledger == old @ledger and @sent == old @sent
+  claim @view == view and @clip == old @clip and @ledger == old @ledger and @sent == old @sent
 
   if view == @view { return }
   @view = view
@@ -43,10 +51,19 @@ pub fn Schedule.look_at(edit self, view: View) {
   @visible_done = 0
 }
 
+pub fn Schedule.set_clip(edit self, clip: Clip) {
+  require clip.is_good_for(@ledger.layout)
+  claim @view == old @view and @clip == clip and @ledger == old @ledger and @sent == old @sent
+
+  if clip == @clip { return }
+  @sweeps = clip.rectangles.map(area => Sweep(@ledger.layout, area))
+  @clip = clip
+}
+
 // Returns the tile to send now, which then counts as in flight. It's only one that's out of sight
 // if `has_time_to_spare`.
 pub fn Schedule.next(edit self, has_time_to_spare: Bool) -> Tile? {
-  claim @view == old @view and @ledger.layout == old @ledger.layout
+  claim @view == old @view and @clip == old @clip and @ledger.layout == old @ledger.layout
   claim @sent == if result is some(tile) { old @sent + [tile] } else { old @sent }
 
   // No tile is sent while it's in flight, or once it's been acknowledged.
@@ -68,14 +85,19 @@ pub fn Schedule.next(edit self, has_time_to_spare: Bool) -> Tile? {
     }
   }
 
-  // Spare time goes to completing the page, and to nothing else.
+  // Spare time goes to what the clip calls for, in the clip's order, and to nothing else.
   claim if result is some(tile) and not @view.shows(tile) {
-    has_time_to_spare and (tile.level == 0 or not (old @sent).has(tile))
+    has_time_to_spare
+      and @clip.calls_for(tile)
+      and (tile.level == 0 or not (old @sent).has(tile))
+      and every other: Tile {
+        if (old @ledger).is_needed_to_save(other) { not @clip.puts_before(other, tile) }
+      }
   }
 
   claim if has_time_to_spare and result is none {
     every tile: Tile {
-      if tile.level == 0 { not @ledger.is_owed(tile) }
+      if tile.level == 0 and @clip.calls_for(tile) { not @ledger.is_owed(tile) }
     }
   }
 
@@ -86,9 +108,9 @@ pub fn Schedule.next(edit self, has_time_to_spare: Bool) -> Tile? {
 }
 
 fn Schedule.first_visible(edit self) -> Tile? {
-  claim @view == old @view and @ledger == old @ledger and @sent == old @sent
+  claim @view == old @view and @clip == old @clip and @ledger == old @ledger and @sent == old @sent
   claim if result is some(tile) {
-    @view.shows(tile) and @ledger.is_owed(tile) and @is_supported(tile)
+    @view.shows(tile) and @ledger.is_owed(tile) and @ledger.is_supported(tile)
   }
 
   claim every owed: Tile {
@@ -114,28 +136,34 @@ fn Schedule.first_visible(edit self) -> Tile? {
 }
 
 fn Schedule.first_to_save(edit self) -> Tile? {
-  claim @view == old @view and @ledger == old @ledger and @sent == old @sent
-  claim if result is some(tile) { @ledger.is_needed_to_save(tile) and @is_supported(tile) }
-  claim if result is none {
-    every tile: Tile { not @ledger.is_needed_to_save(tile) }
+  claim @view == old @view and @clip == old @clip and @ledger == old @ledger and @sent == old @sent
+  claim if result is some(tile) {
+    @clip.calls_for(tile) and @ledger.is_needed_to_save(tile) and @ledger.is_supported(tile)
   }
 
-  tile = try @page_sweep.first_needed(@ledger)
-  prove if tile.level < @ledger.layout.top { @ledger.was_sent(tile.parent()) } by {
-    parent_is_on_the_page(@ledger.layout, tile)
+  claim every other: Tile {
+    if @ledger.is_needed_to_save(other) {
+      if result is some(tile) {
+        not @clip.puts_before(other, tile)
+      } else {
+        not @clip.calls_for(other)
+      }
+    }
   }
 
-  tile
-}
+  for edit sweep in @sweeps {
+    if sweep.first_needed(@ledger) is some(tile) { return tile }
+  }
 
-// Whether the coarser tile beneath this one has been sent, if there is one.
-spec fn Schedule.is_supported(self, tile: Tile) -> Bool {
-  tile.level >= @ledger.layout.top or @ledger.was_sent(tile.parent())
+  if @clip.wants_rest { @page_sweep.first_needed(@ledger) } else { none }
 }
 
 // This counts even if the tile was taken for lost, but not if it was never sent.
 pub fn Schedule.acknowledge(edit self, tile: Tile) {
-  claim @view == old @view and @ledger.layout == old @ledger.layout and @sent == old @sent
+  claim @view == old @view
+    and @clip == old @clip
+    and @ledger.layout == old @ledger.layout
+    and @sent == old @sent
   claim every other: Tile {
     @ledger.is_owed(other)
       == ((old @ledger).is_owed(other) and not (other == tile and @sent.has(tile)))
@@ -147,7 +175,10 @@ pub fn Schedule.acknowledge(edit self, tile: Tile) {
 }
 
 pub fn Schedule.mark_lost(edit self, tile: Tile) {
-  claim @view == old @view and @ledger.layout == old @ledger.layout and @sent == old @sent
+  claim @view == old @view
+    and @clip == old @clip
+    and @ledger.layout == old @ledger.layout
+    and @sent == old @sent
   claim every other: Tile {
     @ledger.is_owed(other)
       == ((old @ledger).is_owed(other) or (other == tile and (old @ledger).is_in_flight(tile)))
@@ -160,5 +191,7 @@ pub fn Schedule.mark_lost(edit self, tile: Tile) {
   if not @ledger.is_in_flight(tile) { return }
   @ledger.set(tile, :lost)
   if @view.shows(tile) { @visible_done = 0 }
-  if tile.level == 0 { @page_sweep.go_back_to(tile) }
+  if tile.level > 0 { return }
+  for edit sweep in @sweeps { sweep.go_back_to(tile) }
+  @page_sweep.go_back_to(tile)
 }

@@ -1,3 +1,5 @@
+import ./rectangle { Rectangle }
+
 // The page has 4 by 4 of the finest tiles, and these views each show just one of them.
 const top_left = View { level: 0, x: 16, y: 16, width: 32, height: 32 }
 const bottom_right = View { ..top_left, x: 112, y: 112 }
@@ -53,13 +55,51 @@ test "after a pan, visible tiles go ahead of old retries, and only the finest of
   expect not sent.has(at(1, 0, 0))
 }
 
+test "spare time takes a clip's rectangles in order, and then the rest only if it's wanted" {
+  var schedule = start(top_left)
+  _ = schedule.drain()
+  wants_rest = each(false, true)
+  rectangles: List<Rectangle> = [
+    Rectangle { left: 127, top: 127, width: 1, height: 1 },
+    Rectangle { left: 63, top: 0, width: 2, height: 1 },
+  ]
+  schedule.set_clip(Clip { wants_rest, rectangles })
+  sent = schedule.drain(has_time_to_spare: true)
+  expect sent[..5] == [at(1, 1, 1), at(0, 3, 3), at(1, 1, 0), at(0, 1, 0), at(0, 2, 0)]
+  expect sent.size == if wants_rest { 21 - 3 } else { 5 }
+}
+
 type Spot = Int where 0 <= it < 150
 type Zoom = Int where 0 <= it <= 3
 type Screen = Int where 1 <= it <= 100
-type Step = look(Zoom, Spot, Spot, Screen, Screen) | send(Bool) | acknowledge(u8) | lose(u8)
+
+// These are two opposite corners of each rectangle.
+type Corners = List<(Spot, Spot, Spot, Spot)> where it.size <= 8
+
+type Step =
+  | look(Zoom, Spot, Spot, Screen, Screen)
+  | clip(Bool, Corners)
+  | send(Bool)
+  | acknowledge(u8)
+  | lose(u8)
 
 // A slow schedule for a page of 150 by 150, which is written from the spec and goes pixel by pixel.
-type Model { view: View, sent: List<Tile> = [], lost: Set<Tile> = Set(), held: Set<Tile> = Set() }
+type Model {
+  view: View,
+  wants_rest: Bool = true,
+  rectangles: List<Rectangle> = [],
+  sent: List<Tile> = [],
+  lost: Set<Tile> = Set(),
+  held: Set<Tile> = Set(),
+}
+
+fn has_pixel_in(start: Int, size: Int, position: Int, level: Int) -> Bool {
+  for pixel in start..start + size {
+    if pixel >> (5 + level) == position { return true }
+  }
+
+  false
+}
 
 // How far the tile's nearest pixel on the screen is from the center, if it has one there.
 fn nearest_on_screen(center: Int, screen: Int, position: Int, level: Int) -> Int? {
@@ -85,7 +125,15 @@ fn Model.priority(self, tile: Tile, has_time_to_spare: Bool) -> (Int, Int, Int)?
     return (0, -tile.level, dx * dx + dy * dy)
   }
 
-  if has_time_to_spare and (is_new or tile.level == 0) { (1, -tile.level, 0) } else { none }
+  if not has_time_to_spare or not (is_new or tile.level == 0) { return none }
+  for i, area in @rectangles {
+    if has_pixel_in(area.left, area.width, tile.column, tile.level)
+        and has_pixel_in(area.top, area.height, tile.row, tile.level) {
+      return (1 + i, -tile.level, 0)
+    }
+  }
+
+  if @wants_rest { (9, -tile.level, 0) } else { none }
 }
 
 fn Model.next(edit self, has_time_to_spare: Bool) -> Tile? {
@@ -110,6 +158,17 @@ test "a schedule agrees with a slow model" (steps: List<Step>) {
       :look(level, x, y, width, height) => {
         model.view = View { level, x, y, width, height }
         schedule.look_at(model.view)
+      }
+      :clip(wants_rest, corners) => {
+        model.wants_rest = wants_rest
+        model.rectangles = corners.map(((x, y, other_x, other_y)) => Rectangle {
+          left: min(x, other_x),
+          top: min(y, other_y),
+          width: (x - other_x).abs() + 1,
+          height: (y - other_y).abs() + 1,
+        })
+
+        schedule.set_clip(Clip { wants_rest, rectangles: model.rectangles })
       }
       :send(has_time_to_spare) => {
         for _ in 0..4 {

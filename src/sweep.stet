@@ -1,9 +1,9 @@
 // How far spare time has got through the tiles that touch one rectangle.
 must not panic
 
-import ./layout { Layout, Tile }
+import ./layout { Layout, Tile, parent_is_on_the_page }
 import ./ledger { Ledger }
-import ./rectangle { Rectangle }
+import ./rectangle { Rectangle, parent_touches_it_too }
 
 pub type Sweep {
   pub readonly layout: Layout,
@@ -33,10 +33,20 @@ pub spec fn Sweep.misses_nothing(self, ledger: Ledger) -> Bool {
 pub fn Sweep.first_needed(edit self, ledger: Ledger) -> Tile? {
   proved require @misses_nothing(ledger)
   claim @area == old @area and @misses_nothing(ledger) and result == @place
-  claim if result is some(tile) { ledger.is_needed_to_save(tile) }
+  claim if result is some(tile) { ledger.is_needed_to_save(tile) and ledger.is_supported(tile) }
 
   while @place is some(tile) {
-    if ledger.is_needed_to_save(tile) { return tile }
+    if ledger.is_needed_to_save(tile) {
+      prove ledger.is_supported(tile) by {
+        if tile.level < @layout.top {
+          parent_is_on_the_page(@layout, tile)
+          parent_touches_it_too(@area, tile)
+        }
+      }
+
+      return tile
+    }
+
     @place = @area.after(tile, @layout)
   }
 
