@@ -2,6 +2,7 @@
 // lost.
 must not panic
 
+import ./clip { Clip, everything }
 import ./layout { Layout, Tile }
 import ./pace { Bytes, Pace, Wait, bytes_of }
 import ./schedule { Schedule }
@@ -30,8 +31,9 @@ pub type Reading {
 
   // The schedule only gets this when it's time to send, so a burst of views is cheap.
   pub readonly view: View,
-  pub readonly sequence: u32,  // The reader's number for `view`.
-  flights: List<Flight> = [],  // Oldest first.
+  pub readonly sequence: u32,               // The reader's number for `view`.
+  pub readonly clip_sequence: u32? = none,  // Its number for the clip in force, if it has sent one.
+  flights: List<Flight> = [],               // Oldest first.
   bytes_in_flight: Int = 0,
   pace: Pace = Pace(),
   pub readonly heard_at: MonotonicTime,
@@ -49,6 +51,7 @@ pub type Reading {
 pub fn Reading.new(layout: Layout, sequence: u32, view: View, now: MonotonicTime) -> Reading {
   claim result.layout() == layout and result.schedule.sent.is_empty() and result.flights.is_empty()
   claim result.view == view and result.sequence == sequence and result.heard_at == now
+  claim result.schedule.clip == everything() and result.clip_sequence is none
 
   // Like any later view, the first is only planned when it's time to send.
   one_pixel = View { ..view, width: 1, height: 1 }
@@ -68,6 +71,7 @@ pub spec fn Reading.has_heard_view(
   @view == (if sequence > before.sequence { view } else { before.view })
     and @sequence == max(sequence, before.sequence)
     and @heard_at == now
+    and @clip_sequence == before.clip_sequence
     and identical(@schedule, before.schedule)
     and @flights == before.flights
     and @pace == before.pace
@@ -84,12 +88,51 @@ pub fn Reading.look_at(edit self, sequence: u32, view: View, now: MonotonicTime)
   }
 }
 
+// Whether the clip is the first, or newer than the one in force, or an exact repeat of that.
+pub fn Reading.heeds(self, sequence: u32, clip: Clip) -> Bool {
+  in_force = @clip_sequence else return true
+  sequence > in_force or (sequence == in_force and clip == @schedule.clip)
+}
+
+// Whether this is what `before` becomes when that clip is heeded.
+pub spec fn Reading.has_heard_clip(
+  self,
+  before: Reading,
+  sequence: u32,
+  clip: Clip,
+  now: MonotonicTime,
+) -> Bool {
+  @schedule.clip == clip
+    and @clip_sequence == sequence
+    and @heard_at == now
+    and @view == before.view
+    and @sequence == before.sequence
+    and @schedule.ledger == before.schedule.ledger
+    and @schedule.sent == before.schedule.sent
+    and @flights == before.flights
+    and @pace == before.pace
+}
+
+pub fn Reading.set_clip(edit self, sequence: u32, clip: Clip, now: MonotonicTime) {
+  require @heeds(sequence, clip) and clip.is_good_for(@layout())
+  claim @has_heard_clip(old self, sequence, clip, now)
+
+  @heard_at = now
+  @clip_sequence = sequence
+  @schedule.set_clip(clip)
+}
+
+spec fn Reading.has_same_clip(self, other: Reading) -> Bool {
+  @schedule.clip == other.schedule.clip and @clip_sequence == other.clip_sequence
+}
+
 // Whether this is `before` with just those tiles acknowledged, leaving out any that weren't sent.
 pub spec fn Reading.has_settled(self, before: Reading, tiles: [Tile]) -> Bool {
   @layout() == before.layout()
     and @schedule.sent == before.schedule.sent
     and @view == before.view
     and @sequence == before.sequence
+    and @has_same_clip(before)
     and every tile: Tile {
       @schedule.ledger.is_acknowledged(tile)
         == (before.schedule.ledger.is_acknowledged(tile)
@@ -143,7 +186,7 @@ pub fn Reading.tiles_due(edit self, now: MonotonicTime) -> List<Tile> {
       if at_first.is_owed(tile) { tiles.has(tile) or @schedule.ledger.is_owed(tile) }
     }
 
-    invariant @is_in_order(tiles)
+    invariant @is_in_order(tiles) and @wants_all(tiles)
     invariant every flight in @flights { now - flight.sent_at < @pace.retry_after() }
     invariant every tile: Tile {
       @schedule.ledger.is_acknowledged(tile) == at_first.is_acknowledged(tile)
@@ -158,8 +201,10 @@ fn Reading.launch(edit self, now: MonotonicTime) -> Tile? {
   proved require @schedule.view == @view
   claim @layout() == (old self).layout() and @heard_at == old @heard_at
   claim @view == old @view and @schedule.view == @view and @pace == old @pace
+  claim @has_same_clip(old self)
   claim if result is some(tile) {
     @layout().has(tile)
+      and (@view.shows(tile) or @schedule.clip.calls_for(tile))
       and @schedule.sent == old @schedule.sent + [tile]
       and @flights
         == old @flights + [Flight { tile, bytes: bytes_of(@layout(), tile), sent_at: now }]
@@ -199,7 +244,10 @@ pub spec fn Reading.is_turn_after(
 ) -> Bool {
   opaque
 
-  @has_sent(before, tiles, now) and @is_in_order(tiles) and @has_kept_up(before, tiles, now)
+  @has_sent(before, tiles, now)
+    and @is_in_order(tiles)
+    and @wants_all(tiles)
+    and @has_kept_up(before, tiles, now)
 }
 
 // Whether this is `before` with those tiles sent.
@@ -207,6 +255,7 @@ pub spec fn Reading.has_sent(self, before: Reading, tiles: [Tile], now: Monotoni
   @layout() == before.layout()
     and @view == before.view
     and @sequence == before.sequence
+    and @has_same_clip(before)
     and @heard_at == before.heard_at
     and @pace == before.pace
     and @schedule.sent == before.schedule.sent + tiles
@@ -250,6 +299,10 @@ pub spec fn Reading.is_in_order(self, tiles: [Tile]) -> Bool {
     }
 }
 
+spec fn Reading.wants_all(self, tiles: [Tile]) -> Bool {
+  every tile in tiles { @view.shows(tile) or @schedule.clip.calls_for(tile) }
+}
+
 // Whether a tile that matters only waits because enough are in flight, and that's never none.
 spec fn Reading.has_used_its_room(self) -> Bool {
   if @flights.size > 0 and not @pace.has_room(@bytes_in_flight) { return true }
@@ -272,7 +325,7 @@ spec fn Reading.owes_nothing_to_save(self) -> Bool {
 
 fn Reading.give_up_on_lost(edit self, now: MonotonicTime) {
   claim @layout() == (old self).layout() and @view == old @view and @heard_at == old @heard_at
-  claim @schedule.sent == old @schedule.sent and @pace == old @pace
+  claim @schedule.sent == old @schedule.sent and @pace == old @pace and @has_same_clip(old self)
   claim every flight in @flights { not flight.is_lost(@pace.retry_after(), now) }
   claim every tile: Tile {
     @schedule.ledger.is_acknowledged(tile) == (old @schedule.ledger).is_acknowledged(tile)

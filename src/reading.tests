@@ -1,6 +1,7 @@
 import random
 import ./layout { Side }
 import ./link { Link, Trial }
+import ./rectangle { Rectangle }
 import ./view { Coordinate, ScreenSide }
 
 // On a page of 1024 by 1024, the first shows 6 tiles, the second 5 others, and the third all.
@@ -104,6 +105,66 @@ test "any view or acknowledgment ends a silence, even one that changes nothing e
 
   expect reading.tiles_due(after(13.999s))[..63] == first[..63]
   expect reading.tiles_due(after(15s)).is_empty()
+}
+
+const nothing_more = Clip { wants_rest: false, rectangles: [] }
+
+test "a clip is heeded if it's the first, or newer, or an exact repeat" {
+  var reading = start(corner)
+  expect reading.heeds(0, everything())
+  reading.set_clip(5, nothing_more, after(0s))
+  reading.look_at(9, whole, after(0s))
+  expect reading.heeds(5, nothing_more) and reading.heeds(6, everything())
+  expect not reading.heeds(5, everything()) and not reading.heeds(4, nothing_more)
+}
+
+test "a clip outlasts a pause and a new view, and repeating it ends a silence" {
+  var reading = start(corner)
+  reading.set_clip(1, nothing_more, after(0s))
+  expect reading.tiles_due(after(0s)).size == 6
+  reading.look_at(2, far_corner, after(1s))
+  expect reading.tiles_due(after(9s)).is_empty()
+  reading.set_clip(1, nothing_more, after(9s))
+  expect reading.tiles_due(after(9s)) == far_corner.tiles(reading.layout())
+}
+
+test "a restless reader who loses half of everything gets its rectangles, and little else" (
+  seed: u32,
+) {
+  var rng = random.new(seed), sent = Set<Tile>(), held = Set<Tile>(), clip = nothing_more
+  var reading = Reading(Layout(333, 250), 0, corner, after(0s))
+  for tick in 1..=200 {
+    now = after(250ms * tick)
+    view = View { level: rng.below(5), x: rng.below(333), y: rng.below(250), width: 9, height: 9 }
+    reading.look_at(u32(tick), view, now)
+    if tick <= 10 {
+      clip.rectangles = List.filled_by(rng.below(9), _ => Rectangle {
+        left: rng.below(234),
+        top: rng.below(211),
+        width: 1 + rng.below(100),
+        height: 1 + rng.below(40),
+      })
+
+      reading.set_clip(u32(tick), clip, now)
+    }
+
+    for tile in reading.tiles_due(now) {
+      expect tile.level == 4 or sent.has(tile.parent())
+      expect view.shows(tile) or clip.rectangles.any(area => area.touches(tile))
+      sent.add(tile)
+      if rng.chance(0.5) { continue }
+      held.add(tile)
+      if rng.chance(0.5) { reading.acknowledge(tile, now) }
+    }
+  }
+
+  for area in clip.rectangles {
+    for row in area.top / 32..=(area.top + area.height - 1) / 32 {
+      for column in area.left / 32..=(area.left + area.width - 1) / 32 {
+        expect held.has(Tile { level: 0, column, row })
+      }
+    }
+  }
 }
 
 // These are on a page of 9000 by 6500.
