@@ -32,6 +32,22 @@ pub fn renew(ticket: [u8], fresh: [u8]) -> List<u8> {
   with_checksum(concat([[0x05], ticket, fresh]))
 }
 
+// Each rectangle is its left, top, width and height.
+pub fn clip(ticket: [u8], sequence: u32, rest: u8, rectangles: [[u16; 4]]) -> List<u8> {
+  var body = concat([[0x06], ticket, sequence.be_bytes(), [rest]])
+  for rectangle in rectangles {
+    for number in rectangle { body.put_be16(number) }
+  }
+
+  with_checksum(body)
+}
+
+pub fn clipped(ticket: [u8], sequence: u32, checksums: [u32]) -> List<u8> {
+  var body = concat([[0x84], ticket, sequence.be_bytes()])
+  for checksum in checksums { body.put_be32(checksum) }
+  with_checksum(body)
+}
+
 pub fn refused(code: u8, ticket: [u8] = []) -> List<u8> {
   with_checksum(concat([[0x83, code], ticket]))
 }

@@ -1,6 +1,8 @@
 must not panic
 
+import crc
 import ./layout { Side }
+import ./rectangle { Rectangle }
 
 // A grayscale picture, row by row from the top left. 0 is black, and 255 is white.
 pub data Image { width: Side, height: Side, pixels: List<u8> } where pixels.size == width * height
@@ -64,4 +66,28 @@ pub fn Image.cropped(self, left: Size, top: Size, width: Side, height: Side) -> 
 
   pixels = List.filled_by(width * height, i => @at(left + i % width, top + i / width))
   Image { width, height, pixels }
+}
+
+// Whether that's the CRC-32 of just the rectangle's pixels, row by row.
+pub spec fn Image.has_checksum(self, area: Rectangle, checksum: u32) -> Bool {
+  checksum == crc.crc32_of(0, @pixels_in(area))
+}
+
+spec fn Image.pixels_in(self, area: Rectangle) -> [u8] {
+  if area.width == 0 { return [] }
+  range_list(0, area.width * area.height)
+    .map(i => u8(@nearest(area.left + i % area.width, area.top + i / area.width)))
+}
+
+pub fn Image.checksum_of(self, area: Rectangle) -> u32 {
+  require area.left + area.width <= @width and area.top + area.height <= @height
+  claim @has_checksum(area, result)
+
+  var checksum: u32 = 0
+  for y in 0..area.height {
+    start = (area.top + y) * @width + area.left
+    checksum = crc.crc32(checksum, @pixels[start..start + area.width])
+  }
+
+  checksum
 }

@@ -4,3 +4,6 @@ fn sample() -> Image {
 
 expect sample().halved() == Image { width: 2, height: 2, pixels: [2, 16, 150, 255] }
 expect sample().cropped(1, 1, 2, 1) == Image { width: 2, height: 1, pixels: [3, 21] }
+
+expect sample().checksum_of(Rectangle { left: 1, top: 1, width: 2, height: 2 })
+  == crc.crc32(0, [3, 21, 200, 255])

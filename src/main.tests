@@ -223,13 +223,14 @@ test "closing stops the tiles, but only if the reader asks for it" {
   })
 }
 
-test "a view, an acknowledgment or a close with a wrong checksum changes nothing" {
+test "a view, an acknowledgment, a clip or a close with a wrong checksum changes nothing" {
   with_server(() => {
     ann = open("ann", 1)
     tiles = ann.look_at(1, top_left)
     var datagram = each(
       caller.view(ann.ticket, 2, bottom_right),
       caller.acknowledge(ann.ticket, tiles),
+      caller.clip(ann.ticket, 1, 0, []),
       caller.close(ann.ticket),
     )
     last = datagram.size - 1
@@ -315,14 +316,20 @@ test "readers on a lossy network each save their own page exactly, at the same t
   })
 }
 
-type RequestKind = u8 where it <= 5
+type RequestKind = u8 where it <= 6
 
 test "no well-sealed nonsense stops the server" (requests: List<(RequestKind, List<u8>)>) {
   with_server(() => {
     ann = open("ann", 1)
     _ = ann.look_at(1, top_left)
     for (kind, fields) in requests {
-      size = if kind == 2 { 13 } else if kind == 5 { 18 } else { fields.size / 5 * 5 }
+      size = match kind {
+        2 => 13
+        5 => 18
+        6 => 5 + fields.size / 16 * 8
+        else => fields.size / 5 * 5
+      }
+
       _ = send("ann", caller.with_checksum(concat([[kind], ann.ticket, fields.first_items(size)])))
     }
 
@@ -360,6 +367,22 @@ test "every tile of every level arrives with its own size and pixels" {
     pieces = ann.exchange(caller.view(ann.ticket, 1, whole_page))
     expect Set.of(pieces.map(piece => piece.tile)).size == 1 + 2 * 2 + 4 * 3 + 7 * 5
     for piece in pieces { expect piece == expected_piece(scan, piece.tile) }
+  })
+}
+
+test "a clip is answered with its own page's checksums, and then only its tiles come" {
+  page: u16 = each(1, 2)
+  scan = register.scan(page, 200, 150)
+  checksums = [scan.cropped(190, 140, 10, 10), scan.cropped(150, 149, 50, 1)].map(
+    picture => crc.crc32(0, picture.pixels)
+  )
+  with_server(() => {
+    ann = open("ann", page)
+    tiles = ann.look_at(1, top_left)
+    clip = caller.clip(ann.ticket, 0, 0, [[190, 140, 10, 10], [150, 149, 50, 1]])
+    expect send("ann", clip) == caller.clipped(ann.ticket, 0, checksums)
+    expect ann.exchange(caller.acknowledge(ann.ticket, tiles)).map(piece => piece.tile)
+      == [at(0, 5, 4), at(0, 6, 4), at(0, 4, 4)]
   })
 }
 

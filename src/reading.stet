@@ -122,7 +122,7 @@ pub fn Reading.set_clip(edit self, sequence: u32, clip: Clip, now: MonotonicTime
   @schedule.set_clip(clip)
 }
 
-spec fn Reading.has_same_clip(self, other: Reading) -> Bool {
+pub spec fn Reading.has_same_clip(self, other: Reading) -> Bool {
   @schedule.clip == other.schedule.clip and @clip_sequence == other.clip_sequence
 }
 

@@ -6,6 +6,7 @@ part server_rules
 import addr { Endpoint }
 import crc
 import net { Peer }
+import ./clip { Clip }
 import ./image { Image }
 import ./layout { Tile }
 import ./pyramid { Pyramid }
@@ -101,7 +102,7 @@ pub fn Server.handle(edit self, peer: Peer, request: Request, now: MonotonicTime
   }
 
   // Opening a page changes nothing, and nor does a request that's refused.
-  claim if result is not none { identical(self, old self) }
+  claim if result is some(:opened(_, _, _, _) | :refused(_, _)) { identical(self, old self) }
 
   claim match request {
     _ if peer.endpoint() is none => result is none and identical(self, old self)
@@ -120,6 +121,9 @@ pub fn Server.handle(edit self, peer: Peer, request: Request, now: MonotonicTime
     :close(ticket) => result is none and not @sessions.has(Reader { peer, ticket })
     :renew(ticket, fresh) => {
       result is none and @has_taken_renewal(old self, Reader { peer, ticket }, fresh, now)
+    }
+    :clip(ticket, sequence, clip) => {
+      @has_answered_clip(old self, Reader { peer, ticket }, sequence, clip, now, result)
     }
   }
 
@@ -142,6 +146,7 @@ pub fn Server.handle(edit self, peer: Peer, request: Request, now: MonotonicTime
       edit session = @sessions.get(Reader { peer, ticket }) else return none
       if fresh.issued > session.newest_ticket.issued { session.newest_ticket = fresh }
     }
+    :clip(ticket, sequence, clip) => return @clip(Reader { peer, ticket }, sequence, clip, now)
   }
 
   none
@@ -201,6 +206,31 @@ fn Server.look_at(
 fn Server.has_room_for(self, source: Source) -> Bool {
   @sessions.size < max_sessions
     and @sessions.count((_, session) => session.source == source) < max_sessions_per_source
+}
+
+fn Server.clip(
+  edit self,
+  reader: Reader,
+  sequence: u32,
+  given: Clip?,
+  now: MonotonicTime,
+) -> Reply? {
+  claim @pages == old @pages and @issuer == old @issuer
+  claim @has_answered_clip(old self, reader, sequence, given, now, result)
+  claim every other: Reader {
+    other == reader or identical(@sessions.get(other), (old @sessions).get(other))
+  }
+
+  ticket = reader.ticket
+  edit session = @sessions.get(reader) else return :refused(:bad_ticket, ticket)
+  clip = given else return :refused(:bad_clip, ticket)
+  if not clip.is_good_for(session.pyramid.layout) { return :refused(:bad_clip, ticket) }
+  if @issuer.has_lapsed(session.newest_ticket, now) { return :refused(:renew, ticket) }
+  if not session.reading.heeds(sequence, clip) { return none }
+
+  session.reading.set_clip(sequence, clip, now)
+  scan = session.pyramid.levels[0]
+  :clipped(ticket, sequence, clip.rectangles.map(area => scan.checksum_of(area)))
 }
 
 pub fn Server.forget_silent_readers(edit self, now: MonotonicTime) {

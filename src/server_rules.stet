@@ -81,6 +81,9 @@ spec fn Server.has_taken_view(
     and session.reading.sequence == sequence
     and session.reading.heard_at == now
     and session.reading.schedule.sent.is_empty()
+    and session.reading.clip_sequence is none
+    and session.reading.schedule.clip.wants_rest
+    and session.reading.schedule.clip.rectangles.is_empty()
 }
 
 spec fn Server.has_taken_acknowledgment(
@@ -112,6 +115,62 @@ spec fn Server.has_taken_renewal(
   newest_ticket = if counts { fresh } else { earlier.newest_ticket }
   @sessions.get(reader) is some(session)
     and identical(session, Session { ..earlier, newest_ticket })
+}
+
+// Why the clip has to be refused, if it does.
+spec fn Server.objection_to_clip(
+  self,
+  reader: Reader,
+  given: Clip?,
+  now: MonotonicTime,
+) -> Refusal? {
+  session = @sessions.get(reader) else return :bad_ticket
+  clip = given else return :bad_clip
+  areas = clip.rectangles
+  layout = session.pyramid.layout
+  is_bad = areas.size > 8
+    or areas.sum(area => area.width * area.height) > 16_777_216
+    or any area in areas {
+      area.width == 0
+        or area.height == 0
+        or area.left + area.width > layout.width
+        or area.top + area.height > layout.height
+    }
+
+  if is_bad { return :bad_clip }
+  if @has_shown_its_address(reader, now) { none } else { :renew }
+}
+
+// A clip that isn't answered with checksums changes nothing.
+spec fn Server.has_answered_clip(
+  self,
+  before: Server,
+  reader: Reader,
+  sequence: u32,
+  given: Clip?,
+  now: MonotonicTime,
+  reply: Reply?,
+) -> Bool {
+  if before.objection_to_clip(reader, given, now) is some(refusal) {
+    return reply == :refused(refusal, reader.ticket) and identical(self, before)
+  }
+
+  clip = given else return false
+  earlier = before.sessions.get(reader) else return false
+  is_out_of_date = earlier.reading.clip_sequence is some(in_force)
+    and (sequence < in_force or (sequence == in_force and clip != earlier.reading.schedule.clip))
+  if is_out_of_date { return reply is none and identical(self, before) }
+
+  @sessions.get(reader) is some(session)
+    and session.newest_ticket == earlier.newest_ticket
+    and session.reading.has_heard_clip(earlier.reading, sequence, clip, now)
+    and reply is some(:clipped(ticket, its_sequence, checksums))
+    and ticket == reader.ticket
+    and its_sequence == sequence
+    and checksums.size == clip.rectangles.size
+    and every i, area in clip.rectangles {
+      earlier.pyramid.levels[0].has_checksum(area, checksums[i])
+    }
 }
 
 // Whether the session has had a turn, and the batch has just that turn's tiles.
@@ -178,6 +237,12 @@ pub fn keeps_secrets(
       and one.honors(Reader { peer, ticket }, now) == other.honors(Reader { peer, ticket }, now)
       and one.has_shown_its_address(Reader { peer, ticket }, now)
         == other.has_shown_its_address(Reader { peer, ticket }, now)
+  }
+
+  proved require if request is :clip(ticket, _, _)
+      and one.sessions.get(Reader { peer, ticket }) is some(session)
+      and other.sessions.get(Reader { peer, ticket }) is some(twin) {
+    session.reading.has_same_clip(twin.reading)
   }
 
   without_new_seal(one.handle(peer, request, now))

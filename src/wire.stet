@@ -6,8 +6,10 @@ part wire_format
 
 import crc
 import cursor { Cursor }
+import ./clip { Clip }
 import ./image { Image }
 import ./layout { Layout, Level, Position, Tile }
+import ./rectangle { Rectangle }
 import ./ticket { Ticket }
 import ./view { Coordinate, ScreenSide, View }
 
@@ -23,11 +25,13 @@ pub type Request =
   | acknowledge(Ticket, List<Tile>)
   | close(Ticket)
   | renew(Ticket, fresh: Ticket)
+  | clip(Ticket, sequence: u32, Clip?)  // It's none if its rest is over 1.
 
 pub spec fn Request.ticket(self) -> Ticket? {
   match self {
     :open(_) => none
-    :view(ticket, _, _) | :acknowledge(ticket, _) | :close(ticket) | :renew(ticket, _) => ticket
+    :view(ticket, _, _) | :acknowledge(ticket, _) | :close(ticket) => ticket
+    :renew(ticket, _) | :clip(ticket, _, _) => ticket
   }
 }
 
@@ -37,12 +41,14 @@ pub table Refusal | code: u8 {
   bad_view        | 3
   busy            | 4
   renew           | 5
+  bad_clip        | 6
 }
 
 pub type Reply =
   | opened(Ticket, page_count: u16, layout: Layout, checksum: u32)
   | tile(Ticket, Tile, Image)
   | refused(Refusal, Ticket?)
+  | clipped(Ticket, sequence: u32, checksums: List<u32>)
 
 // Callers and the server use different kinds, so two servers can't be set to answer each other.
 table Kind    | code: u8 {
@@ -51,9 +57,11 @@ table Kind    | code: u8 {
   acknowledge | 0x03
   close       | 0x04
   renew       | 0x05
+  clip        | 0x06
   opened      | 0x81
   tile        | 0x82
   refused     | 0x83
+  clipped     | 0x84
 }
 
 type Malformed {}
@@ -102,7 +110,8 @@ fn parse(body: [u8]) -> Request {
     }
     :close => :close(read_ticket(edit fields))
     :renew => :renew(read_ticket(edit fields), read_ticket(edit fields))
-    :opened | :tile | :refused => fail Malformed {}
+    :clip => :clip(read_ticket(edit fields), fields.be32(), read_clip(edit fields))
+    :opened | :tile | :refused | :clipped => fail Malformed {}
   }
 
   if not fields.is_at_end() { fail Malformed {} }
@@ -128,6 +137,17 @@ fn read_view(edit fields: Cursor) -> View? {
 fn read_tile(edit fields: Cursor) -> Tile? {
   (level, column, row) = (fields.u8(), fields.be16(), fields.be16())
   Tile { level: try Level.of(level), column: try Position.of(column), row: try Position.of(row) }
+}
+
+fn read_clip(edit fields: Cursor) -> Clip? {
+  rest = fields.u8()
+  var rectangles = List<Rectangle>()
+  while not fields.is_at_end() {
+    (left, top, width, height) = (fields.be16(), fields.be16(), fields.be16(), fields.be16())
+    rectangles.push(Rectangle { left, top, width, height })
+  }
+
+  if rest <= 1 { Clip { wants_rest: rest == 1, rectangles } } else { none }
 }
 
 // Datagrams back to back, with the size of each, so that they can be sent in one call.
@@ -189,6 +209,12 @@ fn encode_body(reply: Reply) -> List<u8> {
       bytes.push(Kind.refused.code)
       bytes.push(refusal.code)
       if ticket is some(refused) { put_ticket(edit bytes, refused) }
+    }
+    :clipped(ticket, sequence, checksums) => {
+      bytes.push(Kind.clipped.code)
+      put_ticket(edit bytes, ticket)
+      bytes.put_be32(sequence)
+      for checksum in checksums { bytes.put_be32(checksum) }
     }
   }
 

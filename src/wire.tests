@@ -1,3 +1,4 @@
+import arrays
 import ./caller
 
 expect decode(caller.open(7)) == :open(7)
@@ -15,18 +16,19 @@ fn one_of_each_kind() -> List<List<u8>> {
     caller.acknowledge(sample_bytes, [Tile { level: 1, column: 2, row: 3 }]),
     caller.close(sample_bytes),
     caller.renew(sample_bytes, [2; 18]),
+    caller.clip(sample_bytes, 1, 0, [[1, 2, 3, 4]]),
   ]
 }
 
 test "a request of any kind with a damaged byte is dropped" {
-  var datagram = copy one_of_each_kind()[each(0..5)]
+  var datagram = copy one_of_each_kind()[each(0..6)]
   expect decode(datagram) is not none
   datagram[each(0..datagram.size)] ^= each(0x01, 0x80, 0xff)
   expect decode(datagram) is none
 }
 
 test "a request of any kind that's cut short is dropped" {
-  datagram = one_of_each_kind()[each(0..5)]
+  datagram = one_of_each_kind()[each(0..6)]
   expect decode(datagram[..each(0..datagram.size)]) is none
 }
 
@@ -66,4 +68,21 @@ test "an acknowledgment of a tile that no page could have is malformed" {
   expect decode(caller.with_checksum(body))
     == :acknowledge(sample, [Tile { level: 10, column: 1023, row: 1023 }])
   expect decode(caller.with_checksum(concat([body, place]))) is none
+}
+
+test "a clip is read as it was written, unless its rest is over 1" (
+  sequence: u32,
+  rest: u8,
+  rectangles: List<Rectangle>,
+) {
+  numbers =
+    rectangles.map(area => arrays.map([area.left, area.top, area.width, area.height], n => u16(n)))
+  expected: Clip? = if rest <= 1 { Clip { wants_rest: rest == 1, rectangles } } else { none }
+  expect decode(caller.clip(sample_bytes, sequence, rest, numbers))
+    == :clip(sample, sequence, expected)
+}
+
+test "a clip with a partial rectangle is malformed, even if it's bad too" {
+  whole = caller.clip(sample_bytes, 1, each(0, 2), [[1, 2, 3, 4], [5, 6, 7, 8]])
+  expect decode(caller.with_checksum(whole[..each(23, 25, 31, 33, 39)])) is none
 }

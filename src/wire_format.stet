@@ -35,6 +35,13 @@ spec fn spells(body: [u8], request: Request) -> Bool {
         and has_ticket_at(body, 1, ticket)
         and has_ticket_at(body, 19, fresh)
     }
+    :clip(ticket, sequence, clip) => {
+      body.size >= 24
+        and body[0] == 0x06
+        and has_ticket_at(body, 1, ticket)
+        and body.be32(19) == sequence
+        and has_clip(body[23..], clip)
+    }
   }
 }
 
@@ -70,6 +77,21 @@ spec fn has_tile_at(body: [u8], at: Int, tile: Tile) -> Bool {
     and tile.row == number_at(body, at + 3)
 }
 
+spec fn has_clip(fields: [u8], given: Clip?) -> Bool {
+  if fields.size % 8 != 1 { return false }
+  clip = given else return fields[0] > 1
+  fields[0] == (if clip.wants_rest { 1 } else { 0 })
+    and fields.size == 1 + 8 * clip.rectangles.size
+    and every i, area in clip.rectangles { has_rectangle_at(fields, 1 + 8 * i, area) }
+}
+
+spec fn has_rectangle_at(fields: [u8], at: Int, area: Rectangle) -> Bool {
+  area.left == number_at(fields, at)
+    and area.top == number_at(fields, at + 2)
+    and area.width == number_at(fields, at + 4)
+    and area.height == number_at(fields, at + 6)
+}
+
 spec fn number_at(body: [u8], at: Int) -> Int {
   if 0 <= at <= body.size - 2 { 256 * body[at] + body[at + 1] } else { -1 }
 }
@@ -100,6 +122,12 @@ spec fn body_of(reply: Reply) -> [u8] {
     }
     :refused(refusal, none) => [0x83, reason_of(refusal)]
     :refused(refusal, some(ticket)) => [0x83, reason_of(refusal)] + ticket_bytes(ticket)
+    :clipped(ticket, sequence, checksums) => {
+      [0x84]
+        + ticket_bytes(ticket)
+        + big_endian_bytes(sequence, 4)
+        + checksums.flat_map(checksum => big_endian_bytes(checksum, 4))
+    }
   }
 }
 
@@ -110,6 +138,7 @@ spec fn reason_of(refusal: Refusal) -> u8 {
     :bad_view => 3
     :busy => 4
     :renew => 5
+    :bad_clip => 6
   }
 }
 
