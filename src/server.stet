@@ -45,6 +45,9 @@ type Session {
   reading: Reading,
   newest_ticket: Ticket,         // Its first, or one that it was renewed with.
   waiting_since: MonotonicTime,  // Its last turn, or else its start.
+
+  // Each turn comes with time for one clip, or a busy neighbor could have all of them ignored.
+  is_owed_a_clip: Bool = false,
 }
   claim @reading.layout() == @pyramid.layout and @reading.view.is_on(@pyramid.layout)
 
@@ -227,10 +230,14 @@ fn Server.clip(
   if not clip.is_good_for(session.pyramid.layout) { return :refused(:bad_clip, ticket) }
   if @issuer.has_lapsed(session.newest_ticket, now) { return :refused(:renew, ticket) }
   if not session.reading.heeds(sequence, clip) { return none }
+  if not (session.is_owed_a_clip or @throttle.allows_clips(session.source, now)) { return none }
 
+  session.is_owed_a_clip = false
+  started = Clock.monotonic()
   session.reading.set_clip(sequence, clip, now)
-  scan = session.pyramid.levels[0]
-  :clipped(ticket, sequence, clip.rectangles.map(area => scan.checksum_of(area)))
+  checksums = clip.rectangles.map(area => session.pyramid.levels[0].checksum_of(area))
+  @throttle.charge(session.source, started, Clock.monotonic())
+  :clipped(ticket, sequence, checksums)
 }
 
 pub fn Server.forget_silent_readers(edit self, now: MonotonicTime) {
@@ -308,6 +315,7 @@ fn Session.take_turn(
   now: MonotonicTime,
 ) -> Batch? {
   claim @source == old @source and @pyramid == old @pyramid and @newest_ticket == old @newest_ticket
+  claim @is_owed_a_clip
   claim if result is some(batch) {
     @was_served(old self, ticket, batch, now)
   } else {
@@ -316,6 +324,7 @@ fn Session.take_turn(
   }
 
   @waiting_since = now
+  @is_owed_a_clip = true
   started = Clock.monotonic()
   tiles = @reading.tiles_due(now)
   throttle.charge(@source, started, Clock.monotonic())

@@ -2,6 +2,7 @@
 import clock { FakeClock }
 import net { fake_sender }
 import tasks
+import ./rectangle { Rectangle }
 
 const corner = View { level: 0, x: 0, y: 0, width: 1, height: 1 }
 
@@ -177,6 +178,77 @@ test "every reader who stays gets the whole page, whatever others at its address
   for i, habit in crowd {
     if habit is :stays { expect (batches.get(readers[i]) else 0) >= 3 }
   }
+}
+
+// It clips the one pixel, and leaves out the rest.
+fn Server.is_answered(edit self, reader: Reader, sequence: u32, now: MonotonicTime) -> Bool {
+  pixel = Rectangle { left: 63, top: 63, width: 1, height: 1 }
+  clip = Clip { wants_rest: false, rectangles: [pixel] }
+  @handle(reader.peer, :clip(reader.ticket, sequence, clip), now) is some(:clipped(_, _, _))
+}
+
+test "checksums count toward the source's share, and then only its own clips are ignored"
+    with Clock = FakeClock { step: 100 } {
+  var server = start()
+  (ann, bo) = (server.visit("10.0.0.1"), server.visit("10.0.0.2"))
+  for reader in [ann, bo] { _ = server.look(reader) }
+  expect server.is_answered(ann, 1, Clock.monotonic()) and server.holds_back(:v4(0x0a00_0001))
+
+  now = Clock.monotonic()
+  expect not server.is_answered(ann, 2, now) and server.is_answered(bo, 1, now)
+  expect server.handle(ann.peer, :clip(ann.ticket, 2, none), now) == :refused(:bad_clip, ann.ticket)
+
+  // Nor does starting again get around it.
+  server.close(ann)
+  expect server.handle(ann.peer, :view(ann.ticket, 1, corner), now) is none
+  expect not server.is_answered(ann, 1, now) and server.is_answered(ann, 1, now + 1s)
+}
+
+test "a burst of clips is answered in full while the source is within its share" {
+  var server = start()
+  ann = server.visit("10.0.0.1")
+  _ = server.look(ann)
+  for sequence in 0..20 {
+    expect server.is_answered(ann, u32(sequence), Clock.monotonic())
+  }
+}
+
+// Each neighbor either keeps clipping, or only takes its turns.
+type Neighbors = List<Bool> where it.size <= 8
+
+test "a reader's clips are answered and its tiles come, whatever others at its address clip" (
+  neighbors: Neighbors,
+  job: JobMillis,
+) with Clock = FakeClock {} {
+  var server = start()
+  others = List.filled_by(neighbors.size, i => server.visit("10.0.0.1", u16(i + 2)))
+  ann = server.visit("10.0.0.1")
+  began = Clock.monotonic()
+  for reader in others + [ann] { _ = server.look(reader) }
+
+  // Every job takes that long, and the clock moves for nothing else but the rounds' 10 ms.
+  var answers: u32 = 0, batches = 0, next_clip = began, busy = 0s
+  while answers < 2 or batches < 2 {
+    now = Clock.monotonic()
+    expect now - began < 59s
+    Clock.step = job
+    for i, other in others {
+      if neighbors[i] and server.is_answered(other, 1, now) { busy += 1ms * job }
+    }
+
+    if now >= next_clip {
+      next_clip = now + 1s
+      _ = server.handle(ann.peer, :view(ann.ticket, 1, corner), now)
+      if server.is_answered(ann, answers, now) { answers += 1 }
+    }
+
+    batches += server.round(now).count(((reader, _)) => reader == ann)
+    Clock.step = 10
+    _ = Clock.monotonic()
+    Clock.step = 0
+  }
+
+  expect busy <= (Clock.monotonic() - began) / 10 + 1ms * job * (neighbors.size + 1) + 25ms
 }
 
 test "a reading holds one place, whether it's renewed or has lapsed" {

@@ -141,6 +141,11 @@ spec fn Server.objection_to_clip(
   if @has_shown_its_address(reader, now) { none } else { :renew }
 }
 
+spec fn Server.has_time_for_a_clip(self, reader: Reader, now: MonotonicTime) -> Bool {
+  @sessions.get(reader) is some(session)
+    and (session.is_owed_a_clip or @throttle.allows_clips(session.source, now))
+}
+
 // A clip that isn't answered with checksums changes nothing.
 spec fn Server.has_answered_clip(
   self,
@@ -159,7 +164,9 @@ spec fn Server.has_answered_clip(
   earlier = before.sessions.get(reader) else return false
   is_out_of_date = earlier.reading.clip_sequence is some(in_force)
     and (sequence < in_force or (sequence == in_force and clip != earlier.reading.schedule.clip))
-  if is_out_of_date { return reply is none and identical(self, before) }
+  if is_out_of_date or not before.has_time_for_a_clip(reader, now) {
+    return reply is none and identical(self, before)
+  }
 
   @sessions.get(reader) is some(session)
     and session.newest_ticket == earlier.newest_ticket
@@ -220,7 +227,7 @@ spec fn carries(batch: Batch, ticket: Ticket, pyramid: Pyramid, tiles: [Tile]) -
 
 // A reply only depends on the secret through a new ticket's seal, and through whether the ticket in
 // the request is good and its reading has lapsed. Nor does it depend on other readers, except for
-// how many there are.
+// how many there are, and whether they have left its source time for a clip.
 pub fn keeps_secrets(
   edit one: Server,
   edit other: Server,
@@ -243,6 +250,8 @@ pub fn keeps_secrets(
       and one.sessions.get(Reader { peer, ticket }) is some(session)
       and other.sessions.get(Reader { peer, ticket }) is some(twin) {
     session.reading.has_same_clip(twin.reading)
+      and one.has_time_for_a_clip(Reader { peer, ticket }, now)
+        == other.has_time_for_a_clip(Reader { peer, ticket }, now)
   }
 
   without_new_seal(one.handle(peer, request, now))

@@ -1,5 +1,6 @@
-// Shares out the time that goes into choosing tiles. Planning the largest view takes milliseconds,
-// and asking for it takes one small datagram, so without this one caller could starve the rest.
+// Shares out the time that goes into choosing tiles and checksumming clips. The largest view or
+// clip takes milliseconds, and asking for it takes one small datagram, so without this one caller
+// could starve the rest.
 must not panic
 
 import addr { Addr }
@@ -7,6 +8,9 @@ import addr { Addr }
 // A source gets a tenth of the server's time, and may be this far ahead of that.
 const cost_factor = 10
 const max_debt = 250ms
+
+// Clips are handled ahead of turns. If they could use all of that, a flood would leave no turns.
+const max_debt_for_clips = max_debt / 2
 
 // No single job takes this long, unless the whole process was paused, which isn't the caller's
 // fault.
@@ -24,8 +28,16 @@ pub fn source_of(address: Addr) -> Source {
 
 pub data Throttle { in_debt_until: Map<Source, MonotonicTime> = Map() }
 
+fn Throttle.debt(self, source: Source, now: MonotonicTime) -> Duration {
+  (@in_debt_until.get(source) else now) - now
+}
+
 pub fn Throttle.allows(self, source: Source, now: MonotonicTime) -> Bool {
-  (@in_debt_until.get(source) else now) - now <= max_debt
+  @debt(source, now) <= max_debt
+}
+
+pub fn Throttle.allows_clips(self, source: Source, now: MonotonicTime) -> Bool {
+  @debt(source, now) <= max_debt_for_clips
 }
 
 pub fn Throttle.charge(edit self, source: Source, started: MonotonicTime, ended: MonotonicTime) {
