@@ -1,7 +1,7 @@
 #!/usr/bin/env python3
-"""Looks at one line of a page, waits for the rest, and saves the page as a PNG file.
+"""Saves a page as a PNG file, or just those rectangles of it, one under another.
 
-Usage: reader.py HOST:PORT PAGE FILE
+Usage: reader.py HOST:PORT PAGE FILE [LEFT,TOP,WIDTH,HEIGHT ...]
 """
 import select
 import socket
@@ -10,11 +10,12 @@ import sys
 import time
 import zlib
 
-OPEN, VIEW, ACKNOWLEDGE, CLOSE, RENEW = 0x01, 0x02, 0x03, 0x04, 0x05
-OPENED, TILE, REFUSED = 0x81, 0x82, 0x83
-REASONS = {1: "no such page", 2: "bad ticket", 3: "bad view", 4: "busy"}
+OPEN, VIEW, ACKNOWLEDGE, CLOSE, RENEW, CLIP = 0x01, 0x02, 0x03, 0x04, 0x05, 0x06
+OPENED, TILE, REFUSED, CLIPPED = 0x81, 0x82, 0x83, 0x84
+REASONS = {1: "no such page", 2: "bad ticket", 3: "bad view", 4: "busy", 6: "bad clip"}
 LAPSED = 5
 SIDE = 32
+MAX_RECTANGLES = 8
 PATIENCE = 10  # seconds
 
 # A reading lasts for 60 seconds, and a renewal gets no reply, so this allows for a few being lost.
@@ -47,8 +48,9 @@ class Reader:
             ">18sHHHI", fields)
         self.renew_at = time.monotonic() + RENEW_AFTER
         self.sequence = 0
+        self.clips = 0  # how many it has made, which is the latest one's sequence
+        self.unanswered_clip = None
         self.finest = {}  # pixels, by column and row
-        self.columns, self.rows = -(-self.width // SIDE), -(-self.height // SIDE)
 
     def send(self, kind, fields):
         body = bytes([kind]) + fields
@@ -80,12 +82,35 @@ class Reader:
         self.send(VIEW, self.ticket + self.view)
         self.view_sent_at = time.monotonic()
 
+    def clip(self, rectangles):
+        """Asks for just those rectangles, and returns their checksums. Tiles must have begun."""
+        numbers = [number for rectangle in rectangles for number in rectangle]
+        if len(rectangles) > MAX_RECTANGLES or not all(0 <= number <= 0xffff for number in numbers):
+            raise Refused("bad clip")
+        self.clips += 1
+        self.unanswered_clip = struct.pack(f">IB{len(numbers)}H", self.clips, 0, *numbers)
+        self.repeat_clip()
+        while self.unanswered_clip:
+            self.next_event()
+        return self.clip_checksums
+
+    def repeat_clip(self):
+        if self.unanswered_clip:
+            self.send(CLIP, self.ticket + self.unanswered_clip)
+
     def next_tile(self):
         """Waits for a tile, and returns its level, column and row."""
+        while (tile := self.next_event()) is None:
+            pass
+        return tile
+
+    def next_event(self):
+        """Waits for a tile, or else for the answer to a clip, for which it returns None."""
         deadline = time.monotonic() + PATIENCE
         while (now := time.monotonic()) < deadline:
             if now - self.view_sent_at >= 1:
                 self.repeat_view()
+                self.repeat_clip()
             if now >= self.renew_at:
                 self.open()
                 self.renew_at = now + 1  # It asks again if there's no answer.
@@ -97,6 +122,10 @@ class Reader:
                 if fields[0] != LAPSED:
                     raise Refused(REASONS[fields[0]])
                 self.renew_at = now
+            if kind == CLIPPED and fields[:22] == struct.pack(">18sI", self.ticket, self.clips):
+                self.clip_checksums = [number for number, in struct.iter_unpack(">I", fields[22:])]
+                self.unanswered_clip = None
+                return None
             if kind == TILE and fields.startswith(self.ticket):
                 level, column, row = struct.unpack_from(">BHH", fields, 18)
                 if level == 0:
@@ -109,6 +138,7 @@ class Reader:
 
     def acknowledge(self):
         if self.unacknowledged:
+            self.repeat_clip()  # If it was lost, this would make room for tiles that aren't wanted.
             self.send(ACKNOWLEDGE, self.ticket + b"".join(self.unacknowledged))
             self.unacknowledged.clear()
 
@@ -117,21 +147,42 @@ class Reader:
 
     def finish(self):
         """Waits for the whole page, checks it, and returns its rows of pixels."""
-        while len(self.finest) < self.columns * self.rows:
-            self.next_tile()
+        return self.collect([(0, 0, self.width, self.height)], [self.checksum])
+
+    def collect(self, rectangles, checksums):
+        """Waits for the rectangles, checks each, and returns their rows of pixels in turn."""
+        for left, top, width, height in rectangles:
+            for row in positions(top, height):
+                for column in positions(left, width):
+                    while (column, row) not in self.finest:
+                        self.next_tile()
         self.close()
 
-        lines, checksum = [], 0
-        for row in range(self.rows):
-            tiles = [self.finest.pop((column, row)) for column in range(self.columns)]
-            height = min(SIDE, self.height - row * SIDE)
-            widths = [len(tile) // height for tile in tiles]
-            for y in range(height):
-                lines.append(b"".join([tile[y * w:(y + 1) * w] for tile, w in zip(tiles, widths)]))
-                checksum = zlib.crc32(lines[-1], checksum)
-        if checksum != self.checksum:
-            raise ValueError("the page doesn't match its checksum")
+        # A whole page can take a gigabyte, so tiles are only kept for another rectangle.
+        fetch = self.finest.get if len(rectangles) > 1 else self.finest.pop
+        lines = []
+        for rectangle, expected in zip(rectangles, checksums, strict=True):
+            checksum = 0
+            for line in self.lines_of(fetch, *rectangle):
+                lines.append(line)
+                checksum = zlib.crc32(line, checksum)
+            if checksum != expected:
+                raise ValueError("the page doesn't match its checksum")
         return lines
+
+    def lines_of(self, fetch, left, top, width, height):
+        for row in positions(top, height):
+            tiles = [fetch((column, row)) for column in positions(left, width)]
+            tile_height = min(SIDE, self.height - row * SIDE)
+            widths = [len(tile) // tile_height for tile in tiles]
+            for y in range(max(top - row * SIDE, 0), min(top + height - row * SIDE, SIDE)):
+                line = b"".join([tile[y * w:(y + 1) * w] for tile, w in zip(tiles, widths)])
+                yield line[left % SIDE:left % SIDE + width]
+
+
+def positions(start, size):
+    """The columns or rows of the finest tiles that have those pixels."""
+    return range(start // SIDE, (start + size - 1) // SIDE + 1)
 
 
 def connect(host, port):
@@ -142,32 +193,63 @@ def connect(host, port):
 
 
 def png(lines):
+    """Lines are flush left, and padded with white."""
     def chunk(name, body):
         return struct.pack(">I", len(body)) + name + body + struct.pack(">I", zlib.crc32(name + body))
 
-    header = struct.pack(">IIBBBBB", len(lines[0]), len(lines), 8, 0, 0, 0, 0)
-    pixels = zlib.compress(b"".join(b"\0" + line for line in lines), 1)
+    width = max(map(len, lines))
+    header = struct.pack(">IIBBBBB", width, len(lines), 8, 0, 0, 0, 0)
+    deflate = zlib.compressobj(1)
+    pixels = b"".join(deflate.compress(b"\0" + line.ljust(width, b"\xff")) for line in lines)
+    pixels += deflate.flush()
     return b"\x89PNG\r\n\x1a\n" + chunk(b"IHDR", header) + chunk(b"IDAT", pixels) + chunk(b"IEND", b"")
 
 
-def main(address, page, path):
-    host, _, port = address.rpartition(":")
-    reader = Reader(connect(host.strip("[]"), int(port)), int(page))
-    print(f"page {page} of {reader.page_count} is {reader.width} by {reader.height}")
+def read_the_page(reader):
     reader.look_at(0, reader.width // 3, reader.height // 2, 1920, 200)
     print("first tiles (level, column, row):", reader.next_tile(), end="")
     for _ in range(4):
         if not reader.finest:
             print("", reader.next_tile(), end="")
     print()
-    picture = png(reader.finish())
+    return reader.finish()
+
+
+def read_rectangles(reader, rectangles):
+    # Only a view starts a reading, and this one shows just the top level's tile.
+    top_level = ((max(reader.width, reader.height) - 1) // SIDE).bit_length()
+    reader.look_at(top_level, 0, 0, 1, 1)
+    reader.next_tile()
+    try:
+        checksums = reader.clip(rectangles)
+    except Refused:
+        reader.close()
+        raise
+    return reader.collect(rectangles, checksums)
+
+
+def parse_rectangle(text):
+    try:
+        left, top, width, height = map(int, text.split(","))
+    except ValueError:
+        raise ValueError(f"{text} isn't LEFT,TOP,WIDTH,HEIGHT") from None
+    return left, top, width, height
+
+
+def main(address, page, path, *rectangles):
+    rectangles = [parse_rectangle(text) for text in rectangles]
+    host, _, port = address.rpartition(":")
+    reader = Reader(connect(host.strip("[]"), int(port)), int(page))
+    print(f"page {page} of {reader.page_count} is {reader.width} by {reader.height}")
+    picture = png(read_rectangles(reader, rectangles) if rectangles else read_the_page(reader))
     with open(path, "wb") as file:
         file.write(picture)
-    print(f"saved {path}, which matches the scan's checksum")
+    whose = "each rectangle's" if rectangles else "the scan's"
+    print(f"saved {path}, which matches {whose} checksum")
 
 
 if __name__ == "__main__":
-    if len(sys.argv) != 4:
+    if len(sys.argv) < 4:
         sys.exit(__doc__.strip())
     try:
         main(*sys.argv[1:])

@@ -36,6 +36,16 @@ def ragged_page_over_a_bad_network():
         assert [len(line) for line in reader.finish()] == [2001] * 1403
 
 
+def ragged_rectangles_over_a_bad_network():
+    with server(2, 2001, 1403):
+        reader = visit(2, network=BadNetwork)
+        reader.look_at(0, 0, 0, 1, 1)
+        reader.next_tile()
+        rectangles = [(1990, 1390, 11, 13), (31, 31, 1970, 2), (1999, 0, 2, 1403)]
+        lines = reader.collect(rectangles, reader.clip(rectangles))
+        assert [len(line) for line in lines] == [11] * 13 + [1970] * 2 + [2] * 1403
+
+
 def most_readers():
     with server(1, 300, 200):
         readers = [visit(1, f"127.0.0.{1 + i // 32}") for i in range(257)]
@@ -82,6 +92,7 @@ def greedy_neighbor(address, count, tiles):
 
 
 ragged_page_over_a_bad_network()
+ragged_rectangles_over_a_bad_network()
 most_readers()
 greedy_neighbor("127.0.0.2", count=32, tiles=20_000)
 greedy_neighbor("127.0.0.1", count=4, tiles=200)  # These use the reader's own share of the time.
