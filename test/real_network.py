@@ -2,11 +2,12 @@
 """Runs the built server with real sockets, damaged datagrams and callers at many addresses."""
 import random
 import socket
+import struct
 import threading
 import time
 
 from harness import server, visit
-from reader import Refused
+from reader import CLIP, Refused
 
 
 class BadNetwork(socket.socket):
@@ -91,8 +92,45 @@ def greedy_neighbor(address, count, tiles):
             time.sleep(0.1)
 
 
+def flood_of_clips():
+    """One reader sends 1,000 of the largest clips a second, for 10 seconds, while others read."""
+    def flood(reader, started):
+        for i in range(10_000):
+            time.sleep(max(started + i / 1000 - time.monotonic(), 0))
+            fields = struct.pack(">IB4H", i, 0, i % 4000, i // 4000, 4096, 4096)
+            reader.send(CLIP, reader.ticket + fields)
+
+    with server(1, 9000, 6500):
+        greedy = visit(1, "127.0.0.2")
+        greedy.look_at(9, 0, 0, 1, 1)
+        greedy.next_tile()
+        flooding = threading.Thread(target=flood, args=(greedy, time.monotonic()), daemon=True)
+        flooding.start()
+        time.sleep(1)
+
+        reader = visit(1)
+        missing = {(0, column, row) for column in range(2040 // 32, 3959 // 32 + 1)
+                   for row in range(2460 // 32, 3539 // 32 + 1)}
+        deadline = time.monotonic() + 2
+        reader.look_at(0, 3000, 3000, 1920, 1080)
+        while missing:
+            missing.discard(reader.next_tile())
+        assert time.monotonic() < deadline, "the view took too long"
+        reader.close()
+
+        # This one shares the flood's time, so it's slower, but it isn't shut out.
+        neighbor = visit(1, "127.0.0.2")
+        neighbor.look_at(9, 0, 0, 1, 1)
+        neighbor.next_tile()
+        rectangles = [(320, 4910, 1000, 210)]
+        neighbor.collect(rectangles, neighbor.clip(rectangles))
+        assert flooding.is_alive(), "the neighbor had to wait for the flood to end"
+        flooding.join()
+
+
 ragged_page_over_a_bad_network()
 ragged_rectangles_over_a_bad_network()
 most_readers()
 greedy_neighbor("127.0.0.2", count=32, tiles=20_000)
 greedy_neighbor("127.0.0.1", count=4, tiles=200)  # These use the reader's own share of the time.
+flood_of_clips()
