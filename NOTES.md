@@ -1,7 +1,7 @@
 # Notes
 
 ## Open questions about the spec
-None.
+- **Should the pace start slowly after a clip has kept the link idle?** Here it doesn't, since clips leave the pace unchanged. The pace is learned from tiles, so a reader who clips with rest 0 before many have come can still get 64 at once for its first large view, as at a reading's start. At 64 kbit/s, a move right after that waits up to 9 seconds, and not the 2 that are promised below.
 
 ## Rules that must always hold
 1. I'm never sent detail before the coarser tile beneath it has been sent. A tile that's held back doesn't count as sent.
@@ -19,7 +19,7 @@ None.
 - "Sent" doesn't mean received. Detail follows the coarser tile without waiting for its acknowledgment, so after a loss it can arrive first.
 - Checksums only guard against accidents. Nothing is encrypted or signed, so someone who can see a reader's traffic could forge it.
 - A coarser pixel is the rounded mean of the four that it covers. On an odd edge, the last column or row counts twice.
-- The pace suits the link. Take a steady one of 64 kbit/s or more, with a queue of 100 datagrams, no other losses, an idle round trip of up to 300 ms, and a reader who acknowledges each tile as it arrives. From 15 seconds into the reading, at most a tenth of the tiles that arrive are repeats. A new view's first missing tile arrives within 2 seconds, and all of them within 1.25 times what the link needs for them, plus 2 seconds. The limit of 64 in flight outranks that, so a large view takes longer on a link of over 2.3 Mbit/s with a round trip of 300 ms.
+- The pace suits the link. Take a steady one of 64 kbit/s or more, with a queue of 100 datagrams, no other losses, an idle round trip of up to 300 ms, and a reader who acknowledges each tile as it arrives. From 15 seconds into the reading, if no clip has held its tiles back before then, at most a tenth of the tiles that arrive are repeats. A new view's first missing tile arrives within 2 seconds, and all of them within 1.25 times what the link needs for them, plus 2 seconds. The limit of 64 in flight outranks that, so a large view takes longer on a link of over 2.3 Mbit/s with a round trip of 300 ms.
 - At most 64 tiles are in flight to a reader, and one that's out of sight is sent only while fewer than 32 are. Where tiles queue, there's only room for about what the link carries in a second, but never for none. If the room is full, a new view waits for an acknowledgment or a loss.
 - Spare time goes through the clip's rectangles in the order given, and then through the rest of the page if rest is 1. It takes each from the top level down, row by row, and a lost tile goes in its place in that order.
 - A tile is taken for lost after a second, or up to 10 if recent ones have waited long. It's also taken for lost once three later tiles have been acknowledged, not counting retries.
@@ -29,4 +29,4 @@ None.
 - A lapsed reading keeps its place among the open pages until it's closed or forgotten. Its acknowledgments still count, and so can keep it from being forgotten.
 - A view that arrives after a close, within the ticket's 30 seconds, starts the page afresh.
 - At most 256 pages are open at once, and 32 from one source, which is an IPv4 address or an IPv6 /48.
-- A source gets a tenth of the server's time for choosing its tiles and working out its clips' checksums. Its readers share that and take turns, so a busy one slows the others. While it's over that, its tiles wait, and then its reader who has waited longest for a turn goes first. Its clips may be ignored meanwhile.
+- A source gets a tenth of the server's time for choosing its tiles and working out its clips' checksums. Its readers share that and take turns, so a busy one slows the others. While it's over that, its tiles wait, and then its reader who has waited longest for a turn goes first. Its clips may be ignored meanwhile, except for each reader's first since its last turn, so no neighbor can shut out my clips or my tiles.

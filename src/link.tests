@@ -1,5 +1,6 @@
 // A reader and its reading, at the two ends of a simulated link.
 import random
+import ./clip { Clip }
 import ./layout { Layout, Tile }
 import ./reading { Reading }
 import ./view { View }
@@ -18,7 +19,7 @@ fn Link.time_for(self, layout: Layout, tile: Tile) -> Duration {
   8ms * (width * height + 32 + 28) / kbits
 }
 
-type Message = view(u32, View) | acknowledge(Tile)
+type Message = view(u32, View) | acknowledge(Tile) | clip(Clip)
 
 pub data Arrival { at: MonotonicTime, tile: Tile, is_repeat: Bool }
 
@@ -65,6 +66,9 @@ pub fn Trial.look_at(edit self, view: View) {
   @sequence += 1
   @next_view = @now
 }
+
+// Sends the reader's one clip.
+pub fn Trial.clip(edit self, take clip: Clip) { @send_message(:clip(clip)) }
 
 pub fn Trial.wait(edit self, time: Duration) {
   end = @now + time
@@ -132,6 +136,7 @@ fn Trial.run_server(edit self) {
     match message {
       :view(sequence, view) => @reading.look_at(sequence, view, @now)
       :acknowledge(tile) => @reading.acknowledge(tile, @now)
+      :clip(clip) => @reading.set_clip(1, clip, @now)
     }
 
     _ = @to_server.pop_front()

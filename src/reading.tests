@@ -227,11 +227,17 @@ test "on any steady link, views come promptly and few tiles come twice" (
   other_page: (Side, Side)?,
   first: Look,
   moves: Moves,
+  declines_the_rest: Bool,
 ) {
   (width, height) = other_page else (9000, 6500)
   layout = Layout(width, height)
   var trial = Trial(steady.link(), first.on(layout), layout)
   trial.wait(15s)
+  if declines_the_rest {
+    trial.clip(nothing_more)
+    trial.wait(10s)
+  }
+
   for move in moves {
     trial.look_at(move.look.on(layout))
 
@@ -341,4 +347,33 @@ test "a run of tiny tiles along the page's edge doesn't let whole ones flood a s
   trial.wait(0.5s)
   trial.look_at(View { ..one_line, x: 6500 })
   expect trial.sharpen().first <= 2s
+}
+
+const overview = View { level: 9, x: 0, y: 0, width: 1, height: 1 }
+
+test "at 250 kbit/s, a clipped line takes about 90 seconds, and then the link is left idle" {
+  var trial = Trial(Link { kbits: 250, round_trip: 50ms }, overview)
+  trial.wait(50ms)
+  baptism = Rectangle { left: 320, top: 4910, width: 8370, height: 210 }
+  trial.clip(Clip { wants_rest: false, rectangles: [baptism] })
+  trial.wait(92s)
+  arrivals = trial.arrivals.size
+  expect trial.arrivals.count(arrival => arrival.tile.level == 0 and not arrival.is_repeat) == 1834
+  trial.wait(1m)
+  expect trial.arrivals.size == arrivals and trial.has_few_repeats(since: 0s)
+}
+
+// The pace is learned from tiles, and this reader has had hardly any.
+test "after an early clip, the first large view fills a slow link's queue, but the next doesn't" {
+  var trial = Trial(Link { kbits: 64, round_trip: 300ms }, overview)
+  trial.clip(nothing_more)
+  trial.wait(20s)
+  trial.look_at(another_line)
+  trial.wait(1s)
+  trial.look_at(one_line)
+  expect 8s < trial.sharpen().first <= 9s
+  trial.look_at(full_screen)
+  trial.wait(1s)
+  trial.look_at(another_line)
+  expect trial.sharpen().first <= 2s and trial.has_few_repeats(since: 0s)
 }
