@@ -74,19 +74,33 @@ pub spec fn Image.has_checksum(self, area: Rectangle, checksum: u32) -> Bool {
 }
 
 spec fn Image.pixels_in(self, area: Rectangle) -> [u8] {
-  if area.width == 0 { return [] }
-  range_list(0, area.width * area.height)
-    .map(i => u8(@nearest(area.left + i % area.width, area.top + i / area.width)))
+  range_list(0, area.width * area.height).map(i => @pixel_of(area, i))
+}
+
+spec fn Image.pixel_of(self, area: Rectangle, i: Int) -> u8 {
+  if area.width == 0 { return 0 }
+  u8(@nearest(area.left + i % area.width, area.top + i / area.width))
 }
 
 pub fn Image.checksum_of(self, area: Rectangle) -> u32 {
   require area.left + area.width <= @width and area.top + area.height <= @height
   claim @has_checksum(area, result)
 
+  spec all = @pixels_in(area)
   var checksum: u32 = 0
+  proof crc.crc32_of_concatenation(0, [], [])
   for y in 0..area.height {
+    invariant checksum == crc.crc32_of(0, all[..y * area.width])
+
     start = (area.top + y) * @width + area.left
-    checksum = crc.crc32(checksum, @pixels[start..start + area.width])
+    line = @pixels[start..start + area.width]
+    prove every x in 0..area.width { line[x] == all[y * area.width + x] } by {
+      prove (y * area.width + x) / area.width == y and (y * area.width + x) % area.width == x
+    }
+
+    prove all[..y * area.width] + line == all[..(y + 1) * area.width]
+    proof crc.crc32_of_concatenation(0, all[..y * area.width], line)
+    checksum = crc.crc32(checksum, line)
   }
 
   checksum

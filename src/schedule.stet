@@ -151,7 +151,11 @@ fn Schedule.first_to_save(edit self) -> Tile? {
     }
   }
 
-  for edit sweep in @sweeps {
+  for at, edit sweep in @sweeps {
+    invariant every other: Tile {
+      if @ledger.is_needed_to_save(other) { @clip.part_of(other) >= at }
+    }
+
     if sweep.first_needed(@ledger) is some(tile) { return tile }
   }
 

@@ -176,6 +176,7 @@ pub fn Batch.add(edit self, reply: Reply) {
 
 pub fn encode(reply: Reply) -> List<u8> {
   claim result == datagram_of(reply)
+  claim if reply is :clipped(_, _, checksums) { result.size == 27 + 4 * checksums.size }
 
   var bytes = encode_body(reply)
   bytes.put_be32(crc.crc32(0, bytes))
@@ -184,6 +185,7 @@ pub fn encode(reply: Reply) -> List<u8> {
 
 fn encode_body(reply: Reply) -> List<u8> {
   claim result == body_of(reply)
+  claim if reply is :clipped(_, _, checksums) { result.size == 23 + 4 * checksums.size }
 
   var bytes = List<u8>()
   match reply {
