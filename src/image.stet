@@ -88,16 +88,11 @@ pub fn Image.checksum_of(self, area: Rectangle) -> u32 {
 
   spec all = @pixels_in(area)
   var checksum: u32 = 0
-  proof crc.crc32_of_concatenation(0, [], [])
   for y in 0..area.height {
     invariant checksum == crc.crc32_of(0, all[..y * area.width])
 
     start = (area.top + y) * @width + area.left
     line = @pixels[start..start + area.width]
-    prove every x in 0..area.width { line[x] == all[y * area.width + x] } by {
-      prove (y * area.width + x) / area.width == y and (y * area.width + x) % area.width == x
-    }
-
     prove all[..y * area.width] + line == all[..(y + 1) * area.width]
     proof crc.crc32_of_concatenation(0, all[..y * area.width], line)
     checksum = crc.crc32(checksum, line)

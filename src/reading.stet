@@ -188,9 +188,6 @@ pub fn Reading.tiles_due(edit self, now: MonotonicTime) -> List<Tile> {
 
     invariant @is_in_order(tiles) and @wants_all(tiles)
     invariant every flight in @flights { now - flight.sent_at < @pace.retry_after() }
-    invariant every tile: Tile {
-      @schedule.ledger.is_acknowledged(tile) == at_first.is_acknowledged(tile)
-    }
 
     tiles.push(@launch(now) else return tiles)
   }

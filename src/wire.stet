@@ -101,7 +101,6 @@ fn parse(body: [u8]) -> Request {
       var tiles = List<Tile>()
       while not fields.is_at_end() {
         invariant 19 + 5 * tiles.size <= body.size and fields.rest == body[19 + 5 * tiles.size..]
-        invariant every i, tile in tiles { has_tile_at(body, 19 + 5 * i, tile) }
 
         tiles.push(read_tile(edit fields) else fail Malformed {})
       }
