@@ -63,6 +63,18 @@ def save_the_page_after_a_lapse():
     save_the_page(loses=lambda request: request[0] == 0x05 and time.monotonic() < until)
 
 
+def save_one_line():
+    """The line alone needs 88 seconds of this link, so the reader has to renew."""
+    started = time.monotonic()
+    with tempfile.NamedTemporaryFile() as file:
+        address = f"127.0.0.1:{link(0.05, kbits=250)}"
+        command = [sys.executable, TOP / "demo/reader.py", address, "1", file.name]
+        subprocess.run(command + ["320,4910,8370,210"], check=True)
+    took = time.monotonic() - started
+    print(f"250 kbit/s: one line in {took:.1f} s")
+    assert took < 95
+
+
 def move_to_another_line(kbits, round_trip, stay, limit):
     reader = visit(1, port=link(round_trip, kbits))
     reader.look_at(0, 3000, 3000, 1000, 100)
@@ -90,10 +102,11 @@ def move_to_another_line(kbits, round_trip, stay, limit):
     reader.close()
 
 
-with server(1, 9000, 6500), concurrent.futures.ThreadPoolExecutor(4) as pool:
+with server(1, 9000, 6500), concurrent.futures.ThreadPoolExecutor(5) as pool:
     for job in [
         pool.submit(save_the_page),
         pool.submit(save_the_page_after_a_lapse),
+        pool.submit(save_one_line),
         pool.submit(move_to_another_line, 250, 0.05, stay=20, limit=10.5),
         pool.submit(move_to_another_line, 64, 0.3, stay=40, limit=35),
     ]:
