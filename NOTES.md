@@ -21,7 +21,7 @@
 - A coarser pixel is the rounded mean of the four that it covers. On an odd edge, the last column or row counts twice.
 - The pace suits the link. Take a steady one of 64 kbit/s or more, with a queue of 100 datagrams, no other losses, an idle round trip of up to 300 ms, and a reader who acknowledges each tile as it arrives. From 15 seconds into the reading, if no clip has held its tiles back before then, at most a tenth of the tiles that arrive are repeats. A new view's first missing tile arrives within 2 seconds, and all of them within 1.25 times what the link needs for them, plus 2 seconds. The limit of 64 in flight outranks that, so a large view takes longer on a link of over 2.3 Mbit/s with a round trip of 300 ms.
 - At most 64 tiles are in flight to a reader, and one that's out of sight is sent only while fewer than 32 are. Where tiles queue, there's only room for about what the link carries in a second, but never for none. If the room is full, a new view waits for an acknowledgment or a loss.
-- Spare time goes through the clip's rectangles in the order given, and then through the rest of the page if rest is 1. It takes each from the top level down, row by row, and a lost tile goes in its place in that order.
+- The rest of the page goes from the top level down, row by row, as each rectangle does.
 - A tile is taken for lost after a second, or up to 10 if recent ones have waited long. It's also taken for lost once three later tiles have been acknowledged, not counting retries.
 - An acknowledgment of a tile that was never sent is ignored. So is an acknowledgment or a close with an unknown ticket.
 - A refused view leaves the previous one in force.

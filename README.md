@@ -1,6 +1,6 @@
 # Parish Register Tile Server
 
-A UDP server that delivers huge scanned register pages as tiles. A reader says what it's looking at, and gets a rough picture and then detail from the center outward. When it pans or zooms, the new view goes first. Spare time completes the page for saving. The pages are made up: handwritten baptisms on stained paper, which come out the same at each start.
+A UDP server that delivers huge scanned register pages as tiles. A reader says what it's looking at, and gets a rough picture and then detail from the center outward. When it pans or zooms, the new view goes first. Spare time completes the page for saving, or just the rectangles that the reader has clipped. The pages are made up: handwritten baptisms on stained paper, which come out the same at each start.
 
 ## Running it
 
@@ -11,17 +11,23 @@ Then, in another terminal, with Python 3.10 or later:
 
     python3 demo/reader.py 127.0.0.1:9000 1 tmp/page.png
 
+To save just some lines, add up to 8 rectangles, each as `LEFT,TOP,WIDTH,HEIGHT` in the scan's pixels. These are the heading and one baptism:
+
+    python3 demo/reader.py 127.0.0.1:9000 1 tmp/lines.png 1050,240,7200,470 320,4910,8370,210
+
+The reader then declines the rest of the page, checks each rectangle against its checksum, and saves one picture: the rectangles from top to bottom, flush left, padded with white. If the clip is bad, it says so, saves nothing and fails.
+
 That reader renews by itself. Every 10 seconds, and at once if it's told that its reading has lapsed, it opens the page again and sends the fresh ticket in a renewal.
 
 `--pages`, `--width` and `--height` default to 4 pages of 9000 by 6500. There can be up to 1,000 pages of up to 32,768 pixels a side, and 2^30 pixels in all, which take 1.4 GB. 256 readers of the largest page can take about 1 GB more. SIGTERM or Ctrl-C stops the server.
 
-A few sources can fill or slow the server. A source is an IPv4 address or an IPv6 /48. Eight of them can hold all 256 open pages by speaking once a minute, and ten can use all of its time. If 255 move the largest view at once, a round of sending takes over a second, and newer views wait for it.
+A few sources can fill or slow the server. A source is an IPv4 address or an IPv6 /48. Eight of them can hold all 256 open pages by speaking once a minute, and ten can use all of its time. If 255 move the largest view at once, a round of sending takes over a second, and newer views wait for it. A source's 32 readers can also each have one clip answered at once, and pay for it afterward. On the largest page, eight tall strips take about 25 ms, so that can hold everyone up for most of a second.
 
 ## The protocol
 
 Level 0 is the scan, with a byte for each pixel and 0 for black. Each level above has half the width and height, rounded up, and the top level is the first that fits in one tile. Tiles are 32 by 32, and are cut short at the right and bottom edges.
 
-A datagram is one byte for its kind, then its fields, then a CRC-32 (zlib's) of all that, in at most 1,200 bytes. Numbers are big-endian, and their sizes in bytes are in brackets. The server ignores a datagram that's damaged or malformed, or whose sender has no address (`[::]:0`). An acknowledgment is malformed if it lists a level over 10, or a column or row over 1,023.
+A datagram is one byte for its kind, then its fields, then a CRC-32 (zlib's) of all that, in at most 1,200 bytes. Numbers are big-endian, and their sizes in bytes are in brackets. The server ignores a datagram that's damaged or malformed, or whose sender has no address (`[::]:0`). An acknowledgment is malformed if it lists a level over 10, or a column or row over 1,023, and a clip is if it ends with a partial rectangle.
 
 | Kind | From the reader | Fields |
 |-|-|-|
@@ -30,58 +36,78 @@ A datagram is one byte for its kind, then its fields, then a CRC-32 (zlib's) of 
 | 0x03 | acknowledge | ticket (18), and then for each tile: level (1), column (2), row (2) |
 | 0x04 | close | ticket (18) |
 | 0x05 | renew | the reading's ticket (18), a fresh ticket (18) |
+| 0x06 | clip | ticket (18), sequence (4), rest (1), and then for each of 0 to 8 rectangles: left (2), top (2), width (2), height (2) |
 
 | Kind | From the server | Fields |
 |-|-|-|
 | 0x81 | opened | ticket (18), number of pages (2), width (2), height (2), CRC-32 of the scan's pixels (4) |
 | 0x82 | tile | ticket (18), level (1), column (2), row (2), width (2), height (2), pixels row by row |
-| 0x83 | refused | reason (1), and the ticket (18) if it's a view that was refused |
+| 0x83 | refused | reason (1), and the ticket (18) if it's a view or a clip that was refused |
+| 0x84 | clipped | ticket (18), sequence (4), and then for each rectangle: CRC-32 of just its pixels, row by row (4) |
 
 1. Send **open** until it's answered. The ticket begins with the page's number, and works only from the same address and port.
 2. Within 30 seconds, send a **view**. That's a screen of `width` by `height` pixels (1 to 8,192), showing `level`, and centered on the scan's pixel (`x`, `y`). Give each new view a higher `sequence`, and repeat the latest every second, in case it was lost. A tile is *visible* if it's on that screen, at that level or a coarser one.
 3. **Acknowledge** each tile as it arrives, even one that you already have. The server sets its pace by when these come, so only put several in a datagram if they arrived together, and keep their order.
 4. Every 10 or 20 seconds, **open** the same page again from the same address and port, and send **renew** with the fresh ticket. Keep using the first ticket for everything else, as the server does.
-5. Once you have every tile of level 0, put them together, check the scan's CRC-32, and **close**.
+5. Once you have every tile of level 0, put them together, check the scan's CRC-32, and **close**. Or **clip** what you want, as below, and check each rectangle's.
 
-The reasons for a refusal are 1, no such page; 2, a bad or expired ticket, so open the page again; 3, a view whose center, level or size is out of range; 4, too many readers; and 5, the reading has lapsed, so renew it.
+The reasons for a refusal are 1, no such page; 2, a bad or expired ticket, so open the page again; 3, a view whose center, level or size is out of range; 4, too many readers; 5, the reading has lapsed, so renew it; and 6, a bad clip.
 
 A reading *lapses* once the newest ticket shown for it is 60 seconds old, counted from its issue. It's then sent no tiles, and its views are refused with reason 5, unless another applies. Until it's forgotten, a renewal revives it with nothing lost. A renewal gets no reply and never brings the lapse nearer. It's ignored unless the sender has that reading, and the fresh ticket was issued to it for that page under 30 seconds ago.
 
+### Clipping
+
+A **clip** says what spare time is for. Its rectangles are in the scan's pixels, and may overlap. Send it once a view has started the reading, and repeat it until it's answered with **clipped**, since it may be ignored while your source is over its share of the server's time.
+
+- Visible tiles still go first. Spare time then takes the rectangles in the order given. For each, it sends the tiles that touch it, from the top level down, row by row, leaving out those in flight or acknowledged.
+- If `rest` is 1, the rest of the page follows. If it's 0, nothing else is sent. Until its first clip, a reading has rest 1 and no rectangles.
+- Out of sight, a lost tile is sent again only if it's one of the finest and the clip in force calls for it. It then goes in its place in that order.
+- Clips have their own `sequence`. A reading's first clip, or one with a higher sequence, replaces the whole of the earlier clip. An exact repeat of the clip in force is answered again. Any other is ignored, unless it's refused.
+- A clip is refused for the first of these that applies: reason 2 if the sender has no such reading, 6 if it's bad, and 5 if the reading has lapsed. It's bad if rest is over 1, if it has over 8 rectangles, if one is empty or not wholly on the page, or if their areas add up to over 16,777,216. A refused clip changes nothing.
+- Only a clip that's answered with checksums counts as speaking. The clip in force outlasts pauses, lapses and new views.
+
 ## What's proved
 
-The numbers are those of the rules in NOTES.md. A *turn* is one round of choosing tiles for each reader and sending them.
+The numbers are those of the rules in NOTES.md. In a *round*, each reader has one *turn*, in which its tiles are chosen and sent.
 
-**The order of tiles (1 to 3),** whatever the pace, and whatever views, acknowledgments and losses a reader meets:
-- No tile is chosen before the coarser tile beneath it has been.
+**The order of tiles (1 to 3),** whatever the pace, and whatever views, clips, acknowledgments and losses a reader meets:
+- No tile is chosen before the coarser tile beneath it has been, and every tile that's chosen is handed to the socket in that turn.
 - No tile that's out of sight is chosen, even as a retry, while one in the latest view is unsent or known to be lost. Every pixel inside the screen's edges counts as in view.
 - Of the visible tiles that are waiting, the coarsest is chosen, and of those the nearest to the center.
 
 **Lost tiles (4):**
 - Only the reader's acknowledgment of a tile settles it.
-- In the turn of a reader who was heard from in the last 5 seconds, any tile that has been in flight for the retry time is taken for lost, and that time is from 1 to 10 seconds. Choosing then goes on until there's no room in flight, or no visible tile and none of the finest is waiting.
+- In the turn of a reader who was heard from in the last 5 seconds, any tile that has been in flight for the retry time is taken for lost, and that time is from 1 to 10 seconds. Choosing then goes on until there's no room in flight, or no visible tile is waiting, and none of the finest that the clip calls for.
 - No more than 64 tiles are in flight. Whatever the pace, there's room for one when none is, even in spare time.
 - A reader only misses its turn if it has lapsed, or if the check on its source's share of the time says no.
-- A view that's taken, or an acknowledgment that lists a tile, counts as hearing from the reader. It's sent no tiles after 5 seconds of silence, and is only forgotten after a minute of it, or a close.
+- A view that's taken, a clip that's answered with checksums, or an acknowledgment that lists a tile, counts as hearing from the reader. It's sent no tiles after 5 seconds of silence, and is only forgotten after a minute of it, or a close.
 
 **The pixels (5):**
 - The finest tiles hold every pixel of the scan in its place, and nothing more, ragged edges included. The CRC-32 in the answer to an open is that scan's.
 - Each pixel of a coarser level is the rounded mean of the four that it covers, and a tile of any level is just its part of that level.
 
-**What's sent.** The datagrams that a turn hands to the socket for a reader are just its chosen tiles, once each and in that order, addressed to it. They're left out only if its reading has lapsed by then. Each has its ticket, the pixels of the page that the ticket names, and the layout and checksum given above.
+**Clips (5 and 9):**
+- A tile that isn't visible is only chosen if it touches one of the clip's rectangles, or rest is 1. A tile touches a rectangle just when it covers one of its pixels.
+- Such tiles are chosen in the order given under Clipping, and a coarser one only once.
+- Each checksum in the answer is the CRC-32 of just that rectangle's pixels in the scan, row by row.
+- A clip is refused exactly for the reasons above, in that order. Otherwise it takes effect and is answered, unless it's out of date or the check on its source's share of the time says no. One that isn't answered with checksums changes nothing.
+- No view, acknowledgment, renewal or turn changes the clip in force, and a clip changes neither the pace nor what's in flight.
+
+**What's sent.** The datagrams that a turn hands to the socket for a reader are just its chosen tiles, once each and in that order, addressed to it. No other tile counts as sent. Each has its ticket, the pixels of the page that the ticket names, and the layout and checksum given above.
 
 **Damage (6).** A datagram is acted on exactly when its checksum is right, it's laid out as a request, and its sender has an address. Its fields are then read as the table above has them.
 
 **Strangers (7):**
-- A request changes no reading but its own sender's, with that ticket. An open, or a refused view, changes nothing at all.
+- A request changes no reading but its own sender's, with that ticket. An open, or a refused view or clip, changes nothing at all.
 - A reading only starts with a ticket that was sealed for that address, port and page in the last 30 seconds, and tiles only go to such readers. The seal's secret is 16 bytes from the system's random numbers.
 - Besides tiles, a datagram gets one reply at most, which goes to its sender and is shorter than it was.
-- A reply depends on the secret only through a new ticket's seal, whether the request's ticket is good, and whether its reading has lapsed. It depends on other readers only through how many there are, in all and from each source.
+- A reply depends on the secret only through a new ticket's seal, whether the request's ticket is good, and whether its reading has lapsed. It depends on other readers only through how many there are, in all and from each source, and whether they have left its source time for a clip.
 - A view is only refused for the reasons above. Otherwise it takes effect, unless it's out of date.
 - No more than 256 pages are open, or 32 from one source.
 - Nothing that arrives can make the server panic.
 
 **Lapses (8):**
-- Tiles are only chosen for a reading whose newest ticket was sealed for its address and port under 60 seconds ago. That also holds by the clock's last reading before they're handed to the socket.
+- Tiles are only chosen for a reading whose newest ticket was sealed for its address and port under 60 seconds ago. That's by a fresh look at the clock in each reader's turn, and the tiles go to the socket before the next reader's turn.
 - That ticket is the one it started with, until a renewal replaces it. A renewal does so exactly when its fresh ticket is newer, and was sealed for that sender and page under 30 seconds ago. It changes nothing else about any reading, and gets no reply.
 - A turn leaves a lapsed reading just as it was.
 
@@ -89,15 +115,15 @@ The proofs stop at the socket, so they don't say that a datagram arrives, or in 
 
 ## What's only tested
 
-- That turns keep coming and are given the right time, that datagrams which are waiting get handled whole and before the next turn (up to 256 of them), and so that a reader on a lossy network ends up with the exact page.
+- That rounds keep coming and are given the right time, that datagrams which are waiting get handled whole and before the next round (up to 256 of them), and so that a reader on a lossy network ends up with the exact page, or all of each rectangle.
 - That tiles off the screen don't count as visible, and how distance from the center is measured. These are compared with a slow model that goes pixel by pixel.
 - That the retry time and the room in flight suit the link, and so the times and the share of repeats in NOTES.md. These are tried on simulated links.
 - That an acknowledgment makes room in flight, that spare time stops at 32 tiles, and when a tile is sent again early.
-- That the demo reader renews.
-- Which addresses make up a source, how its share of the time is counted, and that its readers take turns at that share, so that none is starved.
+- That the demo reader renews, repeats its clip, and checks and saves the right picture.
+- Which addresses make up a source, how its share of the time is counted, checksums included, and that its readers take turns at that share, so that none is starved of tiles or of answers to its clips.
 - That each page's number gets the right scan.
 
-The scripts in test/ run the built server with 256 readers, greedy neighbors at the same address and at another, and the largest page. slow/real_links.py takes over two minutes, so it's run by hand. It has the demo reader renew, and save pages over delayed and slow links.
+The scripts in test/ run the built server with 256 readers, greedy neighbors at the same address and at another, a flood of clips, the largest page and the largest clips. They also run the demo reader with rectangles. slow/real_links.py takes over two minutes, so it's run by hand. It has the demo reader renew, and save pages and a line over delayed and slow links.
 
 ## What's checked as it runs
 
