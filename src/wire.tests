@@ -1,4 +1,3 @@
-import arrays
 import ./caller
 
 expect decode(caller.open(7)) == :open(7)
@@ -75,8 +74,8 @@ test "a clip is read as it was written, unless its rest is over 1" (
   rest: u8,
   rectangles: List<Rectangle>,
 ) {
-  numbers =
-    rectangles.map(area => arrays.map([area.left, area.top, area.width, area.height], n => u16(n)))
+  numbers: List<[u16; 4]> =
+    rectangles.map(area => [u16(area.left), u16(area.top), u16(area.width), u16(area.height)])
   expected: Clip? = if rest <= 1 { Clip { wants_rest: rest == 1, rectangles } } else { none }
   expect decode(caller.clip(sample_bytes, sequence, rest, numbers))
     == :clip(sample, sequence, expected)
