@@ -1,7 +1,7 @@
 # Notes
 
 ## Open questions about the spec
-- **Should the pace start slowly after a clip has kept the link idle?** Here it doesn't, since clips leave the pace unchanged. The pace is learned from tiles, so a reader who clips with rest 0 before many have come can still get 64 at once for its first large view, as at a reading's start. At 64 kbit/s, a move right after that waits up to 9 seconds, and not the 2 that are promised below.
+- **May the contents be longer than the request for them?** Here they may not. The request needs no ticket, so a stranger could forge it in my name, and 8 bytes would bring me 1,197, against rule 7. So the answer lists only the headings that leave it shorter than the request, which may be none, and a request of under 10 bytes is only answered if it's refused. Padding to 1,200 bytes always gets a full answer.
 
 ## Rules that must always hold
 1. I'm never sent detail before the coarser tile beneath it has been sent. A tile that's held back doesn't count as sent.
@@ -13,13 +13,17 @@
 7. A stranger can't steer my reading, bring the server down with a datagram, or have it flood me.
 8. No tile goes to an address more than 60 seconds after the issue of the newest ticket shown from it. That's judged as each reader's tiles are chosen, and they then go out at once.
 9. While my clip has rest 0, I'm sent no tile that's neither visible nor touching one of its rectangles. Rules 1 to 3, 7 and 8 hold whatever I clip.
+10. The heading that's listed for a page is the one written on it.
+11. Asking for the contents changes no reading, and doesn't count as speaking.
+12. The promises about the pace, below, hold whatever I clip.
 
 ## Other rules
 - A lost tile matters while it's visible, or if it's one of the finest and the clip in force calls for it. A lost coarse tile that's out of sight waits until the view comes back to it.
 - "Sent" doesn't mean received. Detail follows the coarser tile without waiting for its acknowledgment, so after a loss it can arrive first.
 - Checksums only guard against accidents. Nothing is encrypted or signed, so someone who can see a reader's traffic could forge it.
 - A coarser pixel is the rounded mean of the four that it covers. On an odd edge, the last column or row counts twice.
-- The pace suits the link. Take a steady one of 64 kbit/s or more, with a queue of 100 datagrams, no other losses, an idle round trip of up to 300 ms, and a reader who acknowledges each tile as it arrives. From 15 seconds into the reading, if no clip has held its tiles back before then, at most a tenth of the tiles that arrive are repeats. A new view's first missing tile arrives within 2 seconds, and all of them within 1.25 times what the link needs for them, plus 2 seconds. The limit of 64 in flight outranks that, so a large view takes longer on a link of over 2.3 Mbit/s with a round trip of 300 ms.
+- The pace suits the link. Take a steady one of 64 kbit/s or more, with a queue of 100 datagrams, no other losses, an idle round trip of up to 300 ms, and a reader who acknowledges each tile as it arrives. From 15 seconds into the reading, at most a tenth of the tiles that arrive are repeats. A new view's first missing tile arrives within 2 seconds, and all of them within 1.25 times what the link needs for them, plus 2 seconds. The limit of 64 in flight outranks that, so a large view takes longer on a link of over 2.3 Mbit/s with a round trip of 300 ms.
+- The pace starts slowly where a clip with rest 0 has left the link idle, even in part. The room in flight then drops to what the link has been seen to carry in a second, or to what 64 kbit/s would if that's more, and grows as tiles are acknowledged.
 - At most 64 tiles are in flight to a reader, and one that's out of sight is sent only while fewer than 32 are. Where tiles queue, there's only room for about what the link carries in a second, but never for none. If the room is full, a new view waits for an acknowledgment or a loss.
 - The rest of the page goes from the top level down, row by row, as each rectangle does.
 - A tile is taken for lost after a second, or up to 10 if recent ones have waited long. It's also taken for lost once three later tiles have been acknowledged, not counting retries.
