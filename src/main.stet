@@ -152,13 +152,17 @@ fn new_secret() -> [u8; 16] {
   secret
 }
 
+fn draw_page(number: u16, width: Side, height: Side) -> Page {
+  Page(register.heading(number), register.scan(number, width, height))
+}
+
 fn main() -> u8 {
   Options { listen: address, pages, width, height } = cli.read<Options>("tile-server") catch e {
     return cli.report(e)
   }
 
   var server = Server(
-    List.filled_by(pages, i => Page(register.scan(u16(i + 1), width, height))),
+    List.filled_by(pages, i => draw_page(u16(i + 1), width, height)),
     Issuer(new_secret(), Clock.monotonic()),
   )
 

@@ -556,7 +556,7 @@ test "a renewal with any flaw is ignored" {
 }
 
 test "tiles that a lapse holds back during a round don't count as sent" {
-  var server = Server([Page(register.scan(1, 200, 150))], Issuer([7; 16], Clock.monotonic()))
+  var server = Server([draw_page(1, 200, 150)], Issuer([7; 16], Clock.monotonic()))
   peer = net.fake_sender([10, 0, 0, 1], 1)
   start = Clock.monotonic()
   some(:opened(ticket, _, _, _)) = server.handle(peer, :open(1), start) else panic("it didn't open")

@@ -14,7 +14,7 @@ import ./reading { Reading }
 import ./throttle { Source, Throttle, source_of }
 import ./ticket { Issuer, Ticket }
 import ./view { View }
-import ./wire { Batch, Refusal, Reply, Request }
+import ./wire { Batch, Heading, Refusal, Reply, Request }
 
 const max_sessions = 256
 const max_sessions_per_source = 32
@@ -24,14 +24,14 @@ const max_sessions_per_source = 32
 const forget_after = 1m
 
 // The checksum is of the whole scan, so that a reader can check the copy that it has put together.
-pub type Page { pyramid: Frozen<Pyramid>, checksum: u32 }
+pub type Page { heading: Heading, pyramid: Frozen<Pyramid>, checksum: u32 }
   claim @checksum == crc.crc32_of(0, @pyramid.levels[0].pixels)
 
-pub fn Page.new(take scan: Image) -> Page {
-  claim result.pyramid.levels[0] == scan
+pub fn Page.new(take heading: Heading, take scan: Image) -> Page {
+  claim result.heading == heading and result.pyramid.levels[0] == scan
 
   checksum = crc.crc32(0, scan.pixels)
-  Page { pyramid: Frozen.of(Pyramid(scan)), checksum }
+  Page { heading, pyramid: Frozen.of(Pyramid(scan)), checksum }
 }
 
 pub type Pages = List<Page> where it.size <= 65_535

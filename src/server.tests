@@ -9,7 +9,7 @@ const corner = View { level: 0, x: 0, y: 0, width: 1, height: 1 }
 // Its one page has five tiles.
 fn start() -> Server {
   scan = Image { width: 64, height: 64, pixels: List.filled(64 * 64, u8(0)) }
-  Server([Page(scan)], Issuer([7; 16], Clock.monotonic()))
+  Server([Page("1831", scan)], Issuer([7; 16], Clock.monotonic()))
 }
 
 fn Server.visit(edit self, address: Str, port: u16 = 1) -> Reader {

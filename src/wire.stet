@@ -19,6 +19,9 @@ pub const max_datagram_size = 1200
 // A sender's address can be forged, so `open` is padded to be larger than its answer.
 const open_padding = 41
 
+// Its length has to fit in a byte.
+pub type Heading = Text where it.size <= 255 and it.is_ascii()
+
 pub type Request =
   | open(page: u16)
   | view(Ticket, sequence: u32, View?)  // It's none if one of its numbers is out of range.

@@ -11,7 +11,7 @@ const first_rule: F32 = 104
 const line_height: F32 = 22
 const ruling = Pen { radius: 0.3, shade: 140 }
 const column_edges: [F32; 7] = [36, 100, 184, 484, 580, 880, 964]
-const headings: List<Text> = ["Date", "Child", "Parents", "Townland", "Sponsors", "Priest"]
+const column_names: List<Text> = ["Date", "Child", "Parents", "Townland", "Sponsors", "Priest"]
 
 const months: List<Text> = [
   "Jan", "Feb", "Mar", "Apr", "May", "June", "July", "Aug", "Sept", "Oct", "Nov", "Dec",
@@ -43,9 +43,9 @@ pub fn scan(page: u16, width: Side, height: Side) -> Image {
   draw_rules(edit sheet)
 
   hand = Hand { size: 10, slant: F32(rng.between(25, 45)) / 100, shade: 35 }
-  write(edit sheet, Hand { ..hand, size: 26 }, vec2(120, 62), title(page), edit rng)
+  write(edit sheet, Hand { ..hand, size: 26 }, vec2(120, 62), heading(page), edit rng)
   write(edit sheet, hand, vec2(935, 44), "{page}", edit rng)
-  write_line(edit sheet, hand, 0, headings, edit rng)
+  write_line(edit sheet, hand, 0, column_names, edit rng)
   for line in 1..=entries_per_page {
     faded = Hand { ..hand, shade: hand.shade + F32(rng.below(60)) }
     write_line(edit sheet, faded, line, entry(line, edit rng), edit rng)
@@ -55,7 +55,7 @@ pub fn scan(page: u16, width: Side, height: Side) -> Image {
 }
 
 // Each page is a year, and there's a new volume every fifty years.
-fn title(page: u16) -> Text { "Baptisms in the Parish of Kilcloonagh, {1830 + page % 50}" }
+pub fn heading(page: u16) -> Text { "Baptisms in the Parish of Kilcloonagh, {1830 + page % 50}" }
 
 // Returns a text for each column.
 fn entry(line: Int, edit rng: random.Rng) -> List<Text> {
