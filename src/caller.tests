@@ -48,6 +48,20 @@ pub fn clipped(ticket: [u8], sequence: u32, checksums: [u32]) -> List<u8> {
   with_checksum(body)
 }
 
+// It's padded to that size, which includes its checksum.
+pub fn contents(first: u16, count: u8, size: Int, padding: u8 = 0) -> List<u8> {
+  with_checksum(concat([[0x07], first.be_bytes(), [count], List.filled(size - 8, padding)]))
+}
+
+pub fn listed(page_count: u16, first: u16, years: [Int]) -> List<u8> {
+  var body = concat([[0x85], page_count.be_bytes(), first.be_bytes()])
+  for year in years {
+    body.extend(concat([[43], "Baptisms in the Parish of Kilcloonagh, {year}"]))
+  }
+
+  with_checksum(body)
+}
+
 pub fn refused(code: u8, ticket: [u8] = []) -> List<u8> {
   with_checksum(concat([[0x83, code], ticket]))
 }

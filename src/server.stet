@@ -14,7 +14,7 @@ import ./reading { Reading }
 import ./throttle { Source, Throttle, source_of }
 import ./ticket { Issuer, Ticket }
 import ./view { View }
-import ./wire { Batch, Heading, Refusal, Reply, Request }
+import ./wire { Batch, DatagramSize, Heading, HeadingCount, Refusal, Reply, Request }
 
 const max_sessions = 256
 const max_sessions_per_source = 32
@@ -128,6 +128,7 @@ pub fn Server.handle(edit self, peer: Peer, request: Request, now: MonotonicTime
     :clip(ticket, sequence, clip) => {
       @has_answered_clip(old self, Reader { peer, ticket }, sequence, clip, now, result)
     }
+    :contents(_, _, _) => identical(self, old self)
   }
 
   // A sender that's forged as [::]:0 has no address.
@@ -150,6 +151,7 @@ pub fn Server.handle(edit self, peer: Peer, request: Request, now: MonotonicTime
       if fresh.issued > session.newest_ticket.issued { session.newest_ticket = fresh }
     }
     :clip(ticket, sequence, clip) => return @clip(Reader { peer, ticket }, sequence, clip, now)
+    :contents(first, count, size) => return @list(first, count, size)
   }
 
   none
@@ -161,6 +163,20 @@ fn Server.open(self, caller: Endpoint, number: u16, now: MonotonicTime) -> Reply
   page = @page(number) else return :refused(:no_such_page, none)
   ticket = @issuer.issue(number, caller, now)
   :opened(ticket, u16(@pages.size), page.pyramid.layout, page.checksum)
+}
+
+// A sender's address can be forged, so the answer only has what leaves it shorter than the request.
+fn Server.list(self, first: u16, count: HeadingCount, request_size: DatagramSize) -> Reply? {
+  if @page(first) is none { return :refused(:no_such_page, none) }
+  var headings = List<Heading>(), size = wire.empty_listing_size
+  if size >= request_size { return none }
+  for page in @pages[first - 1..].first_items(count) {
+    size += wire.size_in_listing(page.heading)
+    if size >= request_size { break }
+    headings.push(page.heading)
+  }
+
+  :listed(u16(@pages.size), first, headings)
 }
 
 // The first view with a ticket starts its session. That isn't throttled, so it has to be cheap.

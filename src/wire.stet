@@ -22,6 +22,13 @@ const open_padding = 41
 // Its length has to fit in a byte.
 pub type Heading = Text where it.size <= 255 and it.is_ascii()
 
+pub type HeadingCount = u8 where it >= 1
+pub type DatagramSize = Int where 0 <= it <= max_datagram_size
+
+// What a `listed` takes beside its headings, and what each of those adds.
+pub const empty_listing_size = 9
+pub fn size_in_listing(heading: Heading) -> Int { 1 + heading.size }
+
 pub type Request =
   | open(page: u16)
   | view(Ticket, sequence: u32, View?)  // It's none if one of its numbers is out of range.
@@ -29,10 +36,11 @@ pub type Request =
   | close(Ticket)
   | renew(Ticket, fresh: Ticket)
   | clip(Ticket, sequence: u32, Clip?)  // It's none if its rest is over 1.
+  | contents(first: u16, count: HeadingCount, size: DatagramSize)  // The size is its datagram's.
 
 pub spec fn Request.ticket(self) -> Ticket? {
   match self {
-    :open(_) => none
+    :open(_) | :contents(_, _, _) => none
     :view(ticket, _, _) | :acknowledge(ticket, _) | :close(ticket) => ticket
     :renew(ticket, _) | :clip(ticket, _, _) => ticket
   }
@@ -52,6 +60,7 @@ pub type Reply =
   | tile(Ticket, Tile, Image)
   | refused(Refusal, Ticket?)
   | clipped(Ticket, sequence: u32, checksums: List<u32>)
+  | listed(page_count: u16, first: u16, headings: List<Heading>)
 
 // Callers and the server use different kinds, so two servers can't be set to answer each other.
 table Kind    | code: u8 {
@@ -61,10 +70,12 @@ table Kind    | code: u8 {
   close       | 0x04
   renew       | 0x05
   clip        | 0x06
+  contents    | 0x07
   opened      | 0x81
   tile        | 0x82
   refused     | 0x83
   clipped     | 0x84
+  listed      | 0x85
 }
 
 type Malformed {}
@@ -113,7 +124,13 @@ fn parse(body: [u8]) -> Request {
     :close => :close(read_ticket(edit fields))
     :renew => :renew(read_ticket(edit fields), read_ticket(edit fields))
     :clip => :clip(read_ticket(edit fields), fields.be32(), read_clip(edit fields))
-    :opened | :tile | :refused | :clipped => fail Malformed {}
+    :contents => {
+      first = fields.be16()
+      count = HeadingCount.of(fields.u8()) else fail Malformed {}
+      _ = fields.bytes(fields.remaining())
+      :contents(first, count, DatagramSize.of(body.size + 4) else fail Malformed {})
+    }
+    :opened | :tile | :refused | :clipped | :listed => fail Malformed {}
   }
 
   if not fields.is_at_end() { fail Malformed {} }
@@ -219,6 +236,15 @@ fn encode_body(reply: Reply) -> List<u8> {
       put_ticket(edit bytes, ticket)
       bytes.put_be32(sequence)
       for checksum in checksums { bytes.put_be32(checksum) }
+    }
+    :listed(page_count, first, headings) => {
+      bytes.push(Kind.listed.code)
+      bytes.put_be16(page_count)
+      bytes.put_be16(first)
+      for heading in headings {
+        bytes.push(u8(heading.size))
+        bytes.extend(heading)
+      }
     }
   }
 

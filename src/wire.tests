@@ -16,18 +16,19 @@ fn one_of_each_kind() -> List<List<u8>> {
     caller.close(sample_bytes),
     caller.renew(sample_bytes, [2; 18]),
     caller.clip(sample_bytes, 1, 0, [[1, 2, 3, 4]]),
+    caller.contents(1, 4, 20),
   ]
 }
 
 test "a request of any kind with a damaged byte is dropped" {
-  var datagram = copy one_of_each_kind()[each(0..6)]
+  var datagram = copy one_of_each_kind()[each(0..7)]
   expect decode(datagram) is not none
   datagram[each(0..datagram.size)] ^= each(0x01, 0x80, 0xff)
   expect decode(datagram) is none
 }
 
 test "a request of any kind that's cut short is dropped" {
-  datagram = one_of_each_kind()[each(0..6)]
+  datagram = one_of_each_kind()[each(0..7)]
   expect decode(datagram[..each(0..datagram.size)]) is none
 }
 
@@ -84,4 +85,12 @@ test "a clip is read as it was written, unless its rest is over 1" (
 test "a clip with a partial rectangle is malformed, even if it's bad too" {
   whole = caller.clip(sample_bytes, 1, each(0, 2), [[1, 2, 3, 4], [5, 6, 7, 8]])
   expect decode(caller.with_checksum(whole[..each(23, 25, 31, 33, 39)])) is none
+}
+
+test "a request for the contents is read with any padding, up to a datagram's size" {
+  size = each(8, 9, 1200)
+  expect decode(caller.contents(258, 255, size, padding: each(0, 0xff)))
+    == :contents(258, 255, size)
+  expect decode(caller.contents(258, 255, 1201)) is none
+  expect decode(caller.with_checksum([0x07, 0, 1])) is none
 }

@@ -42,6 +42,13 @@ spec fn spells(body: [u8], request: Request) -> Bool {
         and body.be32(19) == sequence
         and has_clip(body[23..], clip)
     }
+    :contents(first, count, size) => {
+      body.size >= 4
+        and body[0] == 0x07
+        and body.be16(1) == first
+        and body[3] == count
+        and body.size + 4 == size
+    }
   }
 }
 
@@ -127,6 +134,12 @@ spec fn body_of(reply: Reply) -> [u8] {
         + ticket_bytes(ticket)
         + big_endian_bytes(sequence, 4)
         + checksums.flat_map(checksum => big_endian_bytes(checksum, 4))
+    }
+    :listed(page_count, first, headings) => {
+      [0x85]
+        + two_bytes(page_count)
+        + two_bytes(first)
+        + headings.flat_map(heading => [u8(heading.size)] + heading.bytes)
     }
   }
 }
