@@ -1,7 +1,9 @@
 #!/usr/bin/env python3
-"""Saves a page as a PNG file, or just those rectangles of it, one under another.
+"""Saves a page as a PNG file, or just those rectangles of it, one under another. Or prints
+each page's heading.
 
 Usage: reader.py HOST:PORT PAGE FILE [LEFT,TOP,WIDTH,HEIGHT ...]
+       reader.py HOST:PORT contents
 """
 import select
 import socket
@@ -10,8 +12,8 @@ import sys
 import time
 import zlib
 
-OPEN, VIEW, ACKNOWLEDGE, CLOSE, RENEW, CLIP = 0x01, 0x02, 0x03, 0x04, 0x05, 0x06
-OPENED, TILE, REFUSED, CLIPPED = 0x81, 0x82, 0x83, 0x84
+OPEN, VIEW, ACKNOWLEDGE, CLOSE, RENEW, CLIP, CONTENTS = 0x01, 0x02, 0x03, 0x04, 0x05, 0x06, 0x07
+OPENED, TILE, REFUSED, CLIPPED, LISTED = 0x81, 0x82, 0x83, 0x84, 0x85
 REASONS = {1: "no such page", 2: "bad ticket", 3: "bad view", 4: "busy", 6: "bad clip"}
 LAPSED = 5
 SIDE = 32
@@ -24,6 +26,19 @@ RENEW_AFTER = 10
 
 class Refused(Exception):
     pass
+
+
+def encode(kind, fields):
+    body = bytes([kind]) + fields
+    return body + struct.pack(">I", zlib.crc32(body))
+
+
+def decode(datagram):
+    """Returns a kind and its fields. The kind is None if the datagram is damaged."""
+    body = datagram[:-4]
+    if not body or datagram[-4:] != struct.pack(">I", zlib.crc32(body)):
+        return None, b""
+    return body[0], body[1:]
 
 
 class Reader:
@@ -53,8 +68,7 @@ class Reader:
         self.finest = {}  # pixels, by column and row
 
     def send(self, kind, fields):
-        body = bytes([kind]) + fields
-        self.connection.send(body + struct.pack(">I", zlib.crc32(body)))
+        self.connection.send(encode(kind, fields))
 
     def receive(self, patience=0.25):
         """Returns a kind and its fields. The kind is None if nothing undamaged arrives."""
@@ -65,10 +79,7 @@ class Reader:
             if patience and select.select([self.connection], [], [], patience)[0]:
                 return self.receive(patience=0)
             return None, b""
-        body = datagram[:-4]
-        if not body or datagram[-4:] != struct.pack(">I", zlib.crc32(body)):
-            return None, b""
-        return body[0], body[1:]
+        return decode(datagram)
 
     def open(self):
         self.send(OPEN, struct.pack(">H41x", self.page))
@@ -185,6 +196,36 @@ def positions(start, size):
     return range(start // SIDE, (start + size - 1) // SIDE + 1)
 
 
+def contents(connection):
+    """Returns every page's heading, in order."""
+    headings, page_count = [], 1
+    while len(headings) < page_count:
+        page_count, listing = ask_for_headings(connection, first=len(headings) + 1)
+        while listing:
+            end = 1 + listing[0]
+            headings.append(listing[1:end].decode("ascii"))
+            listing = listing[end:]
+    return headings
+
+
+def ask_for_headings(connection, first):
+    """Returns the number of pages, and the bytes that list the headings from `first` on."""
+    # An answer is always shorter than its request, so this is padded to a whole datagram.
+    request = encode(CONTENTS, struct.pack(">HB1192x", first, 255))
+    for _ in range(2 * PATIENCE):
+        connection.send(request)
+        again_at = time.monotonic() + 0.5
+        while (left := again_at - time.monotonic()) > 0:
+            if not select.select([connection], [], [], left)[0]:
+                break
+            kind, fields = decode(connection.recv(1200))
+            if kind == REFUSED and len(fields) == 1:
+                raise Refused(REASONS[fields[0]])
+            if kind == LISTED and fields[2:4] == struct.pack(">H", first):  # It may be a late copy.
+                return int.from_bytes(fields[:2], "big"), fields[4:]
+    raise TimeoutError("the server doesn't answer")
+
+
 def connect(host, port):
     family, kind, _, _, address = socket.getaddrinfo(host, port, type=socket.SOCK_DGRAM)[0]
     connection = socket.socket(family, kind)
@@ -228,6 +269,11 @@ def read_rectangles(reader, rectangles):
     return reader.collect(rectangles, checksums)
 
 
+def parse_address(text):
+    host, _, port = text.rpartition(":")
+    return host.strip("[]"), int(port)
+
+
 def parse_rectangle(text):
     try:
         left, top, width, height = map(int, text.split(","))
@@ -236,10 +282,14 @@ def parse_rectangle(text):
     return left, top, width, height
 
 
-def main(address, page, path, *rectangles):
+def print_contents(address):
+    for page, heading in enumerate(contents(connect(*parse_address(address))), start=1):
+        print(page, heading)
+
+
+def save(address, page, path, *rectangles):
     rectangles = [parse_rectangle(text) for text in rectangles]
-    host, _, port = address.rpartition(":")
-    reader = Reader(connect(host.strip("[]"), int(port)), int(page))
+    reader = Reader(connect(*parse_address(address)), int(page))
     print(f"page {page} of {reader.page_count} is {reader.width} by {reader.height}")
     picture = png(read_rectangles(reader, rectangles) if rectangles else read_the_page(reader))
     with open(path, "wb") as file:
@@ -249,9 +299,12 @@ def main(address, page, path, *rectangles):
 
 
 if __name__ == "__main__":
-    if len(sys.argv) < 4:
-        sys.exit(__doc__.strip())
     try:
-        main(*sys.argv[1:])
+        if sys.argv[2:] == ["contents"]:
+            print_contents(sys.argv[1])
+        elif len(sys.argv) >= 4:
+            save(*sys.argv[1:])
+        else:
+            sys.exit(__doc__.strip())
     except (Refused, OSError, ValueError, struct.error) as error:
         sys.exit(f"reader.py: {error}")
