@@ -19,7 +19,7 @@ fn Link.time_for(self, layout: Layout, tile: Tile) -> Duration {
   8ms * (width * height + 32 + 28) / kbits
 }
 
-type Message = view(u32, View) | acknowledge(Tile) | clip(Clip)
+type Message = view(u32, View) | acknowledge(Tile) | clip(u32, Clip)
 
 pub data Arrival { at: MonotonicTime, tile: Tile, is_repeat: Bool }
 
@@ -33,6 +33,7 @@ pub type Trial {
   next_turn: MonotonicTime,
   view: View,
   sequence: u32 = 1,
+  clips: u32 = 0,
   next_view: MonotonicTime,
   held: Set<Tile> = Set(),
   busy_until: MonotonicTime = MonotonicTime.distant_past(),
@@ -67,8 +68,10 @@ pub fn Trial.look_at(edit self, view: View) {
   @next_view = @now
 }
 
-// Sends the reader's one clip.
-pub fn Trial.clip(edit self, take clip: Clip) { @send_message(:clip(clip)) }
+pub fn Trial.clip(edit self, take clip: Clip) {
+  @clips += 1
+  @send_message(:clip(@clips, clip))
+}
 
 pub fn Trial.wait(edit self, time: Duration) {
   end = @now + time
@@ -136,7 +139,7 @@ fn Trial.run_server(edit self) {
     match message {
       :view(sequence, view) => @reading.look_at(sequence, view, @now)
       :acknowledge(tile) => @reading.acknowledge(tile, @now)
-      :clip(clip) => @reading.set_clip(1, clip, @now)
+      :clip(sequence, clip) => @reading.set_clip(sequence, clip, @now)
     }
 
     _ = @to_server.pop_front()

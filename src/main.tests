@@ -896,3 +896,36 @@ test "a lapsed reading's clips are refused, and the one in force outlasts the la
     expect Set.of(tiles).size == tiles.size == 190 and tiles.all(tile => line.shows(tile))
   })
 }
+
+// The socket's buffer is the link's queue, which the reader empties at 64 kbit/s.
+test "after a clip right behind the first view, a move on a slow link is followed at once" {
+  with_a_full_page(() => {
+    ann = move_in()
+    burst = [caller.view(ann.ticket, 1, overview), caller.clip(ann.ticket, 1, 0, [])]
+    _ = Udp.write_all(
+      ann.socket,
+      concat([burst[0], burst[1]]),
+      burst.map(datagram => datagram.size),
+    )
+    expect ann.listen(until: 10ms).tiles == [at(9, 0, 0)]
+    ann.send(caller.acknowledge(ann.ticket, [at(9, 0, 0)]))
+    expect ann.listen(until: 20s) == Post {}
+
+    line = View { level: 0, x: 6500, y: 5000, width: 1000, height: 100 }
+    ann.send(caller.view(ann.ticket, 2, line))
+    while ann.time() < 21s { _ = ann.take_slowly() }
+
+    // The views share their coarsest tiles, so the first that's new is at level 7.
+    ann.send(caller.view(ann.ticket, 3, View { ..line, x: 3000, y: 3000 }))
+    while ann.take_slowly() != at(7, 0, 0) { expect ann.time() < 23s }
+    expect ann.time() < 23s
+  })
+}
+
+fn Tenant.take_slowly(self) -> Tile {
+  datagram = next_datagram(@socket)
+  _ = tasks.sleep(8ms * (datagram.size + 28) / 64)
+  tile = caller.piece(@ticket, datagram).tile
+  @send(caller.acknowledge(@ticket, [tile]))
+  tile
+}

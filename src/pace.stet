@@ -29,6 +29,9 @@ const min_window = 2 * whole_tile
 const max_window = 64 * whole_tile
 type Window = Int where min_window <= it <= max_window
 
+// The slowest link that the pace has to suit, 64 kbit/s, carries this much within the horizon.
+const safe_window = 8000
+
 const min_retry_after = 1s
 const max_retry_after = 10s
 
@@ -39,7 +42,8 @@ pub type Wait =
   | too_long            // It was given up on, and yet it arrived.
 
 pub type Pace {
-  window: Window = max_window,  // In bytes, since a tile at the page's edge can be tiny.
+  window: Window = max_window,   // In bytes, since a tile at the page's edge can be tiny.
+  earned: Window = safe_window,  // How wide a window the link has been seen to carry.
   quickest_wait: Duration? = none,
   latest_wait: Duration = 0s,
   acknowledged_at: MonotonicTime = MonotonicTime.distant_past(),
@@ -65,13 +69,32 @@ pub fn Pace.learn(edit self, wait: Wait, bytes: Bytes, in_flight: Int, now: Mono
   @acknowledged_at = now
   @learn_wait(wait, gap)
 
-  // Tiles arrive no closer together than the link's rate allows. But losses leave gaps too, so a
-  // long one only counts against the link if tiles are also queuing.
-  if gap * @window <= horizon * bytes {
+  if is_fast_enough_for(@earned, bytes, gap) { @earned = min(@earned + bytes, max_window) }
+
+  // Losses leave gaps too, so a long one only counts against the link if tiles are also queuing.
+  if is_fast_enough_for(@window, bytes, gap) {
     @window = min(@window + bytes, max_window)
   } else if @time_in_queue() * @window > max_queuing * in_flight {
     @window = max(@window * 3 / 4, min_window)
   }
+}
+
+// Tiles arrive no closer together than the link's rate allows.
+fn is_fast_enough_for(window: Window, bytes: Bytes, gap: Duration) -> Bool {
+  gap * window <= horizon * bytes
+}
+
+// The window starts wide, and only narrows once tiles queue. On an idle link they never do, so it
+// would stay wide until a large view flooded the link.
+pub fn Pace.give_up_unearned_room(edit self) {
+  claim @is_narrowed_from(old self)
+
+  @window = min(@window, @earned)
+}
+
+// Whether this is `before` with no more room, and nothing else changed.
+pub spec fn Pace.is_narrowed_from(self, before: Pace) -> Bool {
+  @window <= before.window and self == Pace { ..before, window: @window }
 }
 
 fn Pace.learn_wait(edit self, wait: Wait, gap: Duration) {

@@ -189,8 +189,18 @@ pub fn Reading.tiles_due(edit self, now: MonotonicTime) -> List<Tile> {
     invariant @is_in_order(tiles) and @wants_all(tiles)
     invariant every flight in @flights { now - flight.sent_at < @pace.retry_after() }
 
-    tiles.push(@launch(now) else return tiles)
+    tiles.push(@launch(now) else break)
   }
+
+  if @is_left_idle_by_clip() { @pace.give_up_unearned_room() }
+  tiles
+}
+
+// Whether a turn has ended with room to spare, for a reader who declines the rest of the page.
+fn Reading.is_left_idle_by_clip(self) -> Bool {
+  not @schedule.clip.wants_rest
+    and @flights.size < spare_time_below
+    and @pace.has_room(@bytes_in_flight)
 }
 
 // Puts the schedule's next tile in flight, if there's room for it.
@@ -254,7 +264,7 @@ pub spec fn Reading.has_sent(self, before: Reading, tiles: [Tile], now: Monotoni
     and @sequence == before.sequence
     and @has_same_clip(before)
     and @heard_at == before.heard_at
-    and @pace == before.pace
+    and (@pace == before.pace or (@is_held_back_by_clip() and @pace.is_narrowed_from(before.pace)))
     and @schedule.sent == before.schedule.sent + tiles
     and (now - @heard_at < 5s or tiles.is_empty())
     // Only the reader can settle a tile. Until it does, the tile is in flight or owed.
@@ -263,12 +273,16 @@ pub spec fn Reading.has_sent(self, before: Reading, tiles: [Tile], now: Monotoni
     }
 }
 
+spec fn Reading.is_held_back_by_clip(self) -> Bool {
+  not @schedule.clip.wants_rest and @owes_nothing_visible() and @owes_nothing_to_save()
+}
+
 // Whether those tiles were enough, for a reader who's there.
 pub spec fn Reading.has_kept_up(self, before: Reading, tiles: [Tile], now: MonotonicTime) -> Bool {
   if now - @heard_at >= 5s { return true }
 
   // No tile stays in flight for good, and none that matters waits while there's room for it.
-  retry_after = @pace.retry_after()
+  retry_after = before.pace.retry_after()
   1s <= retry_after <= 10s
     and (every flight in @flights { now - flight.sent_at < retry_after })
     and @has_used_its_room()

@@ -222,6 +222,24 @@ type StayMillis = Int where 0 <= it <= 5000
 data Move { look: Look, waits_until_sharp: Bool, stay: StayMillis }
 type Moves = List<Move> where it.size <= 5
 
+// The trial has to be at least 15 seconds in.
+fn expect_the_promises(take trial: Trial, moves: Moves) {
+  layout = trial.reading.layout()
+  for move in moves {
+    trial.look_at(move.look.on(layout))
+
+    // A copy shows what would happen if the reader waited.
+    var patient = copy trial
+    took = patient.sharpen()
+    expect took.first <= 2s and took.all <= took.needed * 5 / 4 + 2s
+    if move.waits_until_sharp { trial = patient }
+    trial.wait(1ms * move.stay)
+  }
+
+  trial.wait(5s)
+  expect trial.has_few_repeats(since: 15s)
+}
+
 test "on any steady link, views come promptly and few tiles come twice" (
   steady: SteadyLink,
   other_page: (Side, Side)?,
@@ -238,19 +256,7 @@ test "on any steady link, views come promptly and few tiles come twice" (
     trial.wait(10s)
   }
 
-  for move in moves {
-    trial.look_at(move.look.on(layout))
-
-    // A copy shows what would happen if the reader waited.
-    var patient = copy trial
-    took = patient.sharpen()
-    expect took.first <= 2s and took.all <= took.needed * 5 / 4 + 2s
-    if move.waits_until_sharp { trial = patient }
-    trial.wait(1ms * move.stay)
-  }
-
-  trial.wait(5s)
-  expect trial.has_few_repeats(since: 15s)
+  expect_the_promises(trial, moves)
 }
 
 type FastKbits = Int where 2000 <= it <= 100_000
@@ -363,17 +369,103 @@ test "at 250 kbit/s, a clipped line takes about 90 seconds, and then the link is
   expect trial.arrivals.size == arrivals and trial.has_few_repeats(since: 0s)
 }
 
-// The pace is learned from tiles, and this reader has had hardly any.
-test "after an early clip, the first large view fills a slow link's queue, but the next doesn't" {
-  var trial = Trial(Link { kbits: 64, round_trip: 300ms }, overview)
+test "after an early clip, a move from the first large view is followed at once" {
+  (kbits, limit) = each((64, 33s), (2000, 3s))
+  var trial = Trial(Link { kbits, round_trip: 300ms }, overview)
   trial.clip(nothing_more)
   trial.wait(20s)
+  expect trial.arrivals.size == 1
   trial.look_at(another_line)
   trial.wait(1s)
   trial.look_at(one_line)
-  expect 8s < trial.sharpen().first <= 9s
+  took = trial.sharpen()
+  expect took.first <= 2s and took.all <= limit
   trial.look_at(full_screen)
   trial.wait(1s)
   trial.look_at(another_line)
   expect trial.sharpen().first <= 2s and trial.has_few_repeats(since: 0s)
+}
+
+// A clip's one rectangle, if it has any, is along the bottom edge, where the tiles are smallest.
+type StripWidth = Int where 1 <= it <= 9000
+type ClipMillis = Int where 0 <= it <= 4000
+data Clipping { wants_rest: Bool, strip: (StripWidth, LineHeight)?, stay: ClipMillis }
+type Clippings = List<Clipping> where it.size <= 3
+
+fn Clipping.clip(self) -> Clip {
+  (width, height) = @strip else return Clip { wants_rest: @wants_rest, rectangles: [] }
+  strip = Rectangle { left: 9000 - width, top: 6500 - height, width, height }
+  Clip { wants_rest: @wants_rest, rectangles: [strip] }
+}
+
+test "on any steady link, the promises hold whatever is clipped, and however late the link fills" (
+  steady: SteadyLink,
+  clippings: Clippings,
+  moves: Moves,
+) {
+  var trial = Trial(steady.link(), overview)
+  trial.clip(nothing_more)
+  trial.wait(14s - 1ms * clippings.sum(clipping => clipping.stay))
+  for clipping in clippings {
+    trial.clip(clipping.clip())
+    trial.wait(1ms * clipping.stay)
+  }
+
+  trial.look_at(full_screen)
+  trial.wait(1s)
+  expect_the_promises(trial, moves)
+}
+
+test "asking for the rest after all doesn't flood a slow link" {
+  var trial = Trial(Link { kbits: 64, round_trip: 300ms }, overview)
+  trial.clip(nothing_more)
+  trial.wait(20s)
+  trial.clip(everything())
+  trial.wait(0.5s)
+  trial.look_at(View { ..another_line, width: 1, height: 1 })
+  took = trial.sharpen()
+  expect took.first <= 2s and took.all <= took.needed * 5 / 4 + 2s
+}
+
+// A tile is always in flight, but none ever queues.
+test "a trickle of tiles doesn't let the next large view flood a slow link" {
+  var trial = Trial(Link { kbits: 64, round_trip: 300ms }, overview, Layout(16_384, 16_384))
+  trial.clip(nothing_more)
+  trial.wait(0.2s)
+  for level in reverse 3..9 {
+    side = 32 << level
+    for column in 0..min(16_384 / side, 20) {
+      trial.look_at(View { ..overview, level, x: side * column + side / 2, y: side / 2 })
+      trial.wait(0.2s)
+      expect not trial.reading.flights.is_empty()
+    }
+  }
+
+  trial.wait(1s)
+  trial.look_at(full_screen)
+  trial.wait(1s)
+  trial.look_at(another_line)
+  expect trial.sharpen().first <= 2s
+}
+
+test "on a fast link, an early clip costs the first large view three round trips at most" {
+  link = Link { kbits: each(none, 2000), round_trip: 300ms }
+  var trial = Trial(link, overview)
+  trial.clip(nothing_more)
+  trial.wait(20s)
+  trial.look_at(full_screen)
+  expect trial.sharpen().all <= Trial(link, full_screen).sharpen().all + 900ms
+
+  // What the link has earned is kept, however long it's idle.
+  trial.wait(20s)
+  expect trial.reading.pace.has_room(63 * 1084)
+}
+
+test "a clip that keeps the link busy leaves the pace alone" {
+  var reading = start(corner)
+  all = Rectangle { left: 0, top: 0, width: 1024, height: 1024 }
+  reading.set_clip(1, each(everything(), Clip { wants_rest: false, rectangles: [all] }), after(0s))
+  expect reading.tiles_due(after(0s)).size == 32
+  reading.look_at(2, whole, after(1ms))
+  expect reading.tiles_due(after(1ms)).size == 32
 }
