@@ -153,6 +153,12 @@ fn new_secret() -> [u8; 16] {
 }
 
 fn draw_page(number: u16, width: Side, height: Side) -> Page {
+  // The heading and the scan are of the same page.
+  claim result.heading == register.heading(number)
+  claim any register.scan(page, _, _) returned scan {
+    page == number and result.pyramid.levels[0] == scan
+  }
+
   Page(register.heading(number), register.scan(number, width, height))
 }
 

@@ -24,7 +24,11 @@ const max_sessions_per_source = 32
 const forget_after = 1m
 
 // The checksum is of the whole scan, so that a reader can check the copy that it has put together.
-pub type Page { heading: Heading, pyramid: Frozen<Pyramid>, checksum: u32 }
+pub type Page {
+  pub readonly heading: Heading,
+  pub readonly pyramid: Frozen<Pyramid>,
+  checksum: u32,
+}
   claim @checksum == crc.crc32_of(0, @pyramid.levels[0].pixels)
 
 pub fn Page.new(take heading: Heading, take scan: Image) -> Page {
@@ -128,7 +132,11 @@ pub fn Server.handle(edit self, peer: Peer, request: Request, now: MonotonicTime
     :clip(ticket, sequence, clip) => {
       @has_answered_clip(old self, Reader { peer, ticket }, sequence, clip, now, result)
     }
-    :contents(_, _, _) => identical(self, old self)
+    :contents(first, count, size) => {
+      identical(self, old self)
+        and answers_contents(@pages, first, count, size, result)
+        and result == contents_of(@pages, first, count, size)  // It depends on nothing else.
+    }
   }
 
   // A sender that's forged as [::]:0 has no address.
@@ -151,7 +159,7 @@ pub fn Server.handle(edit self, peer: Peer, request: Request, now: MonotonicTime
       if fresh.issued > session.newest_ticket.issued { session.newest_ticket = fresh }
     }
     :clip(ticket, sequence, clip) => return @clip(Reader { peer, ticket }, sequence, clip, now)
-    :contents(first, count, size) => return @list(first, count, size)
+    :contents(first, count, size) => return contents_of(@pages, first, count, size)
   }
 
   none
@@ -166,17 +174,24 @@ fn Server.open(self, caller: Endpoint, number: u16, now: MonotonicTime) -> Reply
 }
 
 // A sender's address can be forged, so the answer only has what leaves it shorter than the request.
-fn Server.list(self, first: u16, count: HeadingCount, request_size: DatagramSize) -> Reply? {
-  if @page(first) is none { return :refused(:no_such_page, none) }
+fn contents_of(
+  pages: Pages,
+  first: u16,
+  count: HeadingCount,
+  request_size: DatagramSize,
+) -> Reply? {
+  claim answers_contents(pages, first, count, request_size, result)
+
+  if not (1 <= first <= pages.size) { return :refused(:no_such_page, none) }
   var headings = List<Heading>(), size = wire.empty_listing_size
   if size >= request_size { return none }
-  for page in @pages[first - 1..].first_items(count) {
+  for page in pages[first - 1..].first_items(count) {
     size += wire.size_in_listing(page.heading)
     if size >= request_size { break }
     headings.push(page.heading)
   }
 
-  :listed(u16(@pages.size), first, headings)
+  :listed(u16(pages.size), first, headings)
 }
 
 // The first view with a ticket starts its session. That isn't throttled, so it has to be cheap.

@@ -18,6 +18,31 @@ spec fn Server.answers_open(
     and checksum == page.checksum
 }
 
+// It lists the pages from the first on, until it has `count` of them, or the register ends, or one
+// more would leave it no shorter than the request.
+spec fn answers_contents(
+  pages: [Page],
+  first: u16,
+  count: u8,
+  request_size: Int,
+  reply: Reply?,
+) -> Bool {
+  if first < 1 or first > pages.size { return reply == :refused(:no_such_page, none) }
+  some(:listed(page_count, its_first, headings)) =
+    reply else return reply is none and request_size <= 9
+  size = 9 + headings.sum(heading => 1 + heading.size)
+  page_count == pages.size
+    and its_first == first
+    and headings.size <= count
+    and size < request_size
+    and (every i, heading in headings {
+      pages.get(first - 1 + i) is some(page) and heading == page.heading
+    })
+    and if headings.size < count and pages.get(first - 1 + headings.size) is some(next) {
+      size + 1 + next.heading.size >= request_size
+    }
+}
+
 // Whether the ticket was sealed for the reader's address and port, less than 30 seconds ago.
 spec fn Server.honors(self, reader: Reader, now: MonotonicTime) -> Bool {
   reader.peer.endpoint() is some(caller)

@@ -196,6 +196,9 @@ pub fn Batch.add(edit self, reply: Reply) {
 pub fn encode(reply: Reply) -> List<u8> {
   claim result == datagram_of(reply)
   claim if reply is :clipped(_, _, checksums) { result.size == 27 + 4 * checksums.size }
+  claim if reply is :listed(_, _, headings) {
+    result.size == 9 + headings.sum(heading => 1 + heading.size)
+  }
 
   var bytes = encode_body(reply)
   bytes.put_be32(crc.crc32(0, bytes))
@@ -205,6 +208,9 @@ pub fn encode(reply: Reply) -> List<u8> {
 fn encode_body(reply: Reply) -> List<u8> {
   claim result == body_of(reply)
   claim if reply is :clipped(_, _, checksums) { result.size == 23 + 4 * checksums.size }
+  claim if reply is :listed(_, _, headings) {
+    result.size == 5 + headings.sum(heading => 1 + heading.size)
+  }
 
   var bytes = List<u8>()
   match reply {

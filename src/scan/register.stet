@@ -38,6 +38,9 @@ const priests: List<Text> = ["J. Moran", "T. Healy", "P. Devane"]
 
 // The same page at the same size always comes out the same.
 pub fn scan(page: u16, width: Side, height: Side) -> Image {
+  // The heading that's written is the one that the contents list.
+  claim write(text: heading(page)) called
+
   var rng = random.new(page)
   var sheet = Sheet.blank(width, height, edit rng)
   draw_rules(edit sheet)
