@@ -1,6 +1,6 @@
 # Parish Register Tile Server
 
-A UDP server that delivers huge scanned register pages as tiles. A reader says what it's looking at, and gets a rough picture and then detail from the center outward. When it pans or zooms, the new view goes first. Spare time completes the page for saving, or just the rectangles that the reader has clipped. The pages are made up: handwritten baptisms on stained paper, which come out the same at each start.
+A UDP server that delivers huge scanned register pages as tiles. A reader says what it's looking at, and gets a rough picture and then detail from the center outward. When it pans or zooms, the new view goes first. Spare time completes the page for saving, or just the rectangles that the reader has clipped. A table of contents gives each page's heading. The pages are made up: handwritten baptisms on stained paper, which come out the same at each start.
 
 ## Running it
 
@@ -10,6 +10,12 @@ A UDP server that delivers huge scanned register pages as tiles. A reader says w
 Then, in another terminal, with Python 3.10 or later:
 
     python3 demo/reader.py 127.0.0.1:9000 1 tmp/page.png
+
+To find the year that you're after, print each page's number and heading:
+
+    python3 demo/reader.py 127.0.0.1:9000 contents
+
+That prints lines such as `1 Baptisms in the Parish of Kilcloonagh, 1831`, and asks again if a datagram is lost.
 
 To save just some lines, add up to 8 rectangles, each as `LEFT,TOP,WIDTH,HEIGHT` in the scan's pixels. These are the heading and one baptism:
 
@@ -27,7 +33,7 @@ A few sources can fill or slow the server. A source is an IPv4 address or an IPv
 
 Level 0 is the scan, with a byte for each pixel and 0 for black. Each level above has half the width and height, rounded up, and the top level is the first that fits in one tile. Tiles are 32 by 32, and are cut short at the right and bottom edges.
 
-A datagram is one byte for its kind, then its fields, then a CRC-32 (zlib's) of all that, in at most 1,200 bytes. Numbers are big-endian, and their sizes in bytes are in brackets. The server ignores a datagram that's damaged or malformed, or whose sender has no address (`[::]:0`). An acknowledgment is malformed if it lists a level over 10, or a column or row over 1,023, and a clip is if it ends with a partial rectangle.
+A datagram is one byte for its kind, then its fields, then a CRC-32 (zlib's) of all that, in at most 1,200 bytes. Numbers are big-endian, and their sizes in bytes are in brackets. The server ignores a datagram that's damaged or malformed, or whose sender has no address (`[::]:0`). An acknowledgment is malformed if it lists a level over 10, or a column or row over 1,023, a clip is if it ends with a partial rectangle, and a request for the contents is if its count is 0.
 
 | Kind | From the reader | Fields |
 |-|-|-|
@@ -37,6 +43,7 @@ A datagram is one byte for its kind, then its fields, then a CRC-32 (zlib's) of 
 | 0x04 | close | ticket (18) |
 | 0x05 | renew | the reading's ticket (18), a fresh ticket (18) |
 | 0x06 | clip | ticket (18), sequence (4), rest (1), and then for each of 0 to 8 rectangles: left (2), top (2), width (2), height (2) |
+| 0x07 | contents | first page (2), count (1), any padding |
 
 | Kind | From the server | Fields |
 |-|-|-|
@@ -44,6 +51,7 @@ A datagram is one byte for its kind, then its fields, then a CRC-32 (zlib's) of 
 | 0x82 | tile | ticket (18), level (1), column (2), row (2), width (2), height (2), pixels row by row |
 | 0x83 | refused | reason (1), and the ticket (18) if it's a view or a clip that was refused |
 | 0x84 | clipped | ticket (18), sequence (4), and then for each rectangle: CRC-32 of just its pixels, row by row (4) |
+| 0x85 | listed | number of pages (2), first page (2), and then for each page in order: length (1), heading in ASCII |
 
 1. Send **open** until it's answered. The ticket begins with the page's number, and works only from the same address and port.
 2. Within 30 seconds, send a **view**. That's a screen of `width` by `height` pixels (1 to 8,192), showing `level`, and centered on the scan's pixel (`x`, `y`). Give each new view a higher `sequence`, and repeat the latest every second, in case it was lost. A tile is *visible* if it's on that screen, at that level or a coarser one.
@@ -65,6 +73,16 @@ A **clip** says what spare time is for. Its rectangles are in the scan's pixels,
 - Clips have their own `sequence`. A reading's first clip, or one with a higher sequence, replaces the whole of the earlier clip. An exact repeat of the clip in force is answered again. Any other is ignored, unless it's refused.
 - A clip is refused for the first of these that applies: reason 2 if the sender has no such reading, 6 if it's bad, and 5 if the reading has lapsed. It's bad if rest is over 1, if it has over 8 rectangles, if one is empty or not wholly on the page, or if their areas add up to over 16,777,216. A refused clip changes nothing.
 - Only a clip that's answered with checksums counts as speaking. The clip in force outlasts pauses, lapses and new views.
+- Where rest 0 has left the link idle before the pace was learned, the pace starts slowly. Its promises in NOTES.md hold whatever you clip.
+
+### The contents
+
+**Contents** asks for the headings of `count` pages, beginning with the first. Like an open, it needs no ticket. Send it until it's answered with **listed**, and then ask for any pages that remain.
+
+- **Pad it to 1,200 bytes,** with anything. A sender's address can be forged, so the answer is always shorter than the request. It takes 9 bytes, and 44 more for each heading, so a full request brings up to 27.
+- The answer has as many of those pages as fit, and stops at the register's end. A heading is never cut short, so a request of 10 to 53 bytes gets a list with none, and a shorter one gets no list.
+- If there's no such first page, it's refused with reason 1 and no ticket, whatever its padding.
+- It changes no reading, and doesn't count as speaking.
 
 ## What's proved
 
@@ -91,7 +109,13 @@ The numbers are those of the rules in NOTES.md. In a *round*, each reader has on
 - Such tiles are chosen in the order given under Clipping, and a coarser one only once.
 - Each checksum in the answer is the CRC-32 of just that rectangle's pixels in the scan, row by row.
 - A clip is refused exactly for the reasons above, in that order. Otherwise it takes effect and is answered, unless it's out of date or the check on its source's share of the time says no. One that isn't answered with checksums changes nothing.
-- No view, acknowledgment, renewal or turn changes the clip in force, and a clip changes neither the pace nor what's in flight.
+- No view, acknowledgment, renewal or turn changes the clip in force, and a clip's arrival changes neither the pace nor what's in flight.
+- A turn only changes the pace if rest is 0 and no visible tile is waiting, nor any of the finest that the clip calls for. It then only narrows the room in flight.
+
+**The contents (10 and 11):**
+- The answer has the headings of the pages asked for, whole and in order, and as many as leave it shorter than the request. It's refused exactly when there's no such first page.
+- A page's heading is text that was given to the code that writes on its scan.
+- Asking changes nothing at all in the server.
 
 **What's sent.** The datagrams that a turn hands to the socket for a reader are just its chosen tiles, once each and in that order, addressed to it. No other tile counts as sent. Each has its ticket, the pixels of the page that the ticket names, and the layout and checksum given above.
 
@@ -117,13 +141,13 @@ The proofs stop at the socket, so they don't say that a datagram arrives, or in 
 
 - That rounds keep coming and are given the right time, that datagrams which are waiting get handled whole and before the next round (up to 256 of them), and so that a reader on a lossy network ends up with the exact page, or all of each rectangle.
 - That tiles off the screen don't count as visible, and how distance from the center is measured. These are compared with a slow model that goes pixel by pixel.
-- That the retry time and the room in flight suit the link, and so the times and the share of repeats in NOTES.md. These are tried on simulated links.
+- That the retry time and the room in flight suit the link, and so the times and the share of repeats in NOTES.md, with clips (12) or without. These are tried on simulated links.
 - That an acknowledgment makes room in flight, that spare time stops at 32 tiles, and when a tile is sent again early.
-- That the demo reader renews, repeats its clip, and checks and saves the right picture.
+- That the demo reader renews, repeats its clip, checks and saves the right picture, and prints the whole of the contents despite losses.
 - Which addresses make up a source, how its share of the time is counted, checksums included, and that its readers take turns at that share, so that none is starved of tiles or of answers to its clips.
-- That each page's number gets the right scan.
+- That each page's number gets the right scan and heading, and that the heading is drawn at the top of the scan.
 
-The scripts in test/ run the built server with 256 readers, greedy neighbors at the same address and at another, a flood of clips, the largest page and the largest clips. They also run the demo reader with rectangles. slow/real_links.py takes over two minutes, so it's run by hand. It has the demo reader renew, and save pages and a line over delayed and slow links.
+The scripts in test/ run the built server with 256 readers, greedy neighbors at the same address and at another, a flood of clips, the largest page and the largest clips. They also run the demo reader with rectangles, and for the contents of up to 1,000 pages. slow/real_links.py takes over two minutes, so it's run by hand. It has the demo reader renew, and save pages and a line over delayed and slow links.
 
 ## What's checked as it runs
 
