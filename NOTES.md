@@ -23,7 +23,7 @@
 - Checksums only guard against accidents. Nothing is encrypted or signed, so someone who can see a reader's traffic could forge it.
 - A coarser pixel is the rounded mean of the four that it covers. On an odd edge, the last column or row counts twice.
 - The pace suits the link. Take a steady one of 64 kbit/s or more, with a queue of 100 datagrams, no other losses, an idle round trip of up to 300 ms, and a reader who acknowledges each tile as it arrives. From 15 seconds into the reading, at most a tenth of the tiles that arrive are repeats. A new view's first missing tile arrives within 2 seconds, and all of them within 1.25 times what the link needs for them, plus 2 seconds. The limit of 64 in flight outranks that, so a large view takes longer on a link of over 2.3 Mbit/s with a round trip of 300 ms.
-- The pace starts slowly where a clip with rest 0 has left the link idle, even in part. The room in flight then drops to what the link has been seen to carry in a second, or to what 64 kbit/s would if that's more, and grows as tiles are acknowledged. On a fast link, that costs the first large view up to three round trips.
+- The pace starts slowly where a clip with rest 0 has left the link idle, even in part. From then on, the room in flight is at most what the link has been seen to carry in a second, or what 64 kbit/s would if that's more. On a fast link, that costs the first large view a round trip or two.
 - At most 64 tiles are in flight to a reader, and one that's out of sight is sent only while fewer than 32 are. Where tiles queue, there's only room for about what the link carries in a second, but never for none. If the room is full, a new view waits for an acknowledgment or a loss.
 - The rest of the page goes from the top level down, row by row, as each rectangle does.
 - A tile is taken for lost after a second, or up to 10 if recent ones have waited long. It's also taken for lost once three later tiles have been acknowledged, not counting retries.

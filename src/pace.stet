@@ -44,6 +44,7 @@ pub type Wait =
 pub type Pace {
   window: Window = max_window,   // In bytes, since a tile at the page's edge can be tiny.
   earned: Window = safe_window,  // How wide a window the link has been seen to carry.
+  has_to_earn_room: Bool = false,
   quickest_wait: Duration? = none,
   latest_wait: Duration = 0s,
   acknowledged_at: MonotonicTime = MonotonicTime.distant_past(),
@@ -51,7 +52,11 @@ pub type Pace {
 
 pub fn Pace.new() -> Pace { Pace {} }
 
-pub fn Pace.has_room(self, in_flight: Int) -> Bool { in_flight < @window }
+fn Pace.room(self) -> Window {
+  if @has_to_earn_room { min(@window, @earned) } else { @window }
+}
+
+pub fn Pace.has_room(self, in_flight: Int) -> Bool { in_flight < @room() }
 
 fn Pace.time_in_queue(self) -> Duration { @latest_wait - (@quickest_wait else 0s) }
 
@@ -68,20 +73,22 @@ pub fn Pace.learn(edit self, wait: Wait, bytes: Bytes, in_flight: Int, now: Mono
   gap = now - @acknowledged_at
   @acknowledged_at = now
   @learn_wait(wait, gap)
+  @earn(bytes, gap)
 
-  if is_fast_enough_for(@earned, bytes, gap) { @earned = min(@earned + bytes, max_window) }
-
-  // Losses leave gaps too, so a long one only counts against the link if tiles are also queuing.
-  if is_fast_enough_for(@window, bytes, gap) {
+  // Tiles arrive no closer together than the link's rate allows. But losses leave gaps too, so a
+  // long one only counts against the link if tiles are also queuing.
+  if gap * @window <= horizon * bytes {
     @window = min(@window + bytes, max_window)
   } else if @time_in_queue() * @window > max_queuing * in_flight {
     @window = max(@window * 3 / 4, min_window)
   }
 }
 
-// Tiles arrive no closer together than the link's rate allows.
-fn is_fast_enough_for(window: Window, bytes: Bytes, gap: Duration) -> Bool {
-  gap * window <= horizon * bytes
+// It grows by a third at most, so that two acknowledgments that come together can't flood a slow
+// link. One safe window of tiles is still enough to show that a link is fast.
+fn Pace.earn(edit self, bytes: Bytes, gap: Duration) {
+  carried = horizon.micros() * bytes / max(gap.micros(), 1)
+  @earned = carried.clamp(@earned, min(@earned * 4 / 3, max_window))
 }
 
 // The window starts wide, and only narrows once tiles queue. On an idle link they never do, so it
@@ -89,12 +96,12 @@ fn is_fast_enough_for(window: Window, bytes: Bytes, gap: Duration) -> Bool {
 pub fn Pace.give_up_unearned_room(edit self) {
   claim @is_narrowed_from(old self)
 
-  @window = min(@window, @earned)
+  @has_to_earn_room = true
 }
 
-// Whether this is `before` with no more room, and nothing else changed.
+// Whether this is `before` with no more room, and with all that it had learned.
 pub spec fn Pace.is_narrowed_from(self, before: Pace) -> Bool {
-  @window <= before.window and self == Pace { ..before, window: @window }
+  @room() <= before.room() and self == Pace { ..before, has_to_earn_room: @has_to_earn_room }
 }
 
 fn Pace.learn_wait(edit self, wait: Wait, gap: Duration) {

@@ -282,7 +282,7 @@ pub spec fn Reading.has_kept_up(self, before: Reading, tiles: [Tile], now: Monot
   if now - @heard_at >= 5s { return true }
 
   // No tile stays in flight for good, and none that matters waits while there's room for it.
-  retry_after = before.pace.retry_after()
+  retry_after = @pace.retry_after()
   1s <= retry_after <= 10s
     and (every flight in @flights { now - flight.sent_at < retry_after })
     and @has_used_its_room()

@@ -448,13 +448,13 @@ test "a trickle of tiles doesn't let the next large view flood a slow link" {
   expect trial.sharpen().first <= 2s
 }
 
-test "on a fast link, an early clip costs the first large view three round trips at most" {
+test "on a fast link, an early clip costs the first large view two round trips at most" {
   link = Link { kbits: each(none, 2000), round_trip: 300ms }
   var trial = Trial(link, overview)
   trial.clip(nothing_more)
   trial.wait(20s)
   trial.look_at(full_screen)
-  expect trial.sharpen().all <= Trial(link, full_screen).sharpen().all + 900ms
+  expect trial.sharpen().all <= Trial(link, full_screen).sharpen().all + 600ms
 
   // What the link has earned is kept, however long it's idle.
   trial.wait(20s)
@@ -468,4 +468,14 @@ test "a clip that keeps the link busy leaves the pace alone" {
   expect reading.tiles_due(after(0s)).size == 32
   reading.look_at(2, whole, after(1ms))
   expect reading.tiles_due(after(1ms)).size == 32
+}
+
+// Its tiles are small, so the limit of 64 in flight already takes up most of the time allowed.
+test "a slow start is over soon enough for a view along the page's edge" {
+  var trial = Trial(Link { kbits: each(1000, 1500, 2000, 2300), round_trip: 300ms }, overview)
+  trial.clip(nothing_more)
+  trial.wait(20s)
+  trial.look_at(View { level: 0, x: 4500, y: 6499, width: 8192, height: 1 })
+  took = trial.sharpen()
+  expect took.all <= took.needed * 5 / 4 + 2s
 }
