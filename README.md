@@ -88,6 +88,8 @@ A **clip** says what spare time is for. Its rectangles are in the scan's pixels,
 
 The numbers are those of the rules in NOTES.md. In a *round*, each reader has one *turn*, in which its tiles are chosen and sent.
 
+Two things that these rules rely on are only tested. One is that answers and refusals are sent at all: the proofs cover what they say, and who may get them. The other is that each request and round is told the right time.
+
 **The order of tiles (1 to 3),** whatever the pace, and whatever views, clips, acknowledgments and losses a reader meets:
 - No tile is chosen before the coarser tile beneath it has been, and every tile that's chosen is handed to the socket in that turn.
 - No tile that's out of sight is chosen, even as a retry, while one in the latest view is unsent or known to be lost. Every pixel inside the screen's edges counts as in view.
@@ -95,9 +97,10 @@ The numbers are those of the rules in NOTES.md. In a *round*, each reader has on
 
 **Lost tiles (4):**
 - Only the reader's acknowledgment of a tile settles it.
-- In the turn of a reader who was heard from in the last 5 seconds, any tile that has been in flight for the retry time is taken for lost, and that time is from 1 to 10 seconds. Choosing then goes on until there's no room in flight, or no visible tile is waiting, and none of the finest that the clip calls for.
+- If a reader was heard from in the last 5 seconds, its turn takes for lost any tile that has been in flight for the retry time, which is from 1 to 10 seconds. That this wait is counted from when the tile was sent is only tested.
+- That turn then chooses tiles until the room in flight is full, or no wanted tile is waiting. A tile is *wanted* if it's visible, or is one of the finest and the clip calls for it.
 - No more than 64 tiles are in flight. Whatever the pace, there's room for one when none is, even in spare time.
-- A reader only misses its turn if it has lapsed, or if the check on its source's share of the time says no.
+- A reader only misses its turn if it has lapsed, or if its source is judged to be over its share of the time.
 - A view that's taken, a clip that's answered with checksums, or an acknowledgment that lists a tile, counts as hearing from the reader. It's sent no tiles after 5 seconds of silence, and is only forgotten after a minute of it, or a close.
 
 **The pixels (5):**
@@ -108,13 +111,13 @@ The numbers are those of the rules in NOTES.md. In a *round*, each reader has on
 - A tile that isn't visible is only chosen if it touches one of the clip's rectangles, or rest is 1. A tile touches a rectangle just when it covers one of its pixels.
 - Such tiles are chosen in the order given under Clipping, and a coarser one only once.
 - Each checksum in the answer is the CRC-32 of just that rectangle's pixels in the scan, row by row.
-- A clip is refused exactly for the reasons above, in that order. Otherwise it takes effect and is answered, unless it's out of date or the check on its source's share of the time says no. One that isn't answered with checksums changes nothing.
+- A clip is refused exactly for the reasons above, in that order. Otherwise it takes effect and is answered, unless it's out of date or its source is judged to be over its share of the time. One that isn't answered with checksums changes nothing.
 - No view, acknowledgment, renewal or turn changes the clip in force, and a clip's arrival changes neither the pace nor what's in flight.
-- A turn only changes the pace if rest is 0 and no visible tile is waiting, nor any of the finest that the clip calls for. It then only narrows the room in flight.
+- A turn only changes the pace if rest is 0 and no wanted tile is waiting. It then only narrows the room in flight.
 
 **The contents (10 and 11):**
 - The answer has the headings of the pages asked for, whole and in order, and as many as leave it shorter than the request. It's refused exactly when there's no such first page.
-- A page's heading is text that was given to the code that writes on its scan.
+- The heading that's listed for a page is the one written on it. What's proved is that this text is given to the code that draws the handwriting. That it shows on the scan is only tested.
 - Asking changes nothing at all in the server.
 
 **What's sent.** The datagrams that a turn hands to the socket for a reader are just its chosen tiles, once each and in that order, addressed to it. No other tile counts as sent. Each has its ticket, the pixels of the page that the ticket names, and the layout and checksum given above.
@@ -125,7 +128,8 @@ The numbers are those of the rules in NOTES.md. In a *round*, each reader has on
 - A request changes no reading but its own sender's, with that ticket. An open, or a refused view or clip, changes nothing at all.
 - A reading only starts with a ticket that was sealed for that address, port and page in the last 30 seconds, and tiles only go to such readers. The seal's secret is 16 bytes from the system's random numbers.
 - Besides tiles, a datagram gets one reply at most, which goes to its sender and is shorter than it was.
-- A reply depends on the secret only through a new ticket's seal, whether the request's ticket is good, and whether its reading has lapsed. It depends on other readers only through how many there are, in all and from each source, and whether they have left its source time for a clip.
+- Of the secret, a reply shows only a new ticket's seal, whether the request's ticket is good, and whether its reading has lapsed.
+- Of other readers, a reply shows at most how many there are, in all and from each source, and whether they have left time for a clip.
 - A view is only refused for the reasons above. Otherwise it takes effect, unless it's out of date.
 - No more than 256 pages are open, or 32 from one source.
 - Nothing that arrives can make the server panic.
@@ -139,13 +143,14 @@ The proofs stop at the socket, so they don't say that a datagram arrives, or in 
 
 ## What's only tested
 
-- That rounds keep coming and are given the right time, that datagrams which are waiting get handled whole and before the next round (up to 256 of them), and so that a reader on a lossy network ends up with the exact page, or all of each rectangle.
+- That rounds keep coming, and that up to 256 waiting datagrams are handled, whole, before the next one.
+- That a reader on a lossy network ends up with the exact page, or all of each rectangle.
 - That tiles off the screen don't count as visible, and how distance from the center is measured. These are compared with a slow model that goes pixel by pixel.
-- That the retry time and the room in flight suit the link, and so the times and the share of repeats in NOTES.md, with clips (12) or without. These are tried on simulated links.
+- That the retry time and the room in flight suit the link, and so the times and the share of repeats in NOTES.md, with clips (12) or without. These are tried on simulated links, and REVIEWS.md has cases in which a view is late.
 - That an acknowledgment makes room in flight, that spare time stops at 32 tiles, and when a tile is sent again early.
 - That the demo reader renews, repeats its clip, checks and saves the right picture, and prints the whole of the contents despite losses.
 - Which addresses make up a source, how its share of the time is counted, checksums included, and that its readers take turns at that share, so that none is starved of tiles or of answers to its clips.
-- That each page's number gets the right scan and heading, and that the heading is drawn at the top of the scan.
+- That each page's number gets the right scan and heading.
 
 The scripts in test/ run the built server with 256 readers, greedy neighbors at the same address and at another, a flood of clips, the largest page and the largest clips. They also run the demo reader with rectangles, and for the contents of up to 1,000 pages. slow/real_links.py takes over two minutes, so it's run by hand. It has the demo reader renew, and save pages and a line over delayed and slow links.
 
