@@ -40,3 +40,41 @@ The documents name these, and I tried each.
 - 400,000 random readings on the simulated link, with views and up to 11 clips. No first tile was late, and the repeats were never over a tenth. Leaving out views of over 2 seconds' worth of round trips on links over 2.3 Mbit/s, seven views were late, by 0.5 s at most. All were on pages whose last row of tiles is 1 pixel high.
 
 I didn't try a server that listens on several addresses, or its memory with 256 readers.
+
+## 2027-01-07, at a22f600
+
+A second look at the same code, where the review above didn't go. I found one bug, in the demo reader, and no new one in the server.
+
+### Bug
+
+**On a slow link, the demo reader gives up after a few losses, and saves nothing.** It runs as `reader.py HOST:PORT 1 FILE`, against the built server, over a link of 64 kbit/s with a round trip of 300 ms and a queue of 100.
+
+| Page | What the link loses | What the reader did |
+|-|-|-|
+| 200 by 200 | Just two datagrams: the first two copies of the tile at level 0, column 6, row 6 | Failed after 17.9 s, lacking only that tile |
+| 200 by 200 | A tenth of the server's datagrams, at random | Failed in 5 runs of 50 |
+| 9000 by 6500 | Everything, both ways, from 9 to 12 seconds after the open | Failed after 19.2 s |
+| 500 by 360 | Everything, both ways, from 8 to 12 seconds after the open | Failed after 18.2 s, in 3 runs of 3 |
+
+Each time it printed `reader.py: the server doesn't answer` and exited with 1, though the server was up and the link was working. The default page also failed at 80 kbit/s, with everything lost from 6 to 10 seconds.
+
+It should save the page. Rule 4 says that if I stay and renew I get the whole page, "on a slow link too", and README.md says that a reader on a lossy network ends up with the exact page. The server kept its side, within the retry time of up to 10 seconds that NOTES.md allows: a scratch copy of the reader that waits longer saved the first row's page in 21.4 s, and the last row's in 45.9.
+
+I only saw this when the losses began in a reading's first 10 seconds. With a twentieth lost at random, 100 runs of 100 on small pages were saved.
+
+### Gaps for the owner to decide
+
+- **Many middle-sized pages take a minute and a half to start,** and nothing is printed or served meanwhile. 1,000 pages of 1036 by 1036 took 99 s, and 268 of 2000 by 2000 took 89. About as many pixels in 18 default pages took 6. README.md doesn't warn of it.
+- **A view that arrives after my close undoes my clip,** since it starts the page afresh, as NOTES.md says. A reader that had declined the rest and then left was sent 160 more tiles, over 4 seconds.
+- **Busy neighbors can slow me more than the review above found.** On the largest page, 31 readers at my address each sent the largest view and a clip of eight tall strips, 20 times a second. My rectangle of 1000 by 210 took 101 s, but was saved.
+
+### What else I tried, and found right
+
+- Memory. 256 readers with the largest view of the largest page added 0.54 GB, though none had been sent much of it. No shape of register that I tried took much over the 1.4 GB that README.md gives.
+- The pace with 256 readers at once, each on its own link of 64 kbit/s, and with a view that's dragged and zoomed 60 times a second, at 64 to 2,000 kbit/s and up to 8192 by 8192.
+- The pace after a clip of only tiny tiles, along an edge 1 pixel wide, with rest 0 and with rest 1, at 64 to 160 kbit/s.
+- A lapse, a revival and being forgotten, by the real clock.
+- The year on the scans of pages 1 to 50, read by eye, and README.md's two rectangles.
+- The demo reader when it's suspended for up to 30 seconds, saves through a link or to a full disk, or is given the same rectangle twice. A bad clip leaves an earlier file as it was.
+
+I didn't try a server that listens on every interface either, since servers here have to stay on the loopback address.
