@@ -1,7 +1,7 @@
 # Notes
 
 ## Open questions about the spec
-- **May the contents be longer than the request for them?** Here they may not. The request needs no ticket, so a stranger could forge it in my name, and 8 bytes would bring me 1,197, against rule 7. So the answer lists only the headings that leave it shorter than the request, which may be none, and a request of under 10 bytes is only answered if it's refused. Padding to 1,200 bytes always gets a full answer.
+None.
 
 ## Rules that must always hold
 1. I'm never sent detail before the coarser tile beneath it has been sent. A tile that's held back doesn't count as sent.
@@ -15,14 +15,16 @@
 9. While my clip has rest 0, I'm sent no tile that's neither visible nor touching one of its rectangles. Rules 1 to 3, 7 and 8 hold whatever I clip.
 10. The heading that's listed for a page is the one written on it.
 11. Asking for the contents changes no reading, and doesn't count as speaking.
-12. The promises about the pace, below, hold whatever I clip.
+12. The promises about the pace, below, hold whatever I clip, and however often.
+13. If the server is up and my link comes back within half a minute, the demo reader saves my page.
+14. No neighbor can shut out my clips or my tiles, and no address can starve another.
 
 ## Other rules
 - A lost tile matters while it's visible, or if it's one of the finest and the clip in force calls for it. A lost coarse tile that's out of sight waits until the view comes back to it.
 - "Sent" doesn't mean received. Detail follows the coarser tile without waiting for its acknowledgment, so after a loss it can arrive first.
 - Checksums only guard against accidents. Nothing is encrypted or signed, so someone who can see a reader's traffic could forge it.
 - A coarser pixel is the rounded mean of the four that it covers. On an odd edge, the last column or row counts twice.
-- The pace suits the link. Take a steady one of 64 kbit/s or more, with a queue of 100 datagrams, no other losses, an idle round trip of up to 300 ms, and a reader who acknowledges each tile as it arrives. From 15 seconds into the reading, at most a tenth of the tiles that arrive are repeats. A new view's first missing tile arrives within 2 seconds, and all of them within 1.25 times what the link needs for them, plus 2 seconds. The limit of 64 in flight outranks that, so a large view takes longer on a link of over 2.3 Mbit/s with a round trip of 300 ms.
+- The pace suits the link. Take a steady one of 64 kbit/s or more, with a queue of 100 datagrams, no other losses, an idle round trip of up to 300 ms, and a reader who acknowledges each tile as it arrives. From 15 seconds into the reading, at most a tenth of the tiles that arrive are repeats. A new view's first missing tile arrives within 2 seconds, and all of them within 1.25 times what the link needs for them, plus 2 seconds. What it *needs* is the longer of the time to carry them, and an idle round trip for every 64 of them, in proportion.
 - The pace starts slowly where a clip with rest 0 has left the link idle, even in part. From then on, the room in flight is at most what the link has been seen to carry in a second, or what 64 kbit/s would if that's more. On a fast link, that costs the first large view a round trip or two.
 - At most 64 tiles are in flight to a reader, and one that's out of sight is sent only while fewer than 32 are. Where tiles queue, there's only room for about what the link carries in a second, but never for none. If the room is full, a new view waits for an acknowledgment or a loss.
 - The rest of the page goes from the top level down, row by row, as each rectangle does.
