@@ -82,22 +82,25 @@ pub fn Trial.wait(edit self, time: Duration) {
 // The reader is busy for that long, and then finds what has arrived.
 pub fn Trial.stall(edit self, time: Duration) { @busy_until = @now + time }
 
-// How long a view's first missing tile took, how long all of them did, and what the link needs for
-// them.
-pub data Sharpening { first: Duration, all: Duration, needed: Duration }
+// How long a view's first missing tile took, and how long all of them did. The link takes
+// `carrying` to carry them, and `round_trips` is an idle round trip for every 64 of them.
+pub data Sharpening { first: Duration, all: Duration, carrying: Duration, round_trips: Duration }
+
+pub fn Sharpening.promised(self) -> Duration { max(@carrying, @round_trips) * 5 / 4 + 2s }
+pub fn Sharpening.is_on_time(self) -> Bool { @first <= 2s and @all <= @promised() }
 
 // Runs until the reader has every visible tile.
 pub fn Trial.sharpen(edit self) -> Sharpening {
   (start, layout) = (@now, @reading.layout())
   missing = @view.tiles(layout).filter(tile => not @held.has(tile))
-  var first = 0s, needed = 0s
+  var first = 0s, carrying = 0s
   for i, tile in missing {
     while not @held.has(tile) { @step() }
     if i == 0 { first = @now - start }
-    needed += @link.time_for(layout, tile)
+    carrying += @link.time_for(layout, tile)
   }
 
-  Sharpening { first, all: @now - start, needed }
+  Sharpening { first, all: @now - start, carrying, round_trips: @link.round_trip * missing.size / 64 }
 }
 
 // Whether at most a tenth of the tiles that have arrived since that time in the trial were repeats.

@@ -193,7 +193,7 @@ test "on a fast link, a full screen is sharp in 4.7 seconds, or about 5 with los
     <= 5s
 }
 
-// From 64 to 2,032 kbit/s. Above that, 64 tiles in flight can't fill the longest round trip.
+// From 64 to 2,032 kbit/s.
 type Doublings = Int where 0 <= it <= 4
 type SlowestKbits = Int where 64 <= it < 128
 type RoundTripMillis = Int where 0 <= it <= 300
@@ -208,13 +208,13 @@ type Zoom = Int where 0 <= it <= 2
 type LineHeight = Int where 1 <= it <= 100
 data Look { level: Zoom, x: Coordinate, y: Coordinate, width: ScreenSide, height: LineHeight }
 
-fn Look.on(self, layout: Layout) -> View {
+fn Look.on(self, layout: Layout, times_taller: Int = 1) -> View {
   View {
     level: min(@level, layout.top),
     x: layout.width - 1 - @x % layout.width,
     y: layout.height - 1 - @y % layout.height,
     width: @width,
-    height: @height,
+    height: @height * times_taller,
   }
 }
 
@@ -223,15 +223,14 @@ data Move { look: Look, waits_until_sharp: Bool, stay: StayMillis }
 type Moves = List<Move> where it.size <= 5
 
 // The trial has to be at least 15 seconds in.
-fn expect_the_promises(take trial: Trial, moves: Moves) {
+fn expect_the_promises(take trial: Trial, moves: Moves, times_taller: Int = 1) {
   layout = trial.reading.layout()
   for move in moves {
-    trial.look_at(move.look.on(layout))
+    trial.look_at(move.look.on(layout, times_taller))
 
     // A copy shows what would happen if the reader waited.
     var patient = copy trial
-    took = patient.sharpen()
-    expect took.first <= 2s and took.all <= took.needed * 5 / 4 + 2s
+    expect patient.sharpen().is_on_time()
     if move.waits_until_sharp { trial = patient }
     trial.wait(1ms * move.stay)
   }
@@ -423,8 +422,7 @@ test "asking for the rest after all doesn't flood a slow link" {
   trial.clip(everything())
   trial.wait(0.5s)
   trial.look_at(View { ..another_line, width: 1, height: 1 })
-  took = trial.sharpen()
-  expect took.first <= 2s and took.all <= took.needed * 5 / 4 + 2s
+  expect trial.sharpen().is_on_time()
 }
 
 // A tile is always in flight, but none ever queues.
@@ -477,5 +475,51 @@ test "a slow start is over soon enough for a view along the page's edge" {
   trial.wait(20s)
   trial.look_at(View { level: 0, x: 4500, y: 6499, width: 8192, height: 1 })
   took = trial.sharpen()
-  expect took.all <= took.needed * 5 / 4 + 2s
+  expect took.all <= took.carrying * 5 / 4 + 2s
+}
+
+// From 2 Mbit/s to 1 Gbit/s.
+type FastDoublings = Int where 5 <= it <= 13
+type TimesTaller = Int where 1 <= it <= 20
+
+test "on any fast link, large views and tiny tiles come promptly, with an early clip or without" (
+  slowest: SlowestKbits,
+  doublings: FastDoublings,
+  round_trip: RoundTripMillis,
+  has_a_thin_edge: Bool,
+  declines_the_rest: Bool,
+  moves: Moves,
+  times_taller: TimesTaller,
+) {
+  layout = if has_a_thin_edge { Layout(8193, 2049) } else { Layout(9000, 2500) }
+  link = Link { kbits: slowest << doublings, round_trip: 1ms * round_trip }
+  var trial = Trial(link, overview, layout)
+  if declines_the_rest { trial.clip(nothing_more) }
+  trial.wait(15s)
+  expect_the_promises(trial, moves, times_taller)
+}
+
+test "on a long, fast link, a view is promised a round trip for every 64 tiles" {
+  link = Link { kbits: 100_000, round_trip: 300ms }
+  var trial = Trial(link, overview)
+  trial.clip(nothing_more)
+  trial.wait(16s)
+  trial.look_at(View { ..full_screen, width: 640, height: 320 })
+  small = trial.sharpen()
+  expect small.promised().ms() == 3945 and small.is_on_time() and small.all < 2.15s
+
+  large = Trial(link, full_screen).sharpen()
+  expect large.promised().ms() == 19_039 and large.is_on_time() and large.all <= 13.9s
+}
+
+test "a view of tiny tiles is on time, though the link could carry them much sooner" {
+  var trial = Trial(
+    Link { kbits: 1500, round_trip: 300ms },
+    View { ..overview, level: 10 },
+    Layout(28_673, 6145),
+  )
+  if each(false, true) { trial.clip(nothing_more) }
+  trial.wait(16s)
+  trial.look_at(View { level: 0, x: 14_000, y: 6144, width: 8192, height: 1 })
+  expect trial.sharpen().is_on_time()
 }
