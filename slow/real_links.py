@@ -3,50 +3,16 @@
 
 Usage: PROGRAM=tmp/main PORT=9000 slow/real_links.py
 """
-import collections
 import concurrent.futures
 import pathlib
-import select
-import socket
 import subprocess
 import sys
 import tempfile
-import threading
 import time
 
 TOP = pathlib.Path(__file__).resolve().parent.parent
 sys.path.insert(0, str(TOP / "test"))
-from harness import PORT, server, visit
-
-
-def link(round_trip, kbits=float("inf"), loses=lambda request: False):
-    """Relays one reader's datagrams, with a queue of 100 on the way to it, and returns the port."""
-    near, far = (socket.socket(socket.AF_INET, socket.SOCK_DGRAM) for _ in range(2))
-    near.bind(("127.0.0.1", 0))
-    far.connect(("127.0.0.1", PORT))
-
-    def relay():
-        up, down, free_at = collections.deque(), collections.deque(), 0
-        while True:
-            due = min((way[0][0] for way in (up, down) if way), default=time.monotonic() + 1)
-            ready, _, _ = select.select([near, far], [], [], max(due - time.monotonic(), 0))
-            now = time.monotonic()
-            if near in ready:
-                request, reader = near.recvfrom(1200)
-                if not loses(request):
-                    up.append((now + round_trip / 2, request))
-            if far in ready:
-                reply = far.recv(1200)
-                if sum(arrives - round_trip / 2 > now for arrives, _ in down) < 100:
-                    free_at = max(free_at, now) + (len(reply) + 28) * 8 / (kbits * 1000)
-                    down.append((free_at + round_trip / 2, reply))
-            while up and up[0][0] <= now:
-                far.send(up.popleft()[1])
-            while down and down[0][0] <= now:
-                near.sendto(down.popleft()[1], reader)
-
-    threading.Thread(target=relay, daemon=True).start()
-    return near.getsockname()[1]
+from harness import link, server, visit
 
 
 def save_the_page(**options):
@@ -60,7 +26,7 @@ def save_the_page(**options):
 
 def save_the_page_after_a_lapse():
     until = time.monotonic() + 63
-    save_the_page(loses=lambda request: request[0] == 0x05 and time.monotonic() < until)
+    save_the_page(loses=lambda datagram: datagram[0] == 0x05 and time.monotonic() < until)
 
 
 def save_one_line():
