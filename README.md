@@ -25,6 +25,8 @@ The reader then declines the rest of the page, checks each rectangle against its
 
 That reader renews by itself. Every 10 seconds, and at once if it's told that its reading has lapsed, it opens the page again and sends the fresh ticket in a renewal.
 
+It waits 10 seconds for the page to open, or for each part of the contents. Once the page is open, it only says that the server doesn't answer after 60 seconds with no tile and no answer to its clip. An error from the network then counts as a lost datagram. If its ticket is refused, it opens the page again and keeps the tiles that it has.
+
 `--pages`, `--width` and `--height` default to 4 pages of 9000 by 6500. There can be up to 1,000 pages of up to 32,768 pixels a side, and 2^30 pixels in all, which take 1.4 GB. 256 readers of the largest page can take about 1 GB more. SIGTERM or Ctrl-C stops the server.
 
 A few sources can fill or slow the server. A source is an IPv4 address or an IPv6 /48. Eight of them can hold all 256 open pages by speaking once a minute, and ten can use all of its time. If 255 move the largest view at once, a round of sending takes over a second, and newer views wait for it. A source's 32 readers can also each have one clip answered at once, and pay for it afterward. On the largest page, eight tall strips take about 25 ms, so that can hold everyone up for most of a second.
@@ -148,7 +150,7 @@ The proofs stop at the socket, so they don't say that a datagram arrives, or in 
 - That tiles off the screen don't count as visible, and how distance from the center is measured. These are compared with a slow model that goes pixel by pixel.
 - That the retry time and the room in flight suit the link, and so the times and the share of repeats in NOTES.md, with clips (12) or without. These are tried on simulated links, and REVIEWS.md has cases in which a view is late.
 - That an acknowledgment makes room in flight, that spare time stops at 32 tiles, and when a tile is sent again early.
-- That the demo reader renews, repeats its clip, checks and saves the right picture, and prints the whole of the contents despite losses.
+- That the demo reader renews, outlasts an outage of half a minute (13), repeats its clip, checks and saves the right picture, and prints the whole of the contents despite losses.
 - Which addresses make up a source, how its share of the time is counted, checksums included, and that its readers take turns at that share, so that none is starved of tiles or of answers to its clips.
 - That each page's number gets the right scan and heading.
 

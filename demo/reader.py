@@ -15,10 +15,13 @@ import zlib
 OPEN, VIEW, ACKNOWLEDGE, CLOSE, RENEW, CLIP, CONTENTS = 0x01, 0x02, 0x03, 0x04, 0x05, 0x06, 0x07
 OPENED, TILE, REFUSED, CLIPPED, LISTED = 0x81, 0x82, 0x83, 0x84, 0x85
 REASONS = {1: "no such page", 2: "bad ticket", 3: "bad view", 4: "busy", 6: "bad clip"}
-LAPSED = 5
+BAD_TICKET, LAPSED = 2, 5
 SIDE = 32
 MAX_RECTANGLES = 8
-PATIENCE = 10  # seconds
+PATIENCE = 10  # seconds, for a page to open or for the contents
+
+# The link may be down for half a minute, and the server may take 10 seconds over each retry.
+PATIENCE_ONCE_OPEN = 60
 
 # A reading lasts for 60 seconds, and a renewal gets no reply, so this allows for a few being lost.
 RENEW_AFTER = 10
@@ -47,6 +50,7 @@ class Reader:
     def __init__(self, connection, page):
         self.connection = connection
         self.page = page
+        self.ticket = None
         self.unacknowledged = []
         connection.setblocking(False)
         for _ in range(4 * PATIENCE):
@@ -61,14 +65,25 @@ class Reader:
 
         self.ticket, self.page_count, self.width, self.height, self.checksum = struct.unpack(
             ">18sHHHI", fields)
+        self.description = fields[18:]
+        self.has_begun = False  # whether a tile has come with this ticket
+        self.needs_a_ticket = False
         self.renew_at = time.monotonic() + RENEW_AFTER
         self.sequence = 0
         self.clips = 0  # how many it has made, which is the latest one's sequence
-        self.unanswered_clip = None
+        self.latest_clip = self.unanswered_clip = None
         self.finest = {}  # pixels, by column and row
 
     def send(self, kind, fields):
-        self.connection.send(encode(kind, fields))
+        try:
+            self.connection.send(encode(kind, fields))
+        except OSError as error:
+            self.take_for_lost(error)
+
+    def take_for_lost(self, error):
+        """A link that's down can fail a call, and not just lose its datagram."""
+        if self.ticket is None:
+            raise error
 
     def receive(self, patience=0.25):
         """Returns a kind and its fields. The kind is None if nothing undamaged arrives."""
@@ -78,6 +93,9 @@ class Reader:
             self.acknowledge()  # The server sets its pace by these, so they mustn't wait.
             if patience and select.select([self.connection], [], [], patience)[0]:
                 return self.receive(patience=0)
+            return None, b""
+        except OSError as error:
+            self.take_for_lost(error)
             return None, b""
         return decode(datagram)
 
@@ -99,14 +117,15 @@ class Reader:
         if len(rectangles) > MAX_RECTANGLES or not all(0 <= number <= 0xffff for number in numbers):
             raise Refused("bad clip")
         self.clips += 1
-        self.unanswered_clip = struct.pack(f">IB{len(numbers)}H", self.clips, 0, *numbers)
+        self.latest_clip = struct.pack(f">IB{len(numbers)}H", self.clips, 0, *numbers)
+        self.unanswered_clip = self.latest_clip
         self.repeat_clip()
         while self.unanswered_clip:
             self.next_event()
         return self.clip_checksums
 
     def repeat_clip(self):
-        if self.unanswered_clip:
+        if self.unanswered_clip and self.has_begun:
             self.send(CLIP, self.ticket + self.unanswered_clip)
 
     def next_tile(self):
@@ -117,7 +136,7 @@ class Reader:
 
     def next_event(self):
         """Waits for a tile, or else for the answer to a clip, for which it returns None."""
-        deadline = time.monotonic() + PATIENCE
+        deadline = time.monotonic() + PATIENCE_ONCE_OPEN
         while (now := time.monotonic()) < deadline:
             if now - self.view_sent_at >= 1:
                 self.repeat_view()
@@ -127,17 +146,22 @@ class Reader:
                 self.renew_at = now + 1  # It asks again if there's no answer.
             kind, fields = self.receive()
             if kind == OPENED and fields[:2] == self.ticket[:2]:
-                self.send(RENEW, self.ticket + fields[:18])
+                if self.needs_a_ticket:
+                    self.start_again(fields)
+                else:
+                    self.send(RENEW, self.ticket + fields[:18])
                 self.renew_at = now + RENEW_AFTER
             if kind == REFUSED and fields[1:] == self.ticket:
-                if fields[0] != LAPSED:
+                if fields[0] not in (BAD_TICKET, LAPSED):
                     raise Refused(REASONS[fields[0]])
+                self.needs_a_ticket = fields[0] == BAD_TICKET
                 self.renew_at = now
             if kind == CLIPPED and fields[:22] == struct.pack(">18sI", self.ticket, self.clips):
                 self.clip_checksums = [number for number, in struct.iter_unpack(">I", fields[22:])]
                 self.unanswered_clip = None
                 return None
             if kind == TILE and fields.startswith(self.ticket):
+                self.has_begun = True
                 level, column, row = struct.unpack_from(">BHH", fields, 18)
                 if level == 0:
                     self.finest[column, row] = fields[27:]
@@ -146,6 +170,14 @@ class Reader:
                     self.acknowledge()
                 return level, column, row
         raise TimeoutError("the server doesn't answer")
+
+    def start_again(self, opened):
+        """An outage can outlast a ticket that no view has used yet, or change this end's port."""
+        if opened[18:] != self.description:
+            raise Refused(REASONS[BAD_TICKET])  # The server has restarted with another register.
+        self.ticket = opened[:18]
+        self.has_begun = self.needs_a_ticket = False
+        self.unanswered_clip = self.latest_clip
 
     def acknowledge(self):
         if self.unacknowledged:
