@@ -4,6 +4,7 @@ import concurrent.futures
 import contextlib
 import os
 import pathlib
+import resource
 import select
 import socket
 import subprocess
@@ -87,3 +88,14 @@ def at_once(*jobs):
     with concurrent.futures.ThreadPoolExecutor(len(jobs)) as pool:
         for running in [pool.submit(*job) for job in jobs]:
             running.result()
+
+
+def seconds_to_start(pages, width, height):
+    """Counts the server's own time on a processor, so that other scripts don't add to it."""
+    def used():
+        return sum(resource.getrusage(resource.RUSAGE_CHILDREN)[:2])
+
+    before = used()
+    with server(pages, width, height):
+        pass
+    return used() - before
