@@ -29,6 +29,8 @@ It waits 10 seconds for the page to open, or for each part of the contents. Once
 
 `--pages`, `--width` and `--height` default to 4 pages of 9000 by 6500. There can be up to 1,000 pages of up to 32,768 pixels a side, and 2^30 pixels in all, which take 1.4 GB. 256 readers of the largest page can take about 1 GB more. SIGTERM or Ctrl-C stops the server.
 
+Every page is drawn before the server prints `listening`, and nothing is served until then. Expect about a second for the default register, 6 seconds for 18 default pages, and up to 15 for 1,000 pages of a million pixels. On any machine, no register should take over five times as long as those 18 pages.
+
 A few sources can fill or slow the server. A source is an IPv4 address or an IPv6 /48. Eight of them can hold all 256 open pages by speaking once a minute, and ten can use all of its time. If 255 move the largest view at once, a round of sending takes over a second, and newer views wait for it. A source's 32 readers can also each have one clip answered at once, and pay for it afterward. On the largest page, eight tall strips take about 25 ms, so that can hold everyone up for most of a second.
 
 ## The protocol
@@ -152,7 +154,7 @@ The proofs stop at the socket, so they don't say that a datagram arrives, or in 
 - That an acknowledgment makes room in flight, that spare time stops at 32 tiles, and when a tile is sent again early.
 - That the demo reader renews, outlasts an outage of half a minute (13), repeats its clip, checks and saves the right picture, and prints the whole of the contents despite losses.
 - Which addresses make up a source, how its share of the time is counted, checksums included, and that its readers take turns at that share, so that none is starved of tiles or of answers to its clips.
-- That each page's number gets the right scan and heading.
+- That each page's number gets the right scan and heading, and how long a register takes to start.
 
 The scripts in test/ run the built server with 256 readers, greedy neighbors at the same address and at another, a flood of clips, the largest page and the largest clips. They also run the demo reader with rectangles, and for the contents of up to 1,000 pages. slow/real_links.py takes over two minutes, so it's run by hand. It has the demo reader renew, and save pages and a line over delayed and slow links.
 

@@ -100,7 +100,12 @@ pub fn Trial.sharpen(edit self) -> Sharpening {
     carrying += @link.time_for(layout, tile)
   }
 
-  Sharpening { first, all: @now - start, carrying, round_trips: @link.round_trip * missing.size / 64 }
+  Sharpening {
+    first,
+    all: @now - start,
+    carrying,
+    round_trips: @link.round_trip * missing.size / 64,
+  }
 }
 
 // Whether at most a tenth of the tiles that have arrived since that time in the trial were repeats.
