@@ -1,0 +1,69 @@
+#!/usr/bin/env python3
+"""Runs the largest page with readers who keep changing the costliest clips."""
+import contextlib
+import struct
+import threading
+import time
+
+from harness import PORT, SAVED, save, server, visit
+from reader import CLIP, OPENED, RENEW, read_rectangles
+
+LINE = (320, 4910, 1000, 210)
+
+
+def strips(sequence):
+    return [(3640 * i + sequence % 50, 0, 64, 32768) for i in range(8)]
+
+
+def send_strips(reader, sequence):
+    numbers = [number for strip in strips(sequence) for number in strip]
+    reader.send(CLIP, reader.ticket + struct.pack(">IB32H", sequence, 0, *numbers))
+
+
+@contextlib.contextmanager
+def repeating(times_a_second, job):
+    """Meanwhile, calls the job with 1, 2 and so on."""
+    def run():
+        started, count = time.monotonic(), 0
+        while not stop.wait(max(started + count / times_a_second - time.monotonic(), 0)):
+            count += 1
+            job(count)
+
+    stop, thread = threading.Event(), threading.Thread(target=run)
+    thread.start()
+    try:
+        yield
+    finally:
+        stop.set()
+        thread.join()
+
+
+def one_line_beside_greedy_neighbors():
+    def pester(sequence):
+        for reader in greedy:
+            reader.look_at(0, 5000 + 997 * sequence % 20000, 16000, 8192, 8192)
+            send_strips(reader, sequence)
+            if sequence % 200 == 0:
+                reader.open()
+            while (reply := reader.receive(patience=0))[0]:
+                if reply[0] == OPENED:
+                    reader.send(RENEW, reader.ticket + reply[1][:18])
+
+    greedy = [visit(1) for _ in range(31)]
+    with repeating(20, pester):
+        time.sleep(3)
+        started = time.monotonic()
+        assert save(PORT, ",".join(map(str, LINE))) == SAVED
+        took = time.monotonic() - started
+        assert took <= 20, f"the line took {took:.1f} s beside greedy neighbors"
+
+        started = time.monotonic()
+        read_rectangles(visit(1, "127.0.0.2"), [LINE])
+        took = time.monotonic() - started
+        assert took <= 2, f"the line took {took:.1f} s from another address"
+    for reader in greedy:
+        reader.close()
+
+
+with server(1, 32768, 32768):
+    one_line_beside_greedy_neighbors()
