@@ -5,7 +5,7 @@ import struct
 import threading
 import time
 
-from harness import PORT, SAVED, save, server, visit
+from harness import PORT, SAVED, at_once, link, save, server, visit
 from reader import CLIP, OPENED, RENEW, read_rectangles
 
 LINE = (320, 4910, 1000, 210)
@@ -65,5 +65,52 @@ def one_line_beside_greedy_neighbors():
         reader.close()
 
 
+def view_while_dragging_a_clip(address, clips_a_second):
+    def drag(count):
+        nonlocal last
+        last = count + 1
+        send_strips(reader, last)
+
+    reader, last = visit(1, port=link(0.05, 10_000, address=address)), 1
+    reader.look_at(10, 0, 0, 1, 1)
+    reader.send(CLIP, reader.ticket + struct.pack(">IB", 1, 0))
+    reader.next_tile()
+    reader.acknowledge()
+    time.sleep(16)
+
+    missing = {(level, column, row) for level in range(10)
+               for column in range(2040 >> 5 + level, (3959 >> 5 + level) + 1)
+               for row in range(2460 >> 5 + level, (3539 >> 5 + level) + 1)}
+    assert len(missing) == 2908
+    started = time.monotonic()
+    reader.look_at(0, 3000, 3000, 1920, 1080)
+    with repeating(clips_a_second, drag):
+        while missing:
+            missing.discard(reader.next_tile())
+        took = time.monotonic() - started
+    assert took <= 5.2, f"the view took {took:.1f} s, at {clips_a_second} clips a second"
+
+    started = time.monotonic()
+    with repeating(1, lambda _: send_strips(reader, last)):
+        reader.clips, reader.clip_checksums = last, None
+        while reader.clip_checksums is None:
+            reader.next_event()
+        took = time.monotonic() - started
+    assert took <= 3, f"the last clip took {took:.1f} s"
+    reader.close()
+    return strips(last), reader.clip_checksums
+
+
+def check_checksums(rectangles, checksums):
+    reader = visit(1, "127.0.0.5")
+    reader.look_at(10, 0, 0, 1, 1)
+    reader.next_tile()
+    reader.clip(rectangles)
+    reader.collect(rectangles, checksums)
+
+
 with server(1, 32768, 32768):
+    for answer in at_once((view_while_dragging_a_clip, "127.0.0.3", 10),
+                          (view_while_dragging_a_clip, "127.0.0.4", 60)):
+        check_checksums(*answer)
     one_line_beside_greedy_neighbors()

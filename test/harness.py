@@ -41,11 +41,12 @@ def visit(page, address="127.0.0.1", network=socket.socket, port=PORT):
     return Reader(connection, page)
 
 
-def link(round_trip, kbits=float("inf"), loses=lambda datagram: False):
+def link(round_trip, kbits=float("inf"), loses=lambda datagram: False, address="127.0.0.1"):
     """Relays one reader's datagrams, with a queue of 100 on the way to it, and returns the port.
     `loses` is asked about each datagram, both ways."""
     near, far = (socket.socket(socket.AF_INET, socket.SOCK_DGRAM) for _ in range(2))
     near.bind(("127.0.0.1", 0))
+    far.bind((address, 0))
     far.connect(("127.0.0.1", PORT))
 
     def relay():
@@ -84,10 +85,9 @@ def save(port, *rectangles):
 
 
 def at_once(*jobs):
-    """Each job is a function and its arguments."""
+    """Each job is a function and its arguments. Returns their results."""
     with concurrent.futures.ThreadPoolExecutor(len(jobs)) as pool:
-        for running in [pool.submit(*job) for job in jobs]:
-            running.result()
+        return [running.result() for running in [pool.submit(*job) for job in jobs]]
 
 
 def seconds_to_start(pages, width, height):
