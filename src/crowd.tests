@@ -1,5 +1,4 @@
 // Readers who share an address, and a server whose jobs take about as long as the real one's do.
-import addr
 import net { fake_sender }
 import ./caller
 import ./clip { Clip }

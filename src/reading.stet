@@ -170,6 +170,9 @@ fn Reading.wait_for(self, tile: Tile, now: MonotonicTime) -> Wait {
   }
 }
 
+// Whether `tiles_due` has no large view to plan.
+pub fn Reading.has_a_small_turn(self) -> Bool { @view == @schedule.view or @view.is_small() }
+
 // Returns the tiles to send now, in order.
 pub fn Reading.tiles_due(edit self, now: MonotonicTime) -> List<Tile> {
   claim every tile in result { @layout().has(tile) }

@@ -11,7 +11,7 @@ import ./image { Image }
 import ./layout { Tile }
 import ./pyramid { Pyramid }
 import ./reading { Reading }
-import ./throttle { Source, Throttle, source_of }
+import ./throttle { Lane, Source, Throttle, source_of }
 import ./ticket { Issuer, Ticket }
 import ./view { View }
 import ./wire { Batch, DatagramSize, Heading, HeadingCount, Refusal, Reply, Request }
@@ -22,6 +22,10 @@ const max_sessions_per_source = 32
 // This is longer than a ticket lasts, so a reader who comes back is told that it has to start
 // again.
 const forget_after = 1m
+
+// A reader is owed a clip this often at most. If every turn earned it one, its own clips could use
+// up the time for its tiles.
+const owed_clip_interval = 500ms
 
 // The checksum is of the whole scan, so that a reader can check the copy that it has put together.
 pub type Page {
@@ -47,11 +51,13 @@ type Session {
   source: Source,
   pyramid: Frozen<Pyramid>,
   reading: Reading,
-  newest_ticket: Ticket,         // Its first, or one that it was renewed with.
-  waiting_since: MonotonicTime,  // Its last turn, or else its start.
+  newest_ticket: Ticket,          // Its first, or one that it was renewed with.
+  last_turn: MonotonicTime,       // Or else its start.
+  last_full_turn: MonotonicTime,  // The same, of those that left it owed a clip.
 
-  // Each turn comes with time for one clip, or a busy neighbor could have all of them ignored.
+  // A turn in the main lane earns a clip, or a busy neighbor could have all of them ignored.
   is_owed_a_clip: Bool = false,
+  clipped_at: MonotonicTime = MonotonicTime.distant_past(),
 }
   claim @reading.layout() == @pyramid.layout and @reading.view.is_on(@pyramid.layout)
 
@@ -233,7 +239,8 @@ fn Server.look_at(
     reading: Reading(pyramid.layout, sequence, view, now),
     pyramid,
     newest_ticket: reader.ticket,
-    waiting_since: now,
+    last_turn: now,
+    last_full_turn: now,
   }
 }
 
@@ -261,9 +268,11 @@ fn Server.clip(
   if not clip.is_good_for(session.pyramid.layout) { return :refused(:bad_clip, ticket) }
   if @issuer.has_lapsed(session.newest_ticket, now) { return :refused(:renew, ticket) }
   if not session.reading.heeds(sequence, clip) { return none }
-  if not (session.is_owed_a_clip or @throttle.allows_clips(session.source, now)) { return none }
+  is_owed = session.is_owed_a_clip and now - session.clipped_at >= owed_clip_interval
+  if not (is_owed or @throttle.allows_clips(session.source, now)) { return none }
 
   session.is_owed_a_clip = false
+  session.clipped_at = now
   started = Clock.monotonic()
   session.reading.set_clip(sequence, clip, now)
   checksums = clip.rectangles.map(area => session.pyramid.levels[0].checksum_of(area))
@@ -292,9 +301,15 @@ pub fn Server.start_round(edit self, now: MonotonicTime) -> List<Reader> {
   claim every i, reader in result { not result[i + 1..].has(reader) }
 
   @throttle.forget_paid_debts(now)
-  var places = @sessions.map((reader, session) => (reader, session.waiting_since))
+  var places = @sessions.map((reader, session) => (reader, session.waiting_since(@throttle, now)))
   places.sort_by_int(((_, since)) => (since - @issuer.started).micros())
   places.map(((reader, _)) => reader)
+}
+
+// A turn in the express lane mustn't cost a reader its place in the main one, if it's waiting there
+// to earn a large clip.
+fn Session.waiting_since(self, throttle: Throttle, now: MonotonicTime) -> MonotonicTime {
+  if throttle.allows(@source, now) { @last_full_turn } else { @last_turn }
 }
 
 // Returns the datagrams to send to the reader at once. Losses and silence are judged by when the
@@ -333,9 +348,9 @@ pub fn Server.tiles_due(
   edit session = @sessions.get(reader) else return none
   if @issuer.has_lapsed(session.newest_ticket, now) { return none }
 
-  // A source that's over its share gets nothing for now, and so no tiles for a view it has left.
-  if not @throttle.allows(session.source, began) { return none }
-  session.take_turn(reader.ticket, edit @throttle, began)
+  // A reader whose new view has to wait gets nothing for now, and so no tiles for the one it left.
+  lane = try @throttle.lane_for_turn(session.source, session.reading.has_a_small_turn(), began)
+  session.take_turn(reader.ticket, edit @throttle, lane, began)
 }
 
 // Returns none if no tiles are due.
@@ -343,10 +358,11 @@ fn Session.take_turn(
   edit self,
   ticket: Ticket,
   edit throttle: Throttle,
+  lane: Lane,
   now: MonotonicTime,
 ) -> Batch? {
   claim @source == old @source and @pyramid == old @pyramid and @newest_ticket == old @newest_ticket
-  claim @is_owed_a_clip
+  claim if lane is :main { @is_owed_a_clip }
   claim if result is some(batch) {
     @was_served(old self, ticket, batch, now)
   } else {
@@ -354,11 +370,13 @@ fn Session.take_turn(
       and @reading.schedule.sent == old @reading.schedule.sent
   }
 
-  @waiting_since = now
-  @is_owed_a_clip = true
+  @last_turn = now
+  if lane is :main { @is_owed_a_clip = true }
+  if @is_owed_a_clip { @last_full_turn = now }
+
   started = Clock.monotonic()
   tiles = @reading.tiles_due(now)
-  throttle.charge(@source, started, Clock.monotonic())
+  throttle.charge(@source, started, Clock.monotonic(), lane)
   if tiles.is_empty() { none } else { batch_of(ticket, @pyramid, tiles) }
 }
 

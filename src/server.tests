@@ -73,13 +73,36 @@ test "a source that's over its share waits for tiles, even of a new page, and no
   (ann, bo) = (server.visit("10.0.0.1"), server.visit("10.0.0.2"))
   for reader in [ann, bo] { _ = server.look(reader) }
   now = Clock.monotonic()
-  server.throttle.charge(:v4(0x0a00_0001), now, now + 100ms)
+  server.throttle.charge(:v4(0x0a00_0001), now, now + 100ms, :express)
 
   cy = server.visit("10.0.0.1", port: 2)
   expect server.look(cy) is none
   expect server.served() == [bo]
   _ = tasks.sleep(750ms)
   expect server.served() == [ann, cy]
+}
+
+test "while large jobs have a source over its share, only a large new view waits for tiles" {
+  var server = start()
+  (ann, bo) = (server.visit("10.0.0.1"), server.visit("10.0.0.1", port: 2))
+  now = Clock.monotonic()
+  for (reader, height) in [(ann, 2049), (bo, 2048)] {
+    _ = server.handle(
+      reader.peer,
+      :view(reader.ticket, 1, View { ..corner, width: 2048, height }),
+      now,
+    )
+  }
+
+  server.throttle.charge(:v4(0x0a00_0001), now, now + 100ms)
+  expect server.served() == [bo]
+  _ = tasks.sleep(750ms)
+  expect server.served() == [ann]
+
+  // Once it's planned, its turns are small.
+  _ = tasks.sleep(1s)
+  server.throttle.charge(:v4(0x0a00_0001), Clock.monotonic(), Clock.monotonic() + 100ms)
+  expect server.holds_back(:v4(0x0a00_0001)) and server.served().has(ann)
 }
 
 // Each reading of this clock is 100 ms after the last, so any work is more than a source's share.

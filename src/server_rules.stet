@@ -168,7 +168,8 @@ spec fn Server.objection_to_clip(
 
 spec fn Server.has_time_for_a_clip(self, reader: Reader, now: MonotonicTime) -> Bool {
   @sessions.get(reader) is some(session)
-    and (session.is_owed_a_clip or @throttle.allows_clips(session.source, now))
+    and ((session.is_owed_a_clip and now - session.clipped_at >= 500ms)
+      or @throttle.allows_clips(session.source, now))
 }
 
 // A clip that isn't answered with checksums changes nothing.
@@ -237,7 +238,8 @@ spec fn Session.was_passed_over(
       and @newest_ticket == before.newest_ticket
       and @reading.is_turn_after(before.reading, [], began))
     or (identical(self, before)
-      and (has_lapsed or any Throttle.allows(_, source, _) returned false { source == @source }))
+      and (has_lapsed
+        or any Throttle.lane_for_turn(_, source, _, _) returned none { source == @source }))
 }
 
 // Whether the batch has a datagram for each of the tiles, in order, with the ticket and its pixels.

@@ -6,7 +6,6 @@ must not panic
 import addr { Addr }
 
 // A source gets a tenth of the server's time, and may be this far ahead of that.
-const cost_factor = 10
 const max_debt = 250ms
 
 // Clips are handled ahead of turns. If they could use all of that, a flood would leave no turns.
@@ -26,23 +25,49 @@ pub fn source_of(address: Addr) -> Source {
   }
 }
 
-pub data Throttle { in_debt_until: Map<Source, MonotonicTime> = Map() }
-
-fn Throttle.debt(self, source: Source, now: MonotonicTime) -> Duration {
-  (@in_debt_until.get(source) else now) - now
+// While a source is over its share, its small jobs can still take the express lane, so that they
+// don't wait for large ones to be paid for. They count toward the share like any other, and only
+// half of it can go that way, so the main lane always opens again.
+pub table Lane | cost_factor: Int {
+  main         | 10
+  express      | 20
 }
 
+pub data Throttle { in_debt_until: Map<(Source, Lane), MonotonicTime> = Map() }
+
+fn Throttle.debt(self, source: Source, lane: Lane, now: MonotonicTime) -> Duration {
+  (@in_debt_until.get((source, lane)) else now) - now
+}
+
+// Whether the source is within its share.
 pub fn Throttle.allows(self, source: Source, now: MonotonicTime) -> Bool {
-  @debt(source, now) <= max_debt
+  @debt(source, :main, now) <= max_debt
+}
+
+pub fn Throttle.lane_for_turn(self, source: Source, is_small: Bool, now: MonotonicTime) -> Lane? {
+  if @allows(source, now) { return :main }
+  if is_small and @debt(source, :express, now) <= max_debt { :express } else { none }
 }
 
 pub fn Throttle.allows_clips(self, source: Source, now: MonotonicTime) -> Bool {
-  @debt(source, now) <= max_debt_for_clips
+  @debt(source, :main, now) <= max_debt_for_clips
 }
 
-pub fn Throttle.charge(edit self, source: Source, started: MonotonicTime, ended: MonotonicTime) {
-  edit until = @in_debt_until.get_or_insert(source, started)
-  until = max(until, started) + min(ended - started, max_charge) * cost_factor
+pub fn Throttle.charge(
+  edit self,
+  source: Source,
+  started: MonotonicTime,
+  ended: MonotonicTime,
+  lane: Lane = :main,
+) {
+  time = min(ended - started, max_charge)
+  @add_debt(source, :main, started, time)
+  if lane is :express { @add_debt(source, :express, started, time) }
+}
+
+fn Throttle.add_debt(edit self, source: Source, lane: Lane, since: MonotonicTime, time: Duration) {
+  edit until = @in_debt_until.get_or_insert((source, lane), since)
+  until = max(until, since) + time * lane.cost_factor
 }
 
 pub fn Throttle.forget_paid_debts(edit self, now: MonotonicTime) {

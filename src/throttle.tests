@@ -26,3 +26,20 @@ test "a pause of the whole process doesn't shut a source out" {
   throttle.charge(source("10.0.0.1"), after(0s), after(1m))
   expect throttle.allows(source("10.0.0.1"), after(1m))
 }
+
+test "small jobs that never stop leave half of the share for large ones" {
+  var throttle = Throttle {}, express = 0, large = 0
+  library = source("10.0.0.1")
+  for millis in 0..100_000 {
+    now = after(1ms * millis)
+    if throttle.lane_for_turn(library, false, now) is some(lane) {
+      throttle.charge(library, now, now + 25ms, lane)
+      large += 25
+    } else if throttle.lane_for_turn(library, true, now) is some(lane) {
+      throttle.charge(library, now, now + 1ms, lane)
+      express += 1
+    }
+  }
+
+  expect express >= 4900 and large >= 4900 and express + large <= 10_000 + 50
+}
