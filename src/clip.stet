@@ -18,6 +18,12 @@ pub fn Clip.is_good_for(self, layout: Layout) -> Bool {
     and @rectangles.sum(area => area.width * area.height) <= max_area
 }
 
+// Whether its checksums take well under a millisecond. Each row is a fresh trip to memory.
+pub fn Clip.is_small(self) -> Bool {
+  @rectangles.sum(area => area.height) <= 2048
+    and @rectangles.sum(area => area.width * area.height) <= 2_097_152
+}
+
 pub spec fn Clip.calls_for(self, tile: Tile) -> Bool {
   @wants_rest or any area in @rectangles { area.touches(tile) }
 }

@@ -1,6 +1,10 @@
-fn is_good(rectangles: [(Int, Int, Int, Int)]) -> Bool {
+fn clip_of(rectangles: [(Int, Int, Int, Int)]) -> Clip {
   areas = rectangles.map(((left, top, width, height)) => Rectangle { left, top, width, height })
-  Clip { wants_rest: false, rectangles: areas }.is_good_for(Layout(9000, 6500))
+  Clip { wants_rest: false, rectangles: areas }
+}
+
+fn is_good(rectangles: [(Int, Int, Int, Int)]) -> Bool {
+  clip_of(rectangles).is_good_for(Layout(9000, 6500))
 }
 
 expect is_good([]) and is_good([(8999, 6499, 1, 1)])
@@ -10,3 +14,7 @@ expect is_good([(0, 0, 1, 1); 8]) and not is_good([(0, 0, 1, 1); 9])
 
 // Pixels that are in two rectangles count twice.
 expect is_good([(0, 0, 4096, 4096)]) and not is_good([(0, 0, 4096, 4096), (0, 0, 1, 1)])
+
+// One baptism is small, but a large area isn't, and nor are many rows.
+expect clip_of([(320, 4910, 8370, 210)]).is_small() and clip_of([(0, 0, 1024, 2048)]).is_small()
+expect not clip_of([(0, 0, 1025, 2048)]).is_small() and not clip_of([(0, 0, 1, 257); 8]).is_small()

@@ -53,10 +53,10 @@ type Session {
   reading: Reading,
   newest_ticket: Ticket,          // Its first, or one that it was renewed with.
   last_turn: MonotonicTime,       // Or else its start.
-  last_full_turn: MonotonicTime,  // The same, of those that left it owed a clip.
+  last_full_turn: MonotonicTime,  // The same, of those that left it owed a clip of any size.
 
-  // A turn in the main lane earns a clip, or a busy neighbor could have all of them ignored.
-  is_owed_a_clip: Bool = false,
+  // Each turn earns a clip in its own lane, or a busy neighbor could have all of them ignored.
+  owed_clip: Lane? = none,
   clipped_at: MonotonicTime = MonotonicTime.distant_past(),
 }
   claim @reading.layout() == @pyramid.layout and @reading.view.is_on(@pyramid.layout)
@@ -268,16 +268,22 @@ fn Server.clip(
   if not clip.is_good_for(session.pyramid.layout) { return :refused(:bad_clip, ticket) }
   if @issuer.has_lapsed(session.newest_ticket, now) { return :refused(:renew, ticket) }
   if not session.reading.heeds(sequence, clip) { return none }
-  is_owed = session.is_owed_a_clip and now - session.clipped_at >= owed_clip_interval
-  if not (is_owed or @throttle.allows_clips(session.source, now)) { return none }
+  lane = try session.lane_for_clip(clip, @throttle, now)
 
-  session.is_owed_a_clip = false
+  session.owed_clip = none
   session.clipped_at = now
   started = Clock.monotonic()
   session.reading.set_clip(sequence, clip, now)
   checksums = clip.rectangles.map(area => session.pyramid.levels[0].checksum_of(area))
-  @throttle.charge(session.source, started, Clock.monotonic())
+  @throttle.charge(session.source, started, Clock.monotonic(), lane)
   :clipped(ticket, sequence, checksums)
+}
+
+fn Session.lane_for_clip(self, clip: Clip, throttle: Throttle, now: MonotonicTime) -> Lane? {
+  is_small = clip.is_small()
+  if throttle.lane_for_clip(@source, is_small, now) is some(lane) { return lane }
+  if now - @clipped_at < owed_clip_interval { return none }
+  if is_small or @owed_clip == :main { @owed_clip } else { none }
 }
 
 pub fn Server.forget_silent_readers(edit self, now: MonotonicTime) {
@@ -362,7 +368,7 @@ fn Session.take_turn(
   now: MonotonicTime,
 ) -> Batch? {
   claim @source == old @source and @pyramid == old @pyramid and @newest_ticket == old @newest_ticket
-  claim if lane is :main { @is_owed_a_clip }
+  claim @owed_clip is not none and if lane is :main { @owed_clip == :main }
   claim if result is some(batch) {
     @was_served(old self, ticket, batch, now)
   } else {
@@ -371,8 +377,8 @@ fn Session.take_turn(
   }
 
   @last_turn = now
-  if lane is :main { @is_owed_a_clip = true }
-  if @is_owed_a_clip { @last_full_turn = now }
+  if @owed_clip != :main { @owed_clip = lane }
+  if @owed_clip == :main { @last_full_turn = now }
 
   started = Clock.monotonic()
   tiles = @reading.tiles_due(now)

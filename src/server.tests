@@ -217,6 +217,8 @@ test "checksums count toward the source's share, and then only its own clips are
   for reader in [ann, bo] { _ = server.look(reader) }
   expect server.is_answered(ann, 1, Clock.monotonic()) and server.holds_back(:v4(0x0a00_0001))
 
+  // It's small, so another can take the express lane.
+  expect server.is_answered(ann, 1, Clock.monotonic())
   now = Clock.monotonic()
   expect not server.is_answered(ann, 2, now) and server.is_answered(bo, 1, now)
   expect server.handle(ann.peer, :clip(ann.ticket, 2, none), now) == :refused(:bad_clip, ann.ticket)
@@ -224,7 +226,7 @@ test "checksums count toward the source's share, and then only its own clips are
   // Nor does starting again get around it.
   server.close(ann)
   expect server.handle(ann.peer, :view(ann.ticket, 1, corner), now) is none
-  expect not server.is_answered(ann, 1, now) and server.is_answered(ann, 1, now + 1s)
+  expect not server.is_answered(ann, 1, now) and server.is_answered(ann, 1, now + 2s)
 }
 
 test "a burst of clips is answered in full while the source is within its share" {

@@ -166,10 +166,11 @@ spec fn Server.objection_to_clip(
   if @has_shown_its_address(reader, now) { none } else { :renew }
 }
 
-spec fn Server.has_time_for_a_clip(self, reader: Reader, now: MonotonicTime) -> Bool {
-  @sessions.get(reader) is some(session)
-    and ((session.is_owed_a_clip and now - session.clipped_at >= 500ms)
-      or @throttle.allows_clips(session.source, now))
+spec fn Server.has_time_for_a_clip(self, reader: Reader, clip: Clip, now: MonotonicTime) -> Bool {
+  session = @sessions.get(reader) else return false
+  is_owed = now - session.clipped_at >= 500ms
+    and (session.owed_clip == :main or (session.owed_clip == :express and clip.is_small()))
+  is_owed or @throttle.lane_for_clip(session.source, clip.is_small(), now) is not none
 }
 
 // A clip that isn't answered with checksums changes nothing.
@@ -190,7 +191,7 @@ spec fn Server.has_answered_clip(
   earlier = before.sessions.get(reader) else return false
   is_out_of_date = earlier.reading.clip_sequence is some(in_force)
     and (sequence < in_force or (sequence == in_force and clip != earlier.reading.schedule.clip))
-  if is_out_of_date or not before.has_time_for_a_clip(reader, now) {
+  if is_out_of_date or not before.has_time_for_a_clip(reader, clip, now) {
     return reply is none and identical(self, before)
   }
 
@@ -273,12 +274,12 @@ pub fn keeps_secrets(
         == other.has_shown_its_address(Reader { peer, ticket }, now)
   }
 
-  proved require if request is :clip(ticket, _, _)
+  proved require if request is :clip(ticket, _, some(clip))
       and one.sessions.get(Reader { peer, ticket }) is some(session)
       and other.sessions.get(Reader { peer, ticket }) is some(twin) {
     session.reading.has_same_clip(twin.reading)
-      and one.has_time_for_a_clip(Reader { peer, ticket }, now)
-        == other.has_time_for_a_clip(Reader { peer, ticket }, now)
+      and one.has_time_for_a_clip(Reader { peer, ticket }, clip, now)
+        == other.has_time_for_a_clip(Reader { peer, ticket }, clip, now)
   }
 
   without_new_seal(one.handle(peer, request, now))

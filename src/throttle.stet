@@ -44,13 +44,23 @@ pub fn Throttle.allows(self, source: Source, now: MonotonicTime) -> Bool {
   @debt(source, :main, now) <= max_debt
 }
 
-pub fn Throttle.lane_for_turn(self, source: Source, is_small: Bool, now: MonotonicTime) -> Lane? {
-  if @allows(source, now) { return :main }
-  if is_small and @debt(source, :express, now) <= max_debt { :express } else { none }
+fn Throttle.lane(
+  self,
+  source: Source,
+  is_small: Bool,
+  limit: Duration,
+  now: MonotonicTime,
+) -> Lane? {
+  if @debt(source, :main, now) <= limit { return :main }
+  if is_small and @debt(source, :express, now) <= limit { :express } else { none }
 }
 
-pub fn Throttle.allows_clips(self, source: Source, now: MonotonicTime) -> Bool {
-  @debt(source, :main, now) <= max_debt_for_clips
+pub fn Throttle.lane_for_turn(self, source: Source, is_small: Bool, now: MonotonicTime) -> Lane? {
+  @lane(source, is_small, max_debt, now)
+}
+
+pub fn Throttle.lane_for_clip(self, source: Source, is_small: Bool, now: MonotonicTime) -> Lane? {
+  @lane(source, is_small, max_debt_for_clips, now)
 }
 
 pub fn Throttle.charge(
