@@ -20,7 +20,8 @@ pub fn Clip.is_good_for(self, layout: Layout) -> Bool {
 
 // Whether its checksums take well under a millisecond. Each row is a fresh trip to memory.
 pub fn Clip.is_small(self) -> Bool {
-  @rectangles.sum(area => area.height) <= 2048
+  @rectangles.size <= max_rectangles
+    and @rectangles.sum(area => area.height) <= 2048
     and @rectangles.sum(area => area.width * area.height) <= 2_097_152
 }
 

@@ -56,10 +56,15 @@ fn Throttle.lane(
 }
 
 pub fn Throttle.lane_for_turn(self, source: Source, is_small: Bool, now: MonotonicTime) -> Lane? {
+  // No turn waits while its source is within its share, and no large one goes ahead otherwise.
+  claim (result == :main) == @allows(source, now) and (is_small or result != :express)
+
   @lane(source, is_small, max_debt, now)
 }
 
 pub fn Throttle.lane_for_clip(self, source: Source, is_small: Bool, now: MonotonicTime) -> Lane? {
+  claim is_small or result != :express
+
   @lane(source, is_small, max_debt_for_clips, now)
 }
 
