@@ -77,7 +77,8 @@ A **clip** says what spare time is for. Its rectangles are in the scan's pixels,
 - Clips have their own `sequence`. A reading's first clip, or one with a higher sequence, replaces the whole of the earlier clip. An exact repeat of the clip in force is answered again. Any other is ignored, unless it's refused.
 - A clip is refused for the first of these that applies: reason 2 if the sender has no such reading, 6 if it's bad, and 5 if the reading has lapsed. It's bad if rest is over 1, if it has over 8 rectangles, if one is empty or not wholly on the page, or if their areas add up to over 16,777,216. A refused clip changes nothing.
 - Only a clip that's answered with checksums counts as speaking. The clip in force outlasts pauses, lapses and new views.
-- Where rest 0 has left the link idle before the pace was learned, the pace starts slowly. Its promises in NOTES.md hold whatever you clip.
+- Changing a clip as often as you like doesn't make your view late, though many of those clips may be ignored. Busy readers at your address can keep a large clip waiting for 20 seconds or so, but a small one, such as a single line, goes ahead of their large ones.
+- Where rest 0 has left the link idle before the pace was learned, the pace starts slowly. Its promises in NOTES.md hold whatever you clip, and however often.
 
 ### The contents
 
@@ -150,13 +151,15 @@ The proofs stop at the socket, so they don't say that a datagram arrives, or in 
 - That rounds keep coming, and that up to 256 waiting datagrams are handled, whole, before the next one.
 - That a reader on a lossy network ends up with the exact page, or all of each rectangle.
 - That tiles off the screen don't count as visible, and how distance from the center is measured. These are compared with a slow model that goes pixel by pixel.
-- That the retry time and the room in flight suit the link, and so the times and the share of repeats in NOTES.md, with clips (12) or without. These are tried on simulated links, and REVIEWS.md has cases in which a view is late.
+- That the retry time and the room in flight suit the link, and so the times and the share of repeats in NOTES.md, with clips (12) or without. These are tried on simulated links of 64 kbit/s to 1 Gbit/s. That a reader's own clips don't cost it its turns is tried separately, with clips of every size and rate.
 - That an acknowledgment makes room in flight, that spare time stops at 32 tiles, and when a tile is sent again early.
 - That the demo reader renews, outlasts an outage of half a minute (13), repeats its clip, checks and saves the right picture, and prints the whole of the contents despite losses.
-- Which addresses make up a source, how its share of the time is counted, checksums included, and that its readers take turns at that share, so that none is starved of tiles or of answers to its clips.
+- Which addresses make up a source, how its share of the time is counted, checksums included, and that its readers take turns at that share, so that none is starved of tiles or of answers to its clips (14), and a small rectangle is saved in time.
 - That each page's number gets the right scan and heading, and how long a register takes to start.
 
-The scripts in test/ run the built server with 256 readers, greedy neighbors at the same address and at another, a flood of clips, the largest page and the largest clips. They also run the demo reader with rectangles, and for the contents of up to 1,000 pages. slow/real_links.py takes over two minutes, so it's run by hand. It has the demo reader renew, and save pages and a line over delayed and slow links.
+The scripts in test/ run the built server with 256 readers, greedy neighbors at the same address and at another, a flood of clips, the largest page and the largest clips. They time a view while its reader drags a clip, and the start of registers of every shape. They also run the demo reader with rectangles, through outages, and for the contents of up to 1,000 pages.
+
+The scripts in slow/ take about two minutes each, so they're run by hand. real_links.py has the demo reader renew, and save pages and a line over delayed and slow links. long_waits.py has it outlast losses and outages at 64 kbit/s, and give up on a link that never comes back.
 
 ## What's checked as it runs
 
