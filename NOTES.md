@@ -36,5 +36,5 @@ None.
 - A view that arrives after a close, within the ticket's 30 seconds, starts the page afresh.
 - At most 256 pages are open at once, and 32 from one source, which is an IPv4 address or an IPv6 /48.
 - A source gets a tenth of the server's time for choosing its tiles and working out its clips' checksums. Its readers share that and take turns, so a busy one slows the others. While it's over that, its large jobs wait, and then its reader who has waited longest goes first.
-- Small jobs don't wait for large ones to be paid for. They go on meanwhile, in turn, for up to half of the source's share. A turn is *small* unless it has a new view of over 2048 by 2048 pixels in area to plan. A clip is small if its rectangles have at most 2,048 rows and 2,097,152 pixels in all. So a small rectangle is saved within 20 seconds whatever my neighbors do, and my own clips hold up no tiles but a large view's first, and those for about half a second at most.
+- Small jobs don't wait for large ones to be paid for. They go on meanwhile, in turn, for up to half of the source's share. A turn is *small* unless it has a new view of over 2048 by 2048 pixels in area to plan. A clip is small if its rectangles have at most 2,048 rows and 2,097,152 pixels in all. On a fast link, a rectangle of 1000 by 210 is saved within 20 seconds whatever my neighbors do. My own clips hold up no tiles but a large view's first, and those for about half a second at most.
 - Clips may be ignored while their source is near or over its share. But each turn earns its reader one clip, which is answered anyway if it comes at least half a second after the last that was. A turn taken while the source is over its share only earns a small one. With no busy neighbors, a clip that I stop changing and repeat every second is answered within 3 seconds.

@@ -154,7 +154,7 @@ The proofs stop at the socket, so they don't say that a datagram arrives, or in 
 - That the retry time and the room in flight suit the link, and so the times and the share of repeats in NOTES.md, with clips (12) or without. These are tried on simulated links of 64 kbit/s to 1 Gbit/s. That a reader's own clips don't cost it its turns is tried separately, with clips of every size and rate.
 - That an acknowledgment makes room in flight, that spare time stops at 32 tiles, and when a tile is sent again early.
 - That the demo reader renews, outlasts an outage of half a minute (13), repeats its clip, checks and saves the right picture, and prints the whole of the contents despite losses.
-- Which addresses make up a source, how its share of the time is counted, checksums included, and that its readers take turns at that share, so that none is starved of tiles or of answers to its clips (14), and a small rectangle is saved in time.
+- Which addresses make up a source, how its share of the time is counted, checksums included, and that its readers take turns at that share, so that none is starved of tiles or of answers to its clips (14), and a rectangle of 1000 by 210 is saved in time.
 - That each page's number gets the right scan and heading, and how long a register takes to start.
 
 The scripts in test/ run the built server with 256 readers, greedy neighbors at the same address and at another, a flood of clips, the largest page and the largest clips. They time a view while its reader drags a clip, and the start of registers of every shape. They also run the demo reader with rectangles, through outages, and for the contents of up to 1,000 pages.

@@ -204,7 +204,7 @@ fn expect_a_line(habits: Habits, limit: Duration) {
   expect_service(habits, 2, 1, [line], tiles: 32 * 7 + 16 * 4 + 8 * 2 + 4 + 2 + 1, limit: limit)
 }
 
-test "a reader who asks for little has it within 20 seconds, whatever 31 neighbors do" (
+test "a rectangle of 1000 by 210 is saved within 20 seconds, whatever 31 neighbors do" (
   habits: Habits,
 ) {
   expect_a_line(habits, 20s)
