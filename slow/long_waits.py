@@ -11,35 +11,35 @@ import sys
 import time
 
 sys.path.insert(0, str(pathlib.Path(__file__).resolve().parent.parent / "test"))
-from harness import SAVED, at_once, link, save, server
+from harness import ask_for_page, at_once, link, losing, server
 from reader import TILE
 
 
 def save_despite_losing_the_last_tile(copies):
     lost = []
 
-    def loses(datagram):
+    def is_lost(datagram):
         if datagram[0] == TILE and datagram[19:24] == struct.pack(">BHH", 0, 6, 6):
             lost.append(datagram)
             return len(lost) <= copies
 
-    assert save(link(0.3, 64, loses)) == SAVED and len(lost) > copies
+    ask_for_page(link(0.3, 64, losing(is_lost))).expect_picture()
+    assert len(lost) > copies
 
 
 def outage(start, end):
     """The times are from the first datagram."""
     first = functools.cache(time.monotonic)
-    return lambda _: start <= -first() + time.monotonic() < end
+    return losing(lambda _: start <= -first() + time.monotonic() < end)
 
 
 def save_despite_an_outage(end):
-    assert save(link(0.3, 64, outage(8, end))) == SAVED
+    ask_for_page(link(0.3, 64, outage(8, end))).expect_picture()
 
 
 def give_up_on_a_dead_link():
     started = time.monotonic()
-    result = save(link(0.3, 64, outage(8, math.inf)))
-    assert result == (1, "reader.py: the server doesn't answer\n", False)
+    ask_for_page(link(0.3, 64, outage(8, math.inf))).expect_complaint("the server doesn't answer")
 
     # The tiles that were queued at 8 seconds still arrive.
     assert 68 <= time.monotonic() - started <= 75

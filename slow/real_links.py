@@ -3,39 +3,30 @@
 
 Usage: PROGRAM=tmp/main PORT=9000 slow/real_links.py
 """
-import concurrent.futures
 import pathlib
-import subprocess
 import sys
-import tempfile
 import time
 
-TOP = pathlib.Path(__file__).resolve().parent.parent
-sys.path.insert(0, str(TOP / "test"))
-from harness import link, server, visit
+sys.path.insert(0, str(pathlib.Path(__file__).resolve().parent.parent / "test"))
+from harness import ask_for_page, at_once, link, losing, server, visit
+from reader import RENEW
 
 
 def save_the_page(**options):
-    """The reader fails unless the page matches its checksum."""
     started = time.monotonic()
-    with tempfile.NamedTemporaryFile() as file:
-        address = f"127.0.0.1:{link(0.05, **options)}"
-        subprocess.run([sys.executable, TOP / "demo/reader.py", address, "1", file.name], check=True)
+    ask_for_page(link(0.05, **options)).expect_picture()
     assert time.monotonic() - started > 60
 
 
 def save_the_page_after_a_lapse():
     until = time.monotonic() + 63
-    save_the_page(loses=lambda datagram: datagram[0] == 0x05 and time.monotonic() < until)
+    save_the_page(alter=losing(lambda datagram: datagram[0] == RENEW and time.monotonic() < until))
 
 
 def save_one_line():
     """The line alone needs 88 seconds of this link, so the reader has to renew."""
     started = time.monotonic()
-    with tempfile.NamedTemporaryFile() as file:
-        address = f"127.0.0.1:{link(0.05, kbits=250)}"
-        command = [sys.executable, TOP / "demo/reader.py", address, "1", file.name]
-        subprocess.run(command + ["320,4910,8370,210"], check=True)
+    ask_for_page(link(0.05, kbits=250), "320,4910,8370,210").expect_picture()
     took = time.monotonic() - started
     print(f"250 kbit/s: one line in {took:.1f} s")
     assert took < 95
@@ -68,12 +59,11 @@ def move_to_another_line(kbits, round_trip, stay, limit):
     reader.close()
 
 
-with server(1, 9000, 6500), concurrent.futures.ThreadPoolExecutor(5) as pool:
-    for job in [
-        pool.submit(save_the_page),
-        pool.submit(save_the_page_after_a_lapse),
-        pool.submit(save_one_line),
-        pool.submit(move_to_another_line, 250, 0.05, stay=20, limit=10.5),
-        pool.submit(move_to_another_line, 64, 0.3, stay=40, limit=35),
-    ]:
-        job.result()
+with server(1, 9000, 6500):
+    at_once(
+        (save_the_page,),
+        (save_the_page_after_a_lapse,),
+        (save_one_line,),
+        (lambda: move_to_another_line(250, 0.05, stay=20, limit=10.5),),
+        (lambda: move_to_another_line(64, 0.3, stay=40, limit=35),),
+    )

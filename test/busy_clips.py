@@ -5,7 +5,7 @@ import struct
 import threading
 import time
 
-from harness import PORT, SAVED, at_once, link, save, server, visit
+from harness import PORT, ask_for_page, at_once, link, server, visit
 from reader import CLIP, OPENED, RENEW, read_rectangles
 
 LINE = (320, 4910, 1000, 210)
@@ -53,7 +53,7 @@ def one_line_beside_greedy_neighbors():
     with repeating(20, pester):
         time.sleep(3)
         started = time.monotonic()
-        assert save(PORT, ",".join(map(str, LINE))) == SAVED
+        ask_for_page(PORT, ",".join(map(str, LINE))).expect_picture()
         took = time.monotonic() - started
         assert took <= 20, f"the line took {took:.1f} s beside greedy neighbors"
 

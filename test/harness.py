@@ -2,6 +2,7 @@
 import collections
 import concurrent.futures
 import contextlib
+import dataclasses
 import os
 import pathlib
 import resource
@@ -18,7 +19,6 @@ sys.path.insert(0, str(DEMO))
 from reader import Reader
 
 PORT = int(os.environ["PORT"])
-SAVED = (0, "", True)
 
 
 @contextlib.contextmanager
@@ -41,9 +41,9 @@ def visit(page, address="127.0.0.1", network=socket.socket, port=PORT):
     return Reader(connection, page)
 
 
-def link(round_trip, kbits=float("inf"), loses=lambda datagram: False, address="127.0.0.1"):
+def link(round_trip=0, kbits=float("inf"), alter=lambda datagram: [datagram], address="127.0.0.1"):
     """Relays one reader's datagrams, with a queue of 100 on the way to it, and returns the port.
-    `loses` is asked about each datagram, both ways."""
+    `alter` is given each datagram, both ways, and returns those that go on in its place."""
     near, far = (socket.socket(socket.AF_INET, socket.SOCK_DGRAM) for _ in range(2))
     near.bind(("127.0.0.1", 0))
     far.bind((address, 0))
@@ -56,15 +56,14 @@ def link(round_trip, kbits=float("inf"), loses=lambda datagram: False, address="
             ready, _, _ = select.select([near, far], [], [], max(due - time.monotonic(), 0))
             now = time.monotonic()
             if near in ready:
-                request, reader = near.recvfrom(1200)
-                if not loses(request):
-                    up.append((now + round_trip / 2, request))
+                datagram, reader = near.recvfrom(2000)
+                up.extend((now + round_trip / 2, request) for request in alter(datagram))
             if far in ready:
-                reply = far.recv(1200)
-                queued = sum(arrives - round_trip / 2 > now for arrives, _ in down)
-                if not loses(reply) and queued < 100:
-                    free_at = max(free_at, now) + (len(reply) + 28) * 8 / (kbits * 1000)
-                    down.append((free_at + round_trip / 2, reply))
+                for reply in alter(far.recv(2000)):
+                    queued = sum(arrives - round_trip / 2 > now for arrives, _ in down)
+                    if queued < 100:
+                        free_at = max(free_at, now) + (len(reply) + 28) * 8 / (kbits * 1000)
+                        down.append((free_at + round_trip / 2, reply))
             while up and up[0][0] <= now:
                 far.send(up.popleft()[1])
             while down and down[0][0] <= now:
@@ -74,14 +73,40 @@ def link(round_trip, kbits=float("inf"), loses=lambda datagram: False, address="
     return near.getsockname()[1]
 
 
-def save(port, *rectangles):
-    """Runs the demo reader on page 1, and returns its exit code, its complaint, and whether it
-    saved anything. It fails unless what it has got matches the server's checksums."""
+def losing(is_lost):
+    """Makes an `alter` for a link that only loses datagrams."""
+    return lambda datagram: [] if is_lost(datagram) else [datagram]
+
+
+@dataclasses.dataclass
+class Run:
+    """How the demo reader ended, and the contents of each file that it left, by name."""
+    exit_code: int
+    output: str
+    complaint: str
+    files: dict = dataclasses.field(repr=False)
+
+    def expect_picture(self):
+        """The reader only saves what matches the server's checksums."""
+        assert (self.exit_code, self.complaint, list(self.files)) == (0, "", ["page.png"]), self
+        return self.files["page.png"]
+
+    def expect_complaint(self, words):
+        assert (self.exit_code, self.complaint) == (1, f"reader.py: {words}\n"), self
+        assert not self.files, self
+
+
+def run_reader(port, *arguments):
+    """Runs the demo reader to its end, in an empty folder."""
     with tempfile.TemporaryDirectory() as folder:
-        path = pathlib.Path(folder) / "page.png"
-        command = [sys.executable, DEMO / "reader.py", f"127.0.0.1:{port}", "1", path, *rectangles]
-        process = subprocess.run(command, capture_output=True, text=True, timeout=200)
-        return process.returncode, process.stderr, path.exists()
+        command = [sys.executable, DEMO / "reader.py", f"127.0.0.1:{port}", *arguments]
+        process = subprocess.run(command, cwd=folder, capture_output=True, text=True, timeout=200)
+        files = {path.name: path.read_bytes() for path in pathlib.Path(folder).iterdir()}
+        return Run(process.returncode, process.stdout, process.stderr, files)
+
+
+def ask_for_page(port, *rectangles, page=1):
+    return run_reader(port, str(page), "page.png", *rectangles)
 
 
 def at_once(*jobs):

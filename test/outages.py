@@ -45,7 +45,7 @@ class Outage(socket.socket):
         return b"" if self.is_down() and self.fault != "can't send" else datagram
 
 
-def save(address, clips, fault, datagrams, seconds):
+def read_through_an_outage(address, clips, fault, datagrams, seconds):
     reader = visit(1, address, network=Outage)
     link = reader.connection
     link.fault, link.datagrams, link.seconds = fault, datagrams, seconds
@@ -63,4 +63,4 @@ cases = [(clips, fault, *outage)
          for outage in [(0, 30), (1, 30), (2, 30), (3, 30),
                         (dice.randrange(90), 30), (dice.randrange(90), dice.uniform(0, 30))]]
 with server(1, 500, 360):
-    at_once(*[(save, f"127.0.0.{1 + i}", *case) for i, case in enumerate(cases)])
+    at_once(*[(read_through_an_outage, f"127.0.0.{1 + i}", *case) for i, case in enumerate(cases)])
