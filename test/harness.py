@@ -8,11 +8,13 @@ import pathlib
 import resource
 import select
 import socket
+import struct
 import subprocess
 import sys
 import tempfile
 import threading
 import time
+import zlib
 
 DEMO = pathlib.Path(__file__).resolve().parent.parent / "demo"
 sys.path.insert(0, str(DEMO))
@@ -21,10 +23,14 @@ from reader import Reader
 PORT = int(os.environ["PORT"])
 
 
+def server_command(pages, width, height):
+    options = f"--listen 127.0.0.1:{PORT} --pages {pages} --width {width} --height {height}"
+    return [os.environ["PROGRAM"], *options.split()]
+
+
 @contextlib.contextmanager
 def server(pages, width, height):
-    options = f"--listen 127.0.0.1:{PORT} --pages {pages} --width {width} --height {height}"
-    process = subprocess.Popen([os.environ["PROGRAM"], *options.split()], stdout=subprocess.PIPE)
+    process = subprocess.Popen(server_command(pages, width, height), stdout=subprocess.PIPE)
     try:
         assert process.stdout.readline().startswith(b"listening")
         yield
@@ -46,8 +52,7 @@ def link(round_trip=0, kbits=float("inf"), alter=lambda datagram: [datagram], ad
     `alter` is given each datagram, both ways, and returns those that go on in its place."""
     near, far = (socket.socket(socket.AF_INET, socket.SOCK_DGRAM) for _ in range(2))
     near.bind(("127.0.0.1", 0))
-    far.bind((address, 0))
-    far.connect(("127.0.0.1", PORT))
+    far.bind((address, 0))  # It isn't connected, so it gets no errors while the server is down.
 
     def relay():
         up, down, free_at = collections.deque(), collections.deque(), 0
@@ -65,7 +70,7 @@ def link(round_trip=0, kbits=float("inf"), alter=lambda datagram: [datagram], ad
                         free_at = max(free_at, now) + (len(reply) + 28) * 8 / (kbits * 1000)
                         down.append((free_at + round_trip / 2, reply))
             while up and up[0][0] <= now:
-                far.send(up.popleft()[1])
+                far.sendto(up.popleft()[1], ("127.0.0.1", PORT))
             while down and down[0][0] <= now:
                 near.sendto(down.popleft()[1], reader)
 
@@ -107,6 +112,13 @@ def run_reader(port, *arguments):
 
 def ask_for_page(port, *rectangles, page=1):
     return run_reader(port, str(page), "page.png", *rectangles)
+
+
+def size_and_checksum(png):
+    width, height = struct.unpack_from(">II", png, 16)
+    lines = zlib.decompress(png[41:-16])
+    pixels = b"".join(lines[at + 1:at + 1 + width] for at in range(0, len(lines), width + 1))
+    return width, height, zlib.crc32(pixels)
 
 
 def at_once(*jobs):

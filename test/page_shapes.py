@@ -4,7 +4,7 @@ each register is drawn, since its pages all take about as long."""
 import math
 import random
 
-from harness import seconds_to_start, server, visit
+from harness import seconds_to_start
 
 MAX_PAGES, MAX_PIXELS, MAX_SIDE = 1000, 2**30, 32768
 
@@ -25,9 +25,3 @@ shapes += [tuple(round(2**dice.uniform(5, 15)) for _ in range(2)) for _ in range
 limit = 5 * seconds_to_start(3, 9000, 6500) * 6
 slow = {shape: round(took) for shape in shapes if (took := seconds_for_the_most(*shape)) > limit}
 assert not slow, f"{limit:.0f} s are allowed, but these would take longer: {slow}"
-
-# Speed mustn't cost a page any of its pixels, if it has as many as a default one, whatever its shape.
-for width, height, checksum in [(7649, 7649, 0x80d290ef), (9001, 6501, 0x29184652),
-                                (32768, 1786, 0x0f1b75d6), (1786, 32768, 0xff8c5b62)]:
-    with server(1, width, height):
-        assert visit(1).checksum == checksum

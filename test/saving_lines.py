@@ -3,17 +3,10 @@
 import struct
 import zlib
 
-from harness import PORT, ask_for_page, link, losing, server
+from harness import PORT, ask_for_page, link, losing, server, size_and_checksum
 from reader import CLIP, CLIPPED, TILE
 
 HEADING_AND_BAPTISM = ["1050,240,7200,470", "320,4910,8370,210"]
-
-
-def size_and_checksum(png):
-    width, height = struct.unpack_from(">II", png, 16)
-    lines = zlib.decompress(png[41:-16])
-    pixels = b"".join(lines[at + 1:at + 1 + width] for at in range(0, len(lines), width + 1))
-    return width, height, zlib.crc32(pixels)
 
 
 def losing_the_first(count):
