@@ -5,6 +5,7 @@ each page's heading.
 Usage: reader.py HOST:PORT PAGE FILE [LEFT,TOP,WIDTH,HEIGHT ...]
        reader.py HOST:PORT contents
 """
+import dataclasses
 import select
 import socket
 import struct
@@ -16,12 +17,24 @@ OPEN, VIEW, ACKNOWLEDGE, CLOSE, RENEW, CLIP, CONTENTS = 0x01, 0x02, 0x03, 0x04, 
 OPENED, TILE, REFUSED, CLIPPED, LISTED = 0x81, 0x82, 0x83, 0x84, 0x85
 REASONS = {1: "no such page", 2: "bad ticket", 3: "bad view", 4: "busy", 6: "bad clip"}
 BAD_TICKET, LAPSED = 2, 5
+NO_REPLY = None, b""
 SIDE = 32
+MAX_DATAGRAM = 1200
 MAX_RECTANGLES = 8
-PATIENCE = 10  # seconds, for a page to open or for the contents
+TILES_PER_ACKNOWLEDGMENT = 8  # at most, and only if they arrived together
+
+# All times are in seconds. This is how long it waits for a page to open, or for part of the
+# contents, and how soon it asks for each again.
+PATIENCE = 10
+REPEAT_OPEN_AFTER = 0.25
+REPEAT_CONTENTS_AFTER = 0.5
 
 # The link may be down for half a minute, and the server may take 10 seconds over each retry.
 PATIENCE_ONCE_OPEN = 60
+
+# Once the page is open, it repeats what may have been lost, and wakes up to see if that's due.
+REPEAT_AFTER = 1
+WAKE_AFTER = 0.25
 
 # A reading lasts for 60 seconds, and a renewal gets no reply, so this allows for a few being lost.
 RENEW_AFTER = 10
@@ -37,156 +50,123 @@ def encode(kind, fields):
 
 
 def decode(datagram):
-    """Returns a kind and its fields. The kind is None if the datagram is damaged."""
+    """Returns a kind and its fields, or NO_REPLY if the datagram is damaged."""
     body = datagram[:-4]
     if not body or datagram[-4:] != struct.pack(">I", zlib.crc32(body)):
-        return None, b""
+        return NO_REPLY
     return body[0], body[1:]
 
 
+def place_of(tile_fields):
+    """Returns a tile's level, column and row."""
+    return struct.unpack_from(">BHH", tile_fields, 18)
+
+
+def next_reply(connection, patience):
+    """Returns a kind and its fields, or NO_REPLY if nothing arrives in time or it's damaged."""
+    if not select.select([connection], [], [], patience)[0]:
+        return NO_REPLY
+    try:
+        return decode(connection.recv(MAX_DATAGRAM))
+    except BlockingIOError:  # The system found it damaged, and dropped it.
+        return NO_REPLY
+
+
+def tries(interval):
+    """One item for each time that a request may be sent, before its patience runs out."""
+    return range(round(PATIENCE / interval))
+
+
+def open_fields(page):
+    return struct.pack(">H41x", page)
+
+
+def open_page(connection, page):
+    """Returns the answer's fields. A network error is raised, as there may be no server at all."""
+    for _ in tries(REPEAT_OPEN_AFTER):
+        connection.send(encode(OPEN, open_fields(page)))
+        kind, fields = next_reply(connection, REPEAT_OPEN_AFTER)
+        if kind == REFUSED and len(fields) == 1:
+            raise Refused(REASONS[fields[0]])
+        if kind == OPENED and fields[:2] == struct.pack(">H", page):
+            return fields
+    raise TimeoutError("the server doesn't answer")
+
+
+@dataclasses.dataclass
+class Clip:
+    """A request for just these rectangles, and not for the rest of the page."""
+    sequence: int
+    rectangles: list
+    checksums: list | None = None  # until it's answered
+
+    def is_sendable(self):
+        """The server judges the rest."""
+        return len(self.rectangles) <= MAX_RECTANGLES and all(
+            0 <= number <= 0xffff for rectangle in self.rectangles for number in rectangle)
+
+    def fields(self):
+        rectangles = b"".join(struct.pack(">4H", *rectangle) for rectangle in self.rectangles)
+        return struct.pack(">IB", self.sequence, 0) + rectangles
+
+    def take_answer(self, fields):
+        """Ignores the answer to any other clip."""
+        sequence, *checksums = [number for number, in struct.iter_unpack(">I", fields[18:])]
+        if sequence == self.sequence:
+            self.checksums = checksums
+
+
 class Reader:
-    """One visit to one page, on a connected UDP socket."""
+    """One reading of one page, on a connected UDP socket. It only runs inside `wait_for`."""
 
     def __init__(self, connection, page):
+        connection.setblocking(False)
+        opened = open_page(connection, page)
         self.connection = connection
         self.page = page
-        self.ticket = None
-        self.unacknowledged = []
-        connection.setblocking(False)
-        for _ in range(4 * PATIENCE):
-            self.open()
-            kind, fields = self.receive()
-            if kind == REFUSED and len(fields) == 1:
-                raise Refused(REASONS[fields[0]])
-            if kind == OPENED and fields[:2] == struct.pack(">H", page):
-                break
-        else:
-            raise TimeoutError("the server doesn't answer")
+        self.ticket, self.description = opened[:18], opened[18:]
+        self.page_count, self.width, self.height, self.checksum = struct.unpack(
+            ">HHHI", self.description)
 
-        self.ticket, self.page_count, self.width, self.height, self.checksum = struct.unpack(
-            ">18sHHHI", fields)
-        self.description = fields[18:]
         self.has_begun = False  # whether a tile has come with this ticket
         self.needs_a_ticket = False
         self.renew_at = time.monotonic() + RENEW_AFTER
-        self.sequence = 0
-        self.clips = 0  # how many it has made, which is the latest one's sequence
-        self.latest_clip = self.unanswered_clip = None
+
+        self.view_sequence = 0
+        self.view = None
+        self.repeat_at = None
+        self.latest_clip = None
+
+        self.unacknowledged = []
         self.finest = {}  # pixels, by column and row
 
-    def send(self, kind, fields):
-        try:
-            self.connection.send(encode(kind, fields))
-        except OSError as error:
-            self.take_for_lost(error)
-
-    def take_for_lost(self, error):
-        """A link that's down can fail a call, and not just lose its datagram."""
-        if self.ticket is None:
-            raise error
-
-    def receive(self, patience=0.25):
-        """Returns a kind and its fields. The kind is None if nothing undamaged arrives."""
-        try:
-            datagram = self.connection.recv(1200)
-        except BlockingIOError:
-            self.acknowledge()  # The server sets its pace by these, so they mustn't wait.
-            if patience and select.select([self.connection], [], [], patience)[0]:
-                return self.receive(patience=0)
-            return None, b""
-        except OSError as error:
-            self.take_for_lost(error)
-            return None, b""
-        return decode(datagram)
-
-    def open(self):
-        self.send(OPEN, struct.pack(">H41x", self.page))
+    # What a program asks of it.
 
     def look_at(self, level, x, y, width, height):
-        self.sequence += 1
-        self.view = struct.pack(">IBHHHH", self.sequence, level, x, y, width, height)
-        self.repeat_view()
-
-    def repeat_view(self):
-        self.send(VIEW, self.ticket + self.view)
-        self.view_sent_at = time.monotonic()
-
-    def clip(self, rectangles):
-        """Asks for just those rectangles, and returns their checksums. Tiles must have begun."""
-        numbers = [number for rectangle in rectangles for number in rectangle]
-        if len(rectangles) > MAX_RECTANGLES or not all(0 <= number <= 0xffff for number in numbers):
-            raise Refused("bad clip")
-        self.clips += 1
-        self.latest_clip = struct.pack(f">IB{len(numbers)}H", self.clips, 0, *numbers)
-        self.unanswered_clip = self.latest_clip
-        self.repeat_clip()
-        while self.unanswered_clip:
-            self.next_event()
-        return self.clip_checksums
-
-    def repeat_clip(self):
-        if self.unanswered_clip and self.has_begun:
-            self.send(CLIP, self.ticket + self.unanswered_clip)
+        self.view_sequence += 1
+        self.view = struct.pack(">IBHHHH", self.view_sequence, level, x, y, width, height)
+        self.send_view()
 
     def next_tile(self):
         """Waits for a tile, and returns its level, column and row."""
-        while (tile := self.next_event()) is None:
-            pass
-        return tile
+        return place_of(self.wait_for(TILE))
 
-    def next_event(self):
-        """Waits for a tile, or else for the answer to a clip, for which it returns None."""
-        deadline = time.monotonic() + PATIENCE_ONCE_OPEN
-        while (now := time.monotonic()) < deadline:
-            if now - self.view_sent_at >= 1:
-                self.repeat_view()
-                self.repeat_clip()
-            if now >= self.renew_at:
-                self.open()
-                self.renew_at = now + 1  # It asks again if there's no answer.
-            kind, fields = self.receive()
-            if kind == OPENED and fields[:2] == self.ticket[:2]:
-                if self.needs_a_ticket:
-                    self.start_again(fields)
-                else:
-                    self.send(RENEW, self.ticket + fields[:18])
-                self.renew_at = now + RENEW_AFTER
-            if kind == REFUSED and fields[1:] == self.ticket:
-                if fields[0] not in (BAD_TICKET, LAPSED):
-                    raise Refused(REASONS[fields[0]])
-                self.needs_a_ticket = fields[0] == BAD_TICKET
-                self.renew_at = now
-            if kind == CLIPPED and fields[:22] == struct.pack(">18sI", self.ticket, self.clips):
-                self.clip_checksums = [number for number, in struct.iter_unpack(">I", fields[22:])]
-                self.unanswered_clip = None
-                return None
-            if kind == TILE and fields.startswith(self.ticket):
-                self.has_begun = True
-                level, column, row = struct.unpack_from(">BHH", fields, 18)
-                if level == 0:
-                    self.finest[column, row] = fields[27:]
-                self.unacknowledged.append(fields[18:23])
-                if len(self.unacknowledged) == 8:
-                    self.acknowledge()
-                return level, column, row
-        raise TimeoutError("the server doesn't answer")
+    def begin_for_clipping(self):
+        """Only a view starts a reading, and this one shows just the top level's tile."""
+        top_level = ((max(self.width, self.height) - 1) // SIDE).bit_length()
+        self.look_at(top_level, 0, 0, 1, 1)
+        self.next_tile()
 
-    def start_again(self, opened):
-        """An outage can outlast a ticket that no view has used yet, or change this end's port."""
-        if opened[18:] != self.description:
-            raise Refused(REASONS[BAD_TICKET])  # The server has restarted with another register.
-        self.ticket = opened[:18]
-        self.has_begun = self.needs_a_ticket = False
-        self.unanswered_clip = self.latest_clip
-
-    def acknowledge(self):
-        if self.unacknowledged:
-            self.repeat_clip()  # If it was lost, this would make room for tiles that aren't wanted.
-            self.send(ACKNOWLEDGE, self.ticket + b"".join(self.unacknowledged))
-            self.unacknowledged.clear()
-
-    def close(self):
-        self.send(CLOSE, self.ticket)
+    def clip(self, rectangles):
+        """Asks for just those rectangles, and returns their checksums. Tiles must have begun."""
+        clip = Clip(self.latest_clip.sequence + 1 if self.latest_clip else 1, rectangles)
+        if not clip.is_sendable():
+            raise Refused("bad clip")
+        self.latest_clip = clip
+        self.send_unanswered_clip()
+        while clip.checksums is None:
+            self.wait_for(CLIPPED)
+        return clip.checksums
 
     def finish(self):
         """Waits for the whole page, checks it, and returns its rows of pixels."""
@@ -198,7 +178,7 @@ class Reader:
             for row in positions(top, height):
                 for column in positions(left, width):
                     while (column, row) not in self.finest:
-                        self.next_tile()
+                        self.wait_for(TILE)
         self.close()
 
         # A whole page can take a gigabyte, so tiles are only kept for another rectangle.
@@ -222,6 +202,117 @@ class Reader:
                 line = b"".join([tile[y * w:(y + 1) * w] for tile, w in zip(tiles, widths)])
                 yield line[left % SIDE:left % SIDE + width]
 
+    # Keeping the reading going.
+
+    def wait_for(self, wanted):
+        """Runs the reading until a TILE comes, or a CLIPPED, and returns that reply's fields."""
+        deadline = time.monotonic() + PATIENCE_ONCE_OPEN
+        while (now := time.monotonic()) < deadline:
+            self.send_what_is_due(now)
+            kind, fields = self.receive()
+            if self.take_reply(kind, fields, now):
+                if kind == wanted:
+                    return fields
+                deadline = time.monotonic() + PATIENCE_ONCE_OPEN
+        raise TimeoutError("the server doesn't answer")
+
+    def send_what_is_due(self, now):
+        if now >= self.repeat_at:
+            self.send_view()
+            self.send_unanswered_clip()
+        if now >= self.renew_at:
+            self.open()
+            self.renew_at = now + REPEAT_AFTER
+
+    def take_reply(self, kind, fields, now):
+        """Returns whether the reading got anywhere: a fresh ticket or a refusal doesn't count."""
+        if kind == TILE and fields.startswith(self.ticket):
+            self.take_tile(fields)
+            return True
+        if kind == CLIPPED and fields.startswith(self.ticket):
+            if self.latest_clip:
+                self.latest_clip.take_answer(fields)
+            return True
+        if kind == OPENED and fields[:2] == self.ticket[:2]:
+            self.take_ticket(fields, now)
+        if kind == REFUSED and fields[1:] == self.ticket:
+            self.take_refusal(fields[0], now)
+        return False
+
+    def take_tile(self, fields):
+        self.has_begun = True
+        level, column, row = place_of(fields)
+        if level == 0:
+            self.finest[column, row] = fields[27:]
+        self.unacknowledged.append(fields[18:23])
+        if len(self.unacknowledged) == TILES_PER_ACKNOWLEDGMENT:
+            self.acknowledge()
+
+    def take_ticket(self, opened, now):
+        if self.needs_a_ticket:
+            self.start_again(opened)
+        else:
+            self.send(RENEW, self.ticket + opened[:18])
+        self.renew_at = now + RENEW_AFTER
+
+    def take_refusal(self, reason, now):
+        """Opening the page again mends a bad ticket or a lapse. Any other refusal is final."""
+        if reason not in (BAD_TICKET, LAPSED):
+            raise Refused(REASONS[reason])
+        self.needs_a_ticket = reason == BAD_TICKET
+        self.renew_at = now
+
+    def start_again(self, opened):
+        """An outage can outlast a ticket that no view has used yet, or change this end's port."""
+        if opened[18:] != self.description:
+            raise Refused(REASONS[BAD_TICKET])  # The server has restarted with another register.
+        self.ticket = opened[:18]
+        self.has_begun = self.needs_a_ticket = False
+        if self.latest_clip:
+            self.latest_clip.checksums = None  # The new reading hasn't heard it.
+
+    # Requests.
+
+    def open(self):
+        self.send(OPEN, open_fields(self.page))
+
+    def send_view(self):
+        self.send(VIEW, self.ticket + self.view)
+        self.repeat_at = time.monotonic() + REPEAT_AFTER
+
+    def send_unanswered_clip(self):
+        if self.latest_clip and self.latest_clip.checksums is None and self.has_begun:
+            self.send(CLIP, self.ticket + self.latest_clip.fields())
+
+    def acknowledge(self):
+        if self.unacknowledged:
+            # If the clip was lost, this would make room for tiles that aren't wanted.
+            self.send_unanswered_clip()
+            self.send(ACKNOWLEDGE, self.ticket + b"".join(self.unacknowledged))
+            self.unacknowledged.clear()
+
+    def close(self):
+        self.send(CLOSE, self.ticket)
+
+    # The network. A link that's down can fail a call, which counts as a lost datagram.
+
+    def send(self, kind, fields):
+        try:
+            self.connection.send(encode(kind, fields))
+        except OSError:
+            pass
+
+    def receive(self, patience=WAKE_AFTER):
+        """Returns a kind and its fields, or NO_REPLY."""
+        try:
+            try:
+                return decode(self.connection.recv(MAX_DATAGRAM))
+            except BlockingIOError:
+                self.acknowledge()  # The server sets its pace by these, so they mustn't wait.
+                return next_reply(self.connection, patience)
+        except OSError:
+            return NO_REPLY
+
 
 def positions(start, size):
     """The columns or rows of the finest tiles that have those pixels."""
@@ -244,13 +335,11 @@ def ask_for_headings(connection, first):
     """Returns the number of pages, and the bytes that list the headings from `first` on."""
     # An answer is always shorter than its request, so this is padded to a whole datagram.
     request = encode(CONTENTS, struct.pack(">HB1192x", first, 255))
-    for _ in range(2 * PATIENCE):
+    for _ in tries(REPEAT_CONTENTS_AFTER):
         connection.send(request)
-        again_at = time.monotonic() + 0.5
+        again_at = time.monotonic() + REPEAT_CONTENTS_AFTER
         while (left := again_at - time.monotonic()) > 0:
-            if not select.select([connection], [], [], left)[0]:
-                break
-            kind, fields = decode(connection.recv(1200))
+            kind, fields = next_reply(connection, left)
             if kind == REFUSED and len(fields) == 1:
                 raise Refused(REASONS[fields[0]])
             if kind == LISTED and fields[2:4] == struct.pack(">H", first):  # It may be a late copy.
@@ -289,10 +378,7 @@ def read_the_page(reader):
 
 
 def read_rectangles(reader, rectangles):
-    # Only a view starts a reading, and this one shows just the top level's tile.
-    top_level = ((max(reader.width, reader.height) - 1) // SIDE).bit_length()
-    reader.look_at(top_level, 0, 0, 1, 1)
-    reader.next_tile()
+    reader.begin_for_clipping()
     try:
         checksums = reader.clip(rectangles)
     except Refused:

@@ -1,23 +1,22 @@
 #!/usr/bin/env python3
 """Runs the largest page with readers who keep changing the costliest clips."""
 import contextlib
-import struct
 import threading
 import time
 
 from harness import PORT, ask_for_page, at_once, link, server, visit
-from reader import CLIP, OPENED, RENEW, read_rectangles
+from reader import CLIP, CLIPPED, OPENED, RENEW, Clip, read_rectangles
 
 LINE = (320, 4910, 1000, 210)
 
 
 def strips(sequence):
-    return [(3640 * i + sequence % 50, 0, 64, 32768) for i in range(8)]
+    return Clip(sequence, [(3640 * i + sequence % 50, 0, 64, 32768) for i in range(8)])
 
 
-def send_strips(reader, sequence):
-    numbers = [number for strip in strips(sequence) for number in strip]
-    reader.send(CLIP, reader.ticket + struct.pack(">IB32H", sequence, 0, *numbers))
+def send_once(reader, clip):
+    """The reader doesn't wait for the answer, or repeat the clip."""
+    reader.send(CLIP, reader.ticket + clip.fields())
 
 
 @contextlib.contextmanager
@@ -42,7 +41,7 @@ def one_line_beside_greedy_neighbors():
     def pester(sequence):
         for reader in greedy:
             reader.look_at(0, 5000 + 997 * sequence % 20000, 16000, 8192, 8192)
-            send_strips(reader, sequence)
+            send_once(reader, strips(sequence))
             if sequence % 200 == 0:
                 reader.open()
             while (reply := reader.receive(patience=0))[0]:
@@ -68,12 +67,12 @@ def one_line_beside_greedy_neighbors():
 def view_while_dragging_a_clip(address, clips_a_second):
     def drag(count):
         nonlocal last
-        last = count + 1
-        send_strips(reader, last)
+        last = strips(count + 1)
+        send_once(reader, last)
 
-    reader, last = visit(1, port=link(0.05, 10_000, address=address)), 1
+    reader, last = visit(1, port=link(0.05, 10_000, address=address)), Clip(1, [])
     reader.look_at(10, 0, 0, 1, 1)
-    reader.send(CLIP, reader.ticket + struct.pack(">IB", 1, 0))
+    send_once(reader, last)
     reader.next_tile()
     reader.acknowledge()
     time.sleep(16)
@@ -91,14 +90,13 @@ def view_while_dragging_a_clip(address, clips_a_second):
     assert took <= 5.2, f"the view took {took:.1f} s, at {clips_a_second} clips a second"
 
     started = time.monotonic()
-    with repeating(1, lambda _: send_strips(reader, last)):
-        reader.clips, reader.clip_checksums = last, None
-        while reader.clip_checksums is None:
-            reader.next_event()
+    with repeating(1, lambda _: send_once(reader, last)):
+        while last.checksums is None:
+            last.take_answer(reader.wait_for(CLIPPED))
         took = time.monotonic() - started
     assert took <= 3, f"the last clip took {took:.1f} s"
     reader.close()
-    return strips(last), reader.clip_checksums
+    return last.rectangles, last.checksums
 
 
 def check_checksums(rectangles, checksums):

@@ -70,7 +70,7 @@ def greedy_neighbor(address, count, tiles):
     def pester(readers, closes, stop):
         while not stop.wait(0.005):
             for reader in readers:
-                reader.look_at(0, 4000 + reader.sequence % 2, 4000, 8192, 8192)
+                reader.look_at(0, 4000 + reader.view_sequence % 2, 4000, 8192, 8192)
                 if closes:
                     reader.close()
 
