@@ -8,7 +8,7 @@ import sys
 import time
 
 sys.path.insert(0, str(pathlib.Path(__file__).resolve().parent.parent / "test"))
-from harness import ask_for_page, at_once, link, losing, server, visit
+from harness import ask_for_page, at_once, link, losing, server, tiles_in_view, visit
 from reader import RENEW
 
 
@@ -40,11 +40,9 @@ def move_to_another_line(kbits, round_trip, stay, limit):
         held.add(reader.next_tile())
 
     reader.look_at(0, 6500, 5000, 1000, 100)
-    visible = [(level, column, row) for level in range(9, -1, -1)
-               for column in range(6000 >> 5 + level, (6999 >> 5 + level) + 1)
-               for row in range(4950 >> 5 + level, (5049 >> 5 + level) + 1)]
+    visible = tiles_in_view(6500, 5000, 1000, 100, levels=range(10))
     assert len(visible) == 195
-    missing, times, arrivals, repeats = set(visible) - held, [], 0, 0
+    missing, times, arrivals, repeats = visible - held, [], 0, 0
     while missing:
         tile = reader.next_tile()
         arrivals += 1

@@ -1,4 +1,4 @@
-"""Starts the built server, and connects demo/reader.py to it."""
+"""What the scripts share: the built server, readers from demo/reader.py, and links between them."""
 import collections
 import concurrent.futures
 import contextlib
@@ -18,7 +18,7 @@ import zlib
 
 DEMO = pathlib.Path(__file__).resolve().parent.parent / "demo"
 sys.path.insert(0, str(DEMO))
-from reader import Reader
+from reader import CLIP, Clip, Reader
 
 PORT = int(os.environ["PORT"])
 
@@ -45,6 +45,31 @@ def visit(page, address="127.0.0.1", network=socket.socket, port=PORT):
     connection.bind((address, 0))
     connection.connect(("127.0.0.1", port))
     return Reader(connection, page)
+
+
+def tiles_in_view(x, y, width, height, levels):
+    """The level, column and row of each tile at those levels that a view of level 0 shows. The view
+    has to be wholly on the page."""
+    left, top = x - width // 2, y - height // 2
+    return {(level, column, row) for level in levels
+            for column in range(left >> 5 + level, (left + width - 1 >> 5 + level) + 1)
+            for row in range(top >> 5 + level, (top + height - 1 >> 5 + level) + 1)}
+
+
+def wait_for_tiles(reader, tiles):
+    missing = set(tiles)
+    while missing:
+        missing.discard(reader.next_tile())
+
+
+def strips(sequence):
+    """The costliest clip of the largest page. It moves a little with each sequence."""
+    return Clip(sequence, [(3640 * i + sequence % 50, 0, 64, 32768) for i in range(8)])
+
+
+def send_once(reader, clip):
+    """The reader doesn't wait for the answer, or repeat the clip."""
+    reader.send(CLIP, reader.ticket + clip.fields())
 
 
 def link(round_trip=0, kbits=float("inf"), alter=lambda datagram: [datagram], address="127.0.0.1"):
@@ -121,6 +146,24 @@ def size_and_checksum(png):
     return width, height, zlib.crc32(pixels)
 
 
+@contextlib.contextmanager
+def repeating(times_a_second, job):
+    """Meanwhile, calls the job with 1, 2 and so on."""
+    def run():
+        started, count = time.monotonic(), 0
+        while not stop.wait(max(started + count / times_a_second - time.monotonic(), 0)):
+            count += 1
+            job(count)
+
+    stop, thread = threading.Event(), threading.Thread(target=run)
+    thread.start()
+    try:
+        yield
+    finally:
+        stop.set()
+        thread.join()
+
+
 def at_once(*jobs):
     """Each job is a function and its arguments. Returns their results."""
     with concurrent.futures.ThreadPoolExecutor(len(jobs)) as pool:
@@ -136,3 +179,8 @@ def seconds_to_start(pages, width, height):
     with server(pages, width, height):
         pass
     return used() - before
+
+
+def seconds_allowed_to_start():
+    """No register may take over five times as long as 18 default pages do."""
+    return 5 * seconds_to_start(18, 9000, 6500)

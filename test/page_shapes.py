@@ -4,7 +4,7 @@ each register is drawn, since its pages all take about as long."""
 import math
 import random
 
-from harness import seconds_to_start
+from harness import seconds_allowed_to_start, seconds_to_start
 
 MAX_PAGES, MAX_PIXELS, MAX_SIDE = 1000, 2**30, 32768
 
@@ -22,6 +22,6 @@ shapes = [(width, min(MAX_PIXELS // MAX_PAGES // width, MAX_SIDE))
 shapes += [(side, side) for side in [1, 250, 500, 750, 2000, 4000, 6000, 6001, 8001]]
 shapes += [tuple(round(2**dice.uniform(5, 15)) for _ in range(2)) for _ in range(10)]
 
-limit = 5 * seconds_to_start(3, 9000, 6500) * 6
+limit = seconds_allowed_to_start()
 slow = {shape: round(took) for shape in shapes if (took := seconds_for_the_most(*shape)) > limit}
 assert not slow, f"{limit:.0f} s are allowed, but these would take longer: {slow}"
