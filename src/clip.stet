@@ -4,7 +4,7 @@ must not panic
 import ./layout { Layout, Tile }
 import ./rectangle { Rectangle }
 
-const max_rectangles = 8
+pub const max_rectangles = 8
 const max_area = 16_777_216
 
 pub data Clip { wants_rest: Bool, rectangles: List<Rectangle> }
@@ -16,13 +16,6 @@ pub fn Clip.is_good_for(self, layout: Layout) -> Bool {
   @rectangles.size <= max_rectangles
     and @rectangles.all(area => area.is_on(layout))
     and @rectangles.sum(area => area.width * area.height) <= max_area
-}
-
-// Whether its checksums take well under a millisecond. Each row is a fresh trip to memory.
-pub fn Clip.is_small(self) -> Bool {
-  @rectangles.size <= max_rectangles
-    and @rectangles.sum(area => area.height) <= 2048
-    and @rectangles.sum(area => area.width * area.height) <= 2_097_152
 }
 
 pub spec fn Clip.calls_for(self, tile: Tile) -> Bool {

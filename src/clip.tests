@@ -14,7 +14,3 @@ expect is_good([(0, 0, 1, 1); 8]) and not is_good([(0, 0, 1, 1); 9])
 
 // Pixels that are in two rectangles count twice.
 expect is_good([(0, 0, 4096, 4096)]) and not is_good([(0, 0, 4096, 4096), (0, 0, 1, 1)])
-
-// One baptism is small, but a large area isn't, and nor are many rows.
-expect clip_of([(320, 4910, 8370, 210)]).is_small() and clip_of([(0, 0, 1024, 2048)]).is_small()
-expect not clip_of([(0, 0, 1025, 2048)]).is_small() and not clip_of([(0, 0, 1, 257); 8]).is_small()

@@ -170,8 +170,10 @@ fn Reading.wait_for(self, tile: Tile, now: MonotonicTime) -> Wait {
   }
 }
 
-// Whether `tiles_due` has no large view to plan.
-pub fn Reading.has_a_small_turn(self) -> Bool { @view == @schedule.view or @view.is_small() }
+// The view that `tiles_due` has yet to plan, if there is one.
+pub fn Reading.new_view(self) -> View? {
+  if @view == @schedule.view { none } else { @view }
+}
 
 // Returns the tiles to send now, in order.
 pub fn Reading.tiles_due(edit self, now: MonotonicTime) -> List<Tile> {

@@ -11,7 +11,7 @@ import ./image { Image }
 import ./layout { Tile }
 import ./pyramid { Pyramid }
 import ./reading { Reading }
-import ./throttle { Lane, Source, Throttle, source_of }
+import ./throttle { Lane, Source, Standing, Throttle, size_of_clip, size_of_turn, source_of }
 import ./ticket { Issuer, Ticket }
 import ./view { View }
 import ./wire { Batch, DatagramSize, Heading, HeadingCount, Refusal, Reply, Request }
@@ -22,10 +22,6 @@ const max_sessions_per_source = 32
 // This is longer than a ticket lasts, so a reader who comes back is told that it has to start
 // again.
 const forget_after = 1m
-
-// A reader is owed a clip this often at most. If every turn earned it one, its own clips could use
-// up the time for its tiles.
-const owed_clip_interval = 500ms
 
 // The checksum is of the whole scan, so that a reader can check the copy that it has put together.
 pub type Page {
@@ -51,13 +47,8 @@ type Session {
   source: Source,
   pyramid: Frozen<Pyramid>,
   reading: Reading,
-  newest_ticket: Ticket,          // Its first, or one that it was renewed with.
-  last_turn: MonotonicTime,       // Or else its start.
-  last_full_turn: MonotonicTime,  // The same, of those that left it owed a clip of any size.
-
-  // Each turn earns a clip in its own lane, or a busy neighbor could have all of them ignored.
-  owed_clip: Lane? = none,
-  clipped_at: MonotonicTime = MonotonicTime.distant_past(),
+  newest_ticket: Ticket,  // Its first, or one that it was renewed with.
+  standing: Standing,
 }
   claim @reading.layout() == @pyramid.layout and @reading.view.is_on(@pyramid.layout)
 
@@ -239,8 +230,7 @@ fn Server.look_at(
     reading: Reading(pyramid.layout, sequence, view, now),
     pyramid,
     newest_ticket: reader.ticket,
-    last_turn: now,
-    last_full_turn: now,
+    standing: Standing(now),
   }
 }
 
@@ -268,22 +258,14 @@ fn Server.clip(
   if not clip.is_good_for(session.pyramid.layout) { return :refused(:bad_clip, ticket) }
   if @issuer.has_lapsed(session.newest_ticket, now) { return :refused(:renew, ticket) }
   if not session.reading.heeds(sequence, clip) { return none }
-  lane = try session.lane_for_clip(clip, @throttle, now)
+  lane = try @throttle.lane_for_clip(session.source, session.standing, size_of_clip(clip), now)
 
-  session.owed_clip = none
-  session.clipped_at = now
+  session.standing.record_clip(now)
   started = Clock.monotonic()
   session.reading.set_clip(sequence, clip, now)
   checksums = clip.rectangles.map(area => session.pyramid.levels[0].checksum_of(area))
-  @throttle.charge(session.source, started, Clock.monotonic(), lane)
+  @throttle.charge(session.source, lane, started, Clock.monotonic())
   :clipped(ticket, sequence, checksums)
-}
-
-fn Session.lane_for_clip(self, clip: Clip, throttle: Throttle, now: MonotonicTime) -> Lane? {
-  is_small = clip.is_small()
-  if throttle.lane_for_clip(@source, is_small, now) is some(lane) { return lane }
-  if now - @clipped_at < owed_clip_interval { return none }
-  if is_small or @owed_clip == :main { @owed_clip } else { none }
 }
 
 pub fn Server.forget_silent_readers(edit self, now: MonotonicTime) {
@@ -307,15 +289,12 @@ pub fn Server.start_round(edit self, now: MonotonicTime) -> List<Reader> {
   claim every i, reader in result { not result[i + 1..].has(reader) }
 
   @throttle.forget_paid_debts(now)
-  var places = @sessions.map((reader, session) => (reader, session.waiting_since(@throttle, now)))
+  var places = @sessions.map((reader, session) => {
+    (reader, @throttle.waiting_since(session.source, session.standing, now))
+  })
+
   places.sort_by_int(((_, since)) => (since - @issuer.started).micros())
   places.map(((reader, _)) => reader)
-}
-
-// A turn in the express lane mustn't cost a reader its place in the main one, if it's waiting there
-// to earn a large clip.
-fn Session.waiting_since(self, throttle: Throttle, now: MonotonicTime) -> MonotonicTime {
-  if throttle.allows(@source, now) { @last_full_turn } else { @last_turn }
 }
 
 // Returns the datagrams to send to the reader at once. Losses and silence are judged by when the
@@ -355,7 +334,8 @@ pub fn Server.tiles_due(
   if @issuer.has_lapsed(session.newest_ticket, now) { return none }
 
   // A reader whose new view has to wait gets nothing for now, and so no tiles for the one it left.
-  lane = try @throttle.lane_for_turn(session.source, session.reading.has_a_small_turn(), began)
+  lane =
+    try @throttle.lane_for_turn(session.source, size_of_turn(session.reading.new_view()), began)
   session.take_turn(reader.ticket, edit @throttle, lane, began)
 }
 
@@ -368,7 +348,7 @@ fn Session.take_turn(
   now: MonotonicTime,
 ) -> Batch? {
   claim @source == old @source and @pyramid == old @pyramid and @newest_ticket == old @newest_ticket
-  claim @owed_clip is not none and if lane is :main { @owed_clip == :main }
+  claim @standing.earned_clip is not none and if lane is :main { @standing.earned_clip == :large }
   claim if result is some(batch) {
     @was_served(old self, ticket, batch, now)
   } else {
@@ -376,13 +356,10 @@ fn Session.take_turn(
       and @reading.schedule.sent == old @reading.schedule.sent
   }
 
-  @last_turn = now
-  if @owed_clip != :main { @owed_clip = lane }
-  if @owed_clip == :main { @last_full_turn = now }
-
+  @standing.record_turn(lane, now)
   started = Clock.monotonic()
   tiles = @reading.tiles_due(now)
-  throttle.charge(@source, started, Clock.monotonic(), lane)
+  throttle.charge(@source, lane, started, Clock.monotonic())
   if tiles.is_empty() { none } else { batch_of(ticket, @pyramid, tiles) }
 }
 

@@ -41,7 +41,7 @@ fn Server.served(edit self) -> List<Reader> {
 }
 
 fn Server.holds_back(self, source: Source) -> Bool {
-  not @throttle.allows(source, Clock.monotonic())
+  not @throttle.is_within_share(source, Clock.monotonic())
 }
 
 test "an IPv6 /48 shares its 32 pages, and the next one has its own" {
@@ -73,7 +73,7 @@ test "a source that's over its share waits for tiles, even of a new page, and no
   (ann, bo) = (server.visit("10.0.0.1"), server.visit("10.0.0.2"))
   for reader in [ann, bo] { _ = server.look(reader) }
   now = Clock.monotonic()
-  server.throttle.charge(:v4(0x0a00_0001), now, now + 100ms, :express)
+  server.throttle.charge(:v4(0x0a00_0001), :express, now, now + 100ms)
 
   cy = server.visit("10.0.0.1", port: 2)
   expect server.look(cy) is none
@@ -94,14 +94,14 @@ test "while large jobs have a source over its share, only a large new view waits
     )
   }
 
-  server.throttle.charge(:v4(0x0a00_0001), now, now + 100ms)
+  server.throttle.charge(:v4(0x0a00_0001), :main, now, now + 100ms)
   expect server.served() == [bo]
   _ = tasks.sleep(750ms)
   expect server.served() == [ann]
 
   // Once it's planned, its turns are small.
   _ = tasks.sleep(1s)
-  server.throttle.charge(:v4(0x0a00_0001), Clock.monotonic(), Clock.monotonic() + 100ms)
+  server.throttle.charge(:v4(0x0a00_0001), :main, Clock.monotonic(), Clock.monotonic() + 100ms)
   expect server.holds_back(:v4(0x0a00_0001)) and server.served().has(ann)
 }
 
@@ -136,7 +136,7 @@ test "a reader can start while a neighbor is using up their source's share" {
   bo = server.visit("10.0.0.1")
   for _ in 0..40 {
     now = Clock.monotonic()
-    server.throttle.charge(:v4(0x0a00_0001), now, now + 100ms)
+    server.throttle.charge(:v4(0x0a00_0001), :main, now, now + 100ms)
     expect server.look(bo) is none
     _ = tasks.sleep(1s)
   }

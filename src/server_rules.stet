@@ -168,9 +168,10 @@ spec fn Server.objection_to_clip(
 
 spec fn Server.has_time_for_a_clip(self, reader: Reader, clip: Clip, now: MonotonicTime) -> Bool {
   session = @sessions.get(reader) else return false
-  is_owed = now - session.clipped_at >= 500ms
-    and (session.owed_clip == :main or (session.owed_clip == :express and clip.is_small()))
-  is_owed or @throttle.lane_for_clip(session.source, clip.is_small(), now) is not none
+  (standing, size) = (session.standing, size_of_clip(clip))
+  is_earned = now - standing.clipped_at >= 500ms
+    and (standing.earned_clip == :large or (standing.earned_clip == :small and size is :small))
+  is_earned or @throttle.is_open_to_clips(session.source, size, now)
 }
 
 // A clip that isn't answered with checksums changes nothing.

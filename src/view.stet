@@ -14,9 +14,6 @@ pub fn View.is_on(self, layout: Layout) -> Bool {
   @level <= layout.top and @x < layout.width and @y < layout.height
 }
 
-// Whether listing its tiles takes well under a millisecond.
-pub fn View.is_small(self) -> Bool { @width * @height <= 2048 * 2048 }
-
 // Pixels of the scan along one axis, from `start` up to but not including `end`.
 data Stretch { start: i32, end: i32 } where end > 0
 
