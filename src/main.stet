@@ -29,8 +29,8 @@ const max_pixels = max_side * max_side
 // How often to look for lost tiles when no datagrams are arriving.
 const timer_interval = 50ms
 
-// Even in a flood, tiles go out after this many datagrams.
-const max_datagrams_per_turn = 256
+// Even in a flood, the next round of tiles goes out after this many datagrams.
+const max_datagrams_per_round = 256
 
 type PageCount = Int where 1 <= it <= 1000  // All of them are drawn before the server listens.
 
@@ -60,7 +60,7 @@ fn receive(socket: net.Socket, edit server: Server) -> Bool {
     :closed | :canceled | :malformed => return false
   }
 
-  for _ in 1..max_datagrams_per_turn {
+  for _ in 1..max_datagrams_per_round {
     datagram.clear()
     :ok(_, sender) = Udp.receive_now(socket, edit datagram, wire.max_datagram_size) else break
     handle(socket, edit server, sender, datagram)

@@ -1,5 +1,11 @@
 // What acknowledgments show of a reader's link: how many bytes it should be given at once, and how
 // long a tile may take to cross it.
+//
+// There's room for another tile while the bytes in flight are under two limits:
+// - The window starts wide. It narrows when tiles queue on the link, and widens when they don't.
+// - The slow start's limit is for a link that's left idle, where tiles never queue, and so the
+//   window would stay wide until a large view flooded the link. It drops to what the link has been
+//   seen to carry, and from then on only grows.
 must not panic
 
 import ./layout { Layout, Tile, tile_side }
@@ -25,12 +31,14 @@ const horizon = 1s
 const max_queuing = 750ms
 
 // It takes two tiles sent together to show that a link has become faster.
-const min_window = 2 * whole_tile
-const max_window = 64 * whole_tile
-type Window = Int where min_window <= it <= max_window
+const min_limit = 2 * whole_tile
+const max_limit = 64 * whole_tile
+
+// It's in bytes, since a tile at the page's edge can be tiny.
+type Limit = Int where min_limit <= it <= max_limit
 
 // The slowest link that the pace has to suit, 64 kbit/s, carries this much within the horizon.
-const safe_window = 8000
+const slowest_link_carries = 8000
 
 const min_retry_after = 1s
 const max_retry_after = 10s
@@ -42,9 +50,8 @@ pub type Wait =
   | too_long            // It was given up on, and yet it arrived.
 
 pub type Pace {
-  window: Window = max_window,   // In bytes, since a tile at the page's edge can be tiny.
-  earned: Window = safe_window,  // How wide a window the link has been seen to carry.
-  has_to_earn_room: Bool = false,
+  window: Limit = max_limit,
+  slow_start: SlowStart = SlowStart {},
   quickest_wait: Duration? = none,
   latest_wait: Duration = 0s,
   acknowledged_at: MonotonicTime = MonotonicTime.distant_past(),
@@ -52,11 +59,7 @@ pub type Pace {
 
 pub fn Pace.new() -> Pace { Pace {} }
 
-fn Pace.room(self) -> Window {
-  if @has_to_earn_room { min(@window, @earned) } else { @window }
-}
-
-pub fn Pace.has_room(self, in_flight: Int) -> Bool { in_flight < @room() }
+pub fn Pace.has_room(self, in_flight: Int) -> Bool { in_flight < min(@window, @slow_start.limit) }
 
 fn Pace.time_in_queue(self) -> Duration { @latest_wait - (@quickest_wait else 0s) }
 
@@ -73,35 +76,15 @@ pub fn Pace.learn(edit self, wait: Wait, bytes: Bytes, in_flight: Int, now: Mono
   gap = now - @acknowledged_at
   @acknowledged_at = now
   @learn_wait(wait, gap)
-  @earn(bytes, gap)
+  @slow_start.learn(bytes, gap)
 
   // Tiles arrive no closer together than the link's rate allows. But losses leave gaps too, so a
   // long one only counts against the link if tiles are also queuing.
   if gap * @window <= horizon * bytes {
-    @window = min(@window + bytes, max_window)
+    @window = min(@window + bytes, max_limit)
   } else if @time_in_queue() * @window > max_queuing * in_flight {
-    @window = max(@window * 3 / 4, min_window)
+    @window = max(@window * 3 / 4, min_limit)
   }
-}
-
-// It grows by a third at most, so that two acknowledgments that come together can't flood a slow
-// link. One safe window of tiles is still enough to show that a link is fast.
-fn Pace.earn(edit self, bytes: Bytes, gap: Duration) {
-  carried = horizon.micros() * bytes / max(gap.micros(), 1)
-  @earned = carried.clamp(@earned, min(@earned * 4 / 3, max_window))
-}
-
-// The window starts wide, and only narrows once tiles queue. On an idle link they never do, so it
-// would stay wide until a large view flooded the link.
-pub fn Pace.give_up_unearned_room(edit self) {
-  claim @is_narrowed_from(old self)
-
-  @has_to_earn_room = true
-}
-
-// Whether this is `before` with no more room, and with all that it had learned.
-pub spec fn Pace.is_narrowed_from(self, before: Pace) -> Bool {
-  @room() <= before.room() and self == Pace { ..before, has_to_earn_room: @has_to_earn_room }
 }
 
 fn Pace.learn_wait(edit self, wait: Wait, gap: Duration) {
@@ -119,4 +102,33 @@ fn Pace.learn_wait(edit self, wait: Wait, gap: Duration) {
     // It held up the tiles behind it. If they were sent again too, the queue would never clear.
     :too_long => @latest_wait += min(gap, min_retry_after)
   }
+}
+
+// Until it begins, its limit is out of the way. It never has to end, since on a fast link the limit
+// soon grows back to that.
+type SlowStart {
+  carried: Limit = slowest_link_carries,  // The most that the link has shown for one horizon.
+  limit: Limit = max_limit,
+} where carried <= limit
+
+// What the link has carried grows by a third at most, so that two acknowledgments that come
+// together can't flood a slow link. The first tiles are still enough to show that a link is fast.
+fn SlowStart.learn(edit self, bytes: Bytes, gap: Duration) {
+  at_this_rate = horizon.micros() * bytes / max(gap.micros(), 1)
+  @carried = at_this_rate.clamp(@carried, min(@carried * 4 / 3, max_limit))
+  @limit = max(@limit, @carried)
+}
+
+// Doing this again changes nothing.
+pub fn Pace.start_slowly(edit self) {
+  claim @is_narrowed_from(old self)
+
+  @slow_start.limit = @slow_start.carried
+}
+
+// Whether this is `before` with no more room, and with all that it had learned.
+pub spec fn Pace.is_narrowed_from(self, before: Pace) -> Bool {
+  carried = before.slow_start.carried
+  @slow_start.limit <= before.slow_start.limit
+    and self == Pace { ..before, slow_start: SlowStart { carried, limit: carried } }
 }

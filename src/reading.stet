@@ -197,7 +197,7 @@ pub fn Reading.tiles_due(edit self, now: MonotonicTime) -> List<Tile> {
     tiles.push(@launch(now) else break)
   }
 
-  if @is_left_idle_by_clip() { @pace.give_up_unearned_room() }
+  if @is_left_idle_by_clip() { @pace.start_slowly() }
   tiles
 }
 

@@ -454,7 +454,7 @@ test "on a fast link, an early clip costs the first large view two round trips a
   trial.look_at(full_screen)
   expect trial.sharpen().all <= Trial(link, full_screen).sharpen().all + 600ms
 
-  // What the link has earned is kept, however long it's idle.
+  // What the link has been seen to carry is kept, however long it's idle.
   trial.wait(20s)
   expect trial.reading.pace.has_room(63 * 1084)
 }
