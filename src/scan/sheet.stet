@@ -11,21 +11,9 @@ pub data Pen { radius: F32, shade: F32 }
 
 pub data Sheet { image: Image }
 
-// The tone is costly and changes slowly, so it's only worked out every few pixels. On a large page
-// that's once for each block of about half a unit. Where such blocks would be under this many
-// pixels a side, it's every 4 units or this many pixels, whichever is less, and is blended in
-// between.
-const max_blended_step = 4
-
 pub fn Sheet.blank(width: Side, height: Side, edit rng: random.Rng) -> Sheet {
   paper = Paper { width, height, stains: vec2(F32(rng.below(100)), F32(rng.below(100))) }
-  block = max(width, height).ceil_div(2000)
-  var pixels = if block >= max_blended_step {
-    paper.in_blocks(block)
-  } else {
-    paper.blended(min(max(width, height).ceil_div(250), max_blended_step))
-  }
-
+  var pixels = paper.tones()
   for y in 0..height {
     grain = rng.bytes(width)
     for x, edit pixel in pixels[y * width..(y + 1) * width] { pixel += grain[x] % 16 }
@@ -35,6 +23,25 @@ pub fn Sheet.blank(width: Side, height: Side, edit rng: random.Rng) -> Sheet {
 }
 
 data Paper { width: Side, height: Side, stains: Vec2 }
+
+// The tone is costly and changes slowly, so it's only worked out every few pixels. A page with a
+// side over this long has one tone for each small block, as it always has. Smaller pages would need
+// blocks of under 4 pixels, and so too many tones, and are blended between samples instead.
+const max_blended_side = 6000
+
+// These are along the page's longer side. A block is about half a unit, and a step about 4 units.
+const blocks_per_side = 2000
+const steps_per_side = 250
+const max_step = 4  // In pixels.
+
+fn Paper.tones(self) -> List<u8> {
+  side = max(@width, @height)
+  if side > max_blended_side {
+    @in_blocks(side.ceil_div(blocks_per_side))
+  } else {
+    @blended(min(side.ceil_div(steps_per_side), max_step))
+  }
+}
 
 fn Paper.tone(self, x: Int, y: Int) -> u8 {
   at = vec2(F32(x) / F32(@width), F32(y) / F32(@height)).times(size)
@@ -99,34 +106,49 @@ fn paper_tone(at: Vec2, stains: Vec2) -> F32 {
 
 // Draws a straight line with round ends. Any part that's off the sheet is left out.
 pub fn Sheet.line(edit self, pen: Pen, from: Vec2, to: Vec2) {
-  (width, height) = (@image.width, @image.height)
-  scale = vec2(F32(width), F32(height)).over(size)
+  (mark, area) = @mark_for(pen, from, to)
+
+  // On a narrow page most lines are tall and thin, and it's twice as fast to go down them.
+  if area.bottom - area.top > 4 * (area.right - area.left) {
+    @draw_by_columns(mark, area)
+  } else {
+    @draw_by_rows(mark, area)
+  }
+}
+
+// The pixels that a mark may darken, up to but not including `right` and `bottom`.
+data Area { left: Int, right: Int, top: Int, bottom: Int }
+
+inline fn Sheet.mark_for(self, pen: Pen, from: Vec2, to: Vec2) -> (Mark, Area) {
+  scale = vec2(F32(@image.width), F32(@image.height)).over(size)
   (start, end) = (from.times(scale), to.times(scale))
   reach = pen.radius * min(scale.x, scale.y) + 0.5
-  mark = Mark { start, along: end - start, reach, shade: pen.shade }
-  (left, right) = pixels_within(reach, start.x, end.x, width)
-  (top, bottom) = pixels_within(reach, start.y, end.y, height)
-
-  // On a narrow page most lines are tall and thin, and it's twice as fast to go down in eights.
-  if bottom - top > 4 * (right - left) {
-    for x in left..right {
-      for first in top..bottom by 8 {
-        var inks = [F32(0); 8]
-        for i in 0..8 { inks[i] = mark.ink_at(F32(x), F32(first) + F32(i)) }
-        for y in first..min(first + 8, bottom) { @darken(x, y, inks[y - first]) }
-      }
-    }
-  } else {
-    for y in top..bottom {
-      for x in left..right { @darken(x, y, mark.ink_at(F32(x), F32(y))) }
-    }
-  }
+  (left, right) = pixels_within(reach, start.x, end.x, @image.width)
+  (top, bottom) = pixels_within(reach, start.y, end.y, @image.height)
+  (Mark { start, along: end - start, reach, shade: pen.shade }, Area { left, right, top, bottom })
 }
 
 // The first and the end of the columns or rows whose centers are within reach of that stretch.
 inline fn pixels_within(reach: F32, one: F32, other: F32, side: Side) -> (Int, Int) {
   (low, high) = (min(one, other) - reach, max(one, other) + reach)
   ((low + 0.5).to_int_clamped(0, side), (high + 0.5).to_int_clamped(0, side))
+}
+
+inline fn Sheet.draw_by_rows(edit self, mark: Mark, area: Area) {
+  for y in area.top..area.bottom {
+    for x in area.left..area.right { @darken(x, y, mark.ink_at(F32(x), F32(y))) }
+  }
+}
+
+// The inks are worked out eight at a time, which the processor can do together.
+inline fn Sheet.draw_by_columns(edit self, mark: Mark, area: Area) {
+  for x in area.left..area.right {
+    for first in area.top..area.bottom by 8 {
+      var inks = [F32(0); 8]
+      for i in 0..8 { inks[i] = mark.ink_at(F32(x), F32(first) + F32(i)) }
+      for y in first..min(first + 8, area.bottom) { @darken(x, y, inks[y - first]) }
+    }
+  }
 }
 
 inline fn Sheet.darken(edit self, x: Int, y: Int, ink: F32) {
