@@ -1,32 +1,19 @@
 // These tests run the real main on a simulated network and clock.
 import crc
-import server/scenarios { checkpoint, send_sigterm, udp_connect_to, wait, write_bytes }
+import server/scenarios { checkpoint, send_sigterm, wait }
 import ./caller { Piece }
 import ./layout { Tile }
+import ./scene {
+  Post, Register, Visit, at, bottom_right, full_page, overview, small_register, top_left, visit,
+  whole_page, with_server,
+}
 import ./view { View }
 
 with scenarios
 
-// The register has two pages of 200 by 150 pixels, and the callers are Ann and Bo.
-fn with_server(scenario: fn()) {
-  scenarios.run(
-    main,
-    settings: ["--listen", "127.0.0.1:8090", "--pages", "2", "--width", "200", "--height", "150"],
-    () => {
-      for name in ["ann", "bo"] { udp_connect_to(name, 8090) }
-      scenario()
-    },
-  )
-}
-
-// Sends a datagram, unless it's empty, and returns the next one that arrives within the limit.
-fn send(name: Str, datagram: [u8], limit: Duration = 10ms) -> List<u8> {
-  write_bytes(name, datagram, limit).bytes()
-}
-
 test "opening a page gives a ticket, a size and a checksum, in no more bytes than were sent" {
-  with_server(() => {
-    reply = send("ann", caller.open(2))
+  with_server(small_register, () => {
+    [reply] = visit().ask(caller.open(2)) else panic("an open gets one reply")
     checksum = crc.crc32(0, register.scan(2, 200, 150).pixels)
     expect reply == caller.with_checksum(concat([
       [0x81, 0, 2],
@@ -39,22 +26,23 @@ test "opening a page gives a ticket, a size and a checksum, in no more bytes tha
 }
 
 test "a page that the register lacks is refused" {
-  with_server(() => {
-    expect send("ann", caller.open(each(0, 3, 65_535))) == caller.refused(1)
+  with_server(small_register, () => {
+    expect visit().ask(caller.open(each(0, 3, 65_535))) == [caller.refused(1)]
   })
 }
 
 test "a datagram that isn't a request gets no reply" {
-  with_server(() => {
-    expect send("ann", "hello").is_empty()
-    expect send("ann", caller.refused(1)).is_empty()
-    expect send("ann", List.filled(2000, u8(1))).is_empty()
-    expect not send("ann", caller.open(1)).is_empty()
+  with_server(small_register, () => {
+    ann = visit()
+    expect ann.ask("hello").is_empty()
+    expect ann.ask(caller.refused(1)).is_empty()
+    expect ann.ask(List.filled(2000, u8(1))).is_empty()
+    expect not ann.ask(caller.open(1)).is_empty()
   })
 }
 
 test "the server stops at once when it's told to" {
-  with_server(() => {
+  with_server(small_register, () => {
     since = checkpoint()
     send_sigterm()
     expect since.exit_codes() == [0] and checkpoint().at - since.at < 1000
@@ -68,50 +56,17 @@ test "a register that's too large is refused at the start" {
   })
 }
 
-// Each of these shows one tile at each of the page's four levels.
-const top_left = View { level: 0, x: 16, y: 16, width: 32, height: 32 }
-const bottom_right = View { level: 0, x: 199, y: 149, width: 8, height: 8 }
-
-// This shows all 52 tiles.
-const whole_page = View { level: 0, x: 100, y: 75, width: 200, height: 150 }
-
-fn at(level: Int, column: Int, row: Int) -> Tile { Tile { level, column, row } }
-
-type Visit { name: Text, ticket: List<u8> }
-
-fn open(name: Str, page: u16) -> Visit {
-  Visit { name, ticket: send(name, caller.open(page))[1..19] }
-}
-
-// Sends a datagram, and returns the tiles that arrive until there's a pause.
-fn Visit.exchange(self, datagram: [u8], limit: Duration = 1ms) -> List<Piece> {
-  var pieces = List<Piece>(), reply = send(@name, datagram, limit)
-  while not reply.is_empty() {
-    pieces.push(caller.piece(@ticket, reply))
-    reply = send(@name, [], 1ms)
-  }
-
-  pieces
-}
-
-fn Visit.look_at(self, sequence: u32, view: View) -> List<Tile> {
-  @exchange(caller.view(@ticket, sequence, view)).map(piece => piece.tile)
-}
-
-// Says nothing, and returns the tiles that arrive when those in flight time out.
-fn Visit.retries(self) -> List<Tile> { @exchange([], limit: 1.1s).map(piece => piece.tile) }
-
 test "a view brings a rough picture, then its detail, and then the rest of the page" {
-  with_server(() => {
-    tiles = open("ann", 1).look_at(1, bottom_right)
+  with_server(small_register, () => {
+    tiles = visit().look_at(1, bottom_right)
     expect tiles[..5] == [at(3, 0, 0), at(2, 1, 1), at(1, 3, 2), at(0, 6, 4), at(2, 0, 0)]
     expect tiles.size == 32
   })
 }
 
 test "after a pan, the new view goes ahead of the old one's retries" {
-  with_server(() => {
-    ann = open("ann", 1)
+  with_server(small_register, () => {
+    ann = visit()
     lost = ann.look_at(1, top_left)
     expect ann.look_at(2, bottom_right) == [at(0, 6, 4)]
     expect ann.exchange(caller.acknowledge(ann.ticket, [at(3, 0, 0), at(0, 6, 4)])).size == 1
@@ -123,109 +78,102 @@ test "after a pan, the new view goes ahead of the old one's retries" {
 }
 
 test "a lost tile is sent again on time, whenever the server last heard anything" {
-  with_server(() => {
-    ann = open("ann", 1)
+  with_server(small_register, () => {
+    (ann, bo) = (visit(), visit())
     since = checkpoint()
     _ = ann.look_at(1, top_left)
     wait(each(100ms, 430ms, 770ms))
-    expect send("bo", "hello").is_empty()
-    expect caller.piece(ann.ticket, send("ann", [], limit: 2s)).tile == at(3, 0, 0)
+    expect bo.ask("hello").is_empty()
+    expect ann.next_piece(limit: 2s).tile == at(3, 0, 0)
     expect 1000 <= checkpoint().at - since.at < 1100
   })
 }
 
-fn next_datagram(socket: net.Socket) -> List<u8> {
-  var datagram = List<u8>()
-  expect Udp.receive(socket, edit datagram, 1200) is :ok(_, _)
-  datagram
-}
-
 test "a view that's waiting behind an acknowledgment takes effect before more tiles go out" {
-  with_server(() => {
-    // A scene's own callers can't send two datagrams at once.
-    :ok(socket) = Udp.connect("127.0.0.1", 8090) else panic("couldn't connect")
-    _ = Udp.write(socket, caller.open(1))
-    ticket = next_datagram(socket)[1..19]
-    _ = Udp.write(socket, caller.view(ticket, 1, top_left))
-    tiles = List.filled_by(32, _ => caller.piece(ticket, next_datagram(socket)).tile)
-
-    burst = [caller.acknowledge(ticket, tiles), caller.view(ticket, 2, bottom_right)]
-    _ = Udp.write_all(socket, concat([burst[0], burst[1]]), burst.map(datagram => datagram.size))
-    expect caller.piece(ticket, next_datagram(socket)).tile == at(0, 6, 4)
+  with_server(small_register, () => {
+    ann = visit()
+    tiles = ann.look_at(1, top_left)
+    expect tiles.size == 32
+    ann.send_together(
+      caller.acknowledge(ann.ticket, tiles),
+      caller.view(ann.ticket, 2, bottom_right),
+    )
+    expect ann.next_piece().tile == at(0, 6, 4)
   })
 }
 
 test "a view that's off the page is refused, whether or not it's the first" {
-  with_server(() => {
-    ann = open("ann", 1)
+  with_server(small_register, () => {
+    ann = visit()
     if each(false, true) { _ = ann.look_at(1, top_left) }
     view =
       each(View { ..top_left, x: 200 }, View { ..top_left, y: 150 }, View { ..top_left, level: 4 })
-    expect send("ann", caller.view(ann.ticket, 2, view)) == caller.refused(3, ann.ticket)
+    expect ann.ask(caller.view(ann.ticket, 2, view)) == [caller.refused(3, ann.ticket)]
   })
 }
 
 test "a refused view leaves the previous one in force, and doesn't use up its number" {
-  with_server(() => {
-    ann = open("ann", 1)
+  with_server(small_register, () => {
+    ann = visit()
     tiles = ann.look_at(1, top_left)
     view = each(
       View { ..bottom_right, x: 200 },
       View { ..bottom_right, y: 150 },
       View { ..bottom_right, level: 4 },
     )
-    expect send("ann", caller.view(ann.ticket, 9, view)) == caller.refused(3, ann.ticket)
-    expect ann.exchange([]).is_empty()
+    expect ann.ask(caller.view(ann.ticket, 9, view)) == [caller.refused(3, ann.ticket)]
+    expect ann.burst().is_empty()
     expect ann.retries()[..4] == tiles[..4]
     expect ann.look_at(2, bottom_right) == [at(2, 1, 1), at(1, 3, 2), at(0, 6, 4)]
   })
 }
 
 test "somebody else's ticket brings no tiles, and doesn't disturb its owner" {
-  with_server(() => {
-    ann = open("ann", 1)
+  with_server(small_register, () => {
+    (ann, bo) = (visit(), visit())
     tiles = ann.look_at(1, top_left)
-    expect send("bo", caller.view(ann.ticket, 2, bottom_right)) == caller.refused(2, ann.ticket)
-    expect send("bo", caller.acknowledge(ann.ticket, tiles)).is_empty()
-    expect ann.exchange([]).is_empty()
+    expect bo.ask(caller.view(ann.ticket, 2, bottom_right)) == [caller.refused(2, ann.ticket)]
+    expect bo.ask(caller.acknowledge(ann.ticket, tiles)).is_empty()
+    expect ann.burst().is_empty()
   })
 }
 
 test "a ticket is no good after a restart, since each run has a secret of its own" {
-  with_server(() => {
-    ann = open("ann", 1)
+  with_server(small_register, () => {
+    var ann = visit()
     scenarios.kill()
     scenarios.start([])
-    expect send("ann", caller.view(ann.ticket, 1, top_left)) == caller.refused(2, ann.ticket)
-    expect open("ann", 1).look_at(1, top_left).size == 32
+    expect ann.ask(caller.view(ann.ticket, 1, top_left)) == [caller.refused(2, ann.ticket)]
+    ann.ticket = ann.open()
+    expect ann.look_at(1, top_left).size == 32
   })
 }
 
 test "a ticket with any byte changed is refused, whether or not its reading has begun" {
-  with_server(() => {
-    ann = open("ann", 1)
+  with_server(small_register, () => {
+    ann = visit()
     if each(false, true) { _ = ann.look_at(1, top_left) }
     for i in 0..18 {
       var forged = copy ann.ticket
       forged[i] ^= 3  // In the page's number, this turns 1 into 2.
-      expect send("ann", caller.view(forged, 2, bottom_right)) == caller.refused(2, forged)
+      expect ann.ask(caller.view(forged, 2, bottom_right)) == [caller.refused(2, forged)]
     }
   })
 }
 
 test "closing stops the tiles, but only if the reader asks for it" {
-  with_server(() => {
-    ann = open("ann", 1)
+  with_server(small_register, () => {
+    (ann, bo) = (visit(), visit())
     _ = ann.look_at(1, top_left)
-    expect send("bo", caller.close(ann.ticket)).is_empty()
-    expect not ann.exchange([], limit: 1.1s).is_empty()
+    expect bo.ask(caller.close(ann.ticket)).is_empty()
+    expect not ann.retries().is_empty()
     expect ann.exchange(caller.close(ann.ticket), limit: 10s).is_empty()
   })
 }
 
 test "a view, an acknowledgment, a clip or a close with a wrong checksum changes nothing" {
-  with_server(() => {
-    ann = open("ann", 1)
+  with_server(small_register, () => {
+    ann = visit()
     tiles = ann.look_at(1, top_left)
     var datagram = each(
       caller.view(ann.ticket, 2, bottom_right),
@@ -241,29 +189,30 @@ test "a view, an acknowledgment, a clip or a close with a wrong checksum changes
 }
 
 test "a silent reader is remembered for a minute, and then has to start again" {
-  with_server(() => {
-    ann = open("ann", 1)
+  with_server(small_register, () => {
+    var ann = visit()
     _ = ann.exchange(caller.acknowledge(ann.ticket, ann.look_at(1, top_left)))
     wait(58s)
-    _ = ann.exchange([])
+    _ = ann.burst()
     expect ann.look_at(1, top_left)[0].level == 0
 
     wait(61s)
-    _ = ann.exchange([])
-    expect send("ann", caller.view(ann.ticket, 1, top_left)) == caller.refused(2, ann.ticket)
-    expect open("ann", 1).look_at(1, top_left)[0] == at(3, 0, 0)
+    _ = ann.burst()
+    expect ann.ask(caller.view(ann.ticket, 1, top_left)) == [caller.refused(2, ann.ticket)]
+    ann.ticket = ann.open()
+    expect ann.look_at(1, top_left)[0] == at(3, 0, 0)
   })
 }
 
 test "a reader who only acknowledges tiles isn't taken to be silent" {
-  with_server(() => {
-    ann = open("ann", 1)
+  with_server(small_register, () => {
+    ann = visit()
     tiles = ann.look_at(1, whole_page)
     for i, tile in tiles[..18] {
       // It answers the fourth retry at once, since a late answer would slow the pace.
       for _ in 0..4 { expect ann.retries() == tiles[i..] }
       _ = ann.exchange(caller.acknowledge(ann.ticket, [tile]))
-      _ = ann.exchange(caller.renew(ann.ticket, open("ann", 1).ticket))
+      _ = ann.exchange(caller.renew(ann.ticket, ann.open()))
     }
 
     expect ann.retries() == tiles[18..]
@@ -271,17 +220,13 @@ test "a reader who only acknowledges tiles isn't taken to be silent" {
 }
 
 test "one address can have 32 pages open, and closing one makes room" {
-  with_server(() => {
-    visits = List.filled_by(32, i => {
-      udp_connect_to("reader {i}", 8090)
-      visit = open("reader {i}", 1)
-      _ = caller.piece(visit.ticket, send(visit.name, caller.view(visit.ticket, 1, top_left)))
-      visit
-    })
+  with_server(small_register, () => {
+    neighbors = List.filled_by(32, _ => visit())
+    for neighbor in neighbors { expect not neighbor.look_at(1, top_left).is_empty() }
 
-    ann = open("ann", 1)
-    expect send("ann", caller.view(ann.ticket, 1, top_left)) == caller.refused(4, ann.ticket)
-    _ = send(visits[0].name, caller.close(visits[0].ticket))
+    ann = visit()
+    expect ann.ask(caller.view(ann.ticket, 1, top_left)) == [caller.refused(4, ann.ticket)]
+    neighbors[0].send(caller.close(neighbors[0].ticket))
     expect ann.look_at(1, top_left).size == 32
   })
 }
@@ -289,13 +234,12 @@ test "one address can have 32 pages open, and closing one makes room" {
 // Puts the page together as a reader would, but loses every third tile and every fourth reply.
 fn Visit.save(self, view: View) -> List<u8> {
   var pixels = List.filled(200 * 150, u8(0)), finest = Set<Tile>(), count = 0
-  var request = caller.view(@ticket, 1, view)
+  @send(caller.view(@ticket, 1, view))
   while finest.size < 7 * 5 {
-    piece = caller.piece(@ticket, send(@name, request, limit: 1.1s))
+    piece = @next_piece(limit: 1.1s)
     count += 1
-    request = []
     if count % 3 == 0 { continue }
-    if count % 4 != 0 { request = caller.acknowledge(@ticket, [piece.tile]) }
+    if count % 4 != 0 { @send(caller.acknowledge(@ticket, [piece.tile])) }
     if piece.tile.level > 0 { continue }
 
     finest.add(piece.tile)
@@ -310,8 +254,8 @@ fn Visit.save(self, view: View) -> List<u8> {
 
 test "readers on a lossy network each save their own page exactly, at the same time" {
   scans = [1, 2].map(page => register.scan(u16(page), 200, 150).pixels)
-  with_server(() => {
-    saved = tasks.all(() => open("ann", 1).save(top_left), () => open("bo", 2).save(bottom_right))
+  with_server(small_register, () => {
+    saved = tasks.all(() => visit().save(top_left), () => visit(2).save(bottom_right))
     expect saved.0 == scans[0] and saved.1 == scans[1]
   })
 }
@@ -319,8 +263,8 @@ test "readers on a lossy network each save their own page exactly, at the same t
 type RequestKind = u8 where it <= 7
 
 test "no well-sealed nonsense stops the server" (requests: List<(RequestKind, List<u8>)>) {
-  with_server(() => {
-    ann = open("ann", 1)
+  with_server(small_register, () => {
+    ann = visit()
     _ = ann.look_at(1, top_left)
     for (kind, fields) in requests {
       size = match kind {
@@ -330,10 +274,11 @@ test "no well-sealed nonsense stops the server" (requests: List<(RequestKind, Li
         else => fields.size / 5 * 5
       }
 
-      _ = send("ann", caller.with_checksum(concat([[kind], ann.ticket, fields.first_items(size)])))
+      ann.send(caller.with_checksum(concat([[kind], ann.ticket, fields.first_items(size)])))
+      _ = ann.listen(until: ann.time() + 10ms)
     }
 
-    expect open("bo", 1).look_at(1, top_left).size == 32
+    expect visit().look_at(1, top_left).size == 32
   })
 }
 
@@ -362,9 +307,10 @@ fn expected_piece(scan: [u8], tile: Tile) -> Piece {
 test "every tile of every level arrives with its own size and pixels" {
   page: u16 = each(1, 2)
   scan = register.scan(page, 200, 150).pixels
-  with_server(() => {
-    ann = open("ann", page)
-    pieces = ann.exchange(caller.view(ann.ticket, 1, whole_page))
+  with_server(small_register, () => {
+    ann = visit(page)
+    ann.send(caller.view(ann.ticket, 1, whole_page))
+    pieces = ann.burst()
     expect Set.of(pieces.map(piece => piece.tile)).size == 1 + 2 * 2 + 4 * 3 + 7 * 5
     for piece in pieces { expect piece == expected_piece(scan, piece.tile) }
   })
@@ -376,74 +322,38 @@ test "a clip is answered with its own page's checksums, and then only its tiles 
   checksums = [scan.cropped(190, 140, 10, 10), scan.cropped(150, 149, 50, 1)].map(
     picture => crc.crc32(0, picture.pixels)
   )
-  with_server(() => {
-    ann = open("ann", page)
+  with_server(small_register, () => {
+    ann = visit(page)
     tiles = ann.look_at(1, top_left)
     clip = caller.clip(ann.ticket, 0, 0, [[190, 140, 10, 10], [150, 149, 50, 1]])
-    expect send("ann", clip) == caller.clipped(ann.ticket, 0, checksums)
-    expect ann.exchange(caller.acknowledge(ann.ticket, tiles)).map(piece => piece.tile)
+    expect ann.ask(clip) == [caller.clipped(ann.ticket, 0, checksums)]
+    expect ann.exchange(caller.acknowledge(ann.ticket, tiles))
       == [at(0, 5, 4), at(0, 6, 4), at(0, 4, 4)]
   })
 }
 
 test "only a clip that's answered with checksums ends a silence" {
-  with_server(() => {
-    ann = open("ann", 1)
+  with_server(small_register, () => {
+    ann = visit()
     _ = ann.look_at(1, top_left)
-    expect send("ann", caller.clip(ann.ticket, 2, 0, [])) == caller.clipped(ann.ticket, 2, [])
+    expect ann.ask(caller.clip(ann.ticket, 2, 0, [])) == [caller.clipped(ann.ticket, 2, [])]
     wait(6s)
-    _ = ann.exchange([])
+    _ = ann.burst()
 
-    expect send("ann", caller.clip(ann.ticket, 1, 0, [])).is_empty()
-    expect send("ann", caller.clip(ann.ticket, 3, 2, [])) == caller.refused(6, ann.ticket)
+    expect ann.ask(caller.clip(ann.ticket, 1, 0, [])).is_empty()
+    expect ann.ask(caller.clip(ann.ticket, 3, 2, [])) == [caller.refused(6, ann.ticket)]
     expect ann.retries().is_empty()
-    expect send("ann", caller.clip(ann.ticket, 2, 0, [])) == caller.clipped(ann.ticket, 2, [])
+    ann.send(caller.clip(ann.ticket, 2, 0, []))
+    expect ann.next_datagram(limit: 10ms) == caller.clipped(ann.ticket, 2, [])
     expect ann.retries() == [at(3, 0, 0), at(2, 0, 0), at(1, 0, 0), at(0, 0, 0)]
   })
 }
 
-// A caller who keeps to a timetable, in which times are from its first ticket's issue.
-type Tenant { socket: net.Socket, ticket: List<u8>, started: MonotonicTime }
-
-// What arrived: the tiles, and the datagrams that were something else.
-type Post { tiles: List<Tile> = [], others: List<List<u8>> = [] }
-
-fn move_in() -> Tenant {
-  :ok(socket) = Udp.connect("127.0.0.1", 8090) else panic("couldn't connect")
-  _ = Udp.write(socket, caller.open(1))
-  ticket = next_datagram(socket)[1..19]
-  Tenant { socket, ticket, started: Clock.monotonic() }
-}
-
-fn Tenant.time(self) -> Duration { Clock.monotonic() - @started }
-fn Tenant.send(self, datagram: [u8]) { _ = Udp.write(@socket, datagram) }
-
-fn Tenant.listen(self, until: Duration) -> Post {
-  var post = Post {}
-  while @time() < until {
-    var datagram = List<u8>()
-    :ok(_, _) = tasks.limit_waits(until - @time(), () => Udp.receive(@socket, edit datagram, 1200))
-      else continue
-    if datagram[0] == 0x82 {
-      post.tiles.push(caller.piece(@ticket, datagram).tile)
-    } else {
-      post.others.push(datagram)
-    }
-  }
-
-  post
-}
-
-fn Tenant.look(self, until: Duration, view: View = top_left) -> Post {
-  @send(caller.view(@ticket, 1, view))
-  @listen(until)
-}
-
 test "views alone bring tiles for 60 seconds, then refusals, and then the reading is forgotten" {
-  with_server(() => {
-    ann = move_in()
+  with_server(small_register, () => {
+    ann = visit()
     for second in 0..=120 by 5 {
-      post = ann.look(until: 1s * second + 5s)
+      post = ann.watch(until: 1s * second + 5s)
       expect post.tiles.is_empty() == (second >= 60)
       if second < 60 { expect post.others.is_empty() }
       if 60 <= second <= 110 { expect post.others == [caller.refused(5, ann.ticket)] }
@@ -455,11 +365,11 @@ test "views alone bring tiles for 60 seconds, then refusals, and then the readin
 }
 
 test "acknowledgments keep a lapsed reading's place, but bring it no tiles" {
-  with_server(() => {
-    ann = move_in()
+  with_server(small_register, () => {
+    ann = visit()
     for second in 0..=130 by 5 {
       ann.send(caller.acknowledge(ann.ticket, [at(3, 0, 0)]))
-      post = ann.look(until: 1s * second + 5s)
+      post = ann.watch(until: 1s * second + 5s)
       expect post.tiles.is_empty() == (second >= 60)
       expect post.others == if second < 60 { [] } else { [caller.refused(5, ann.ticket)] }
     }
@@ -467,10 +377,10 @@ test "acknowledgments keep a lapsed reading's place, but bring it no tiles" {
 }
 
 // Repeats its view every second.
-fn Tenant.stay(self, until: Duration) -> Post {
+fn Visit.stay(self, until: Duration) -> Post {
   var post = Post {}
   while @time() < until {
-    more = @look(until: min(@time() + 1s, until))
+    more = @watch(until: min(@time() + 1s, until))
     post.tiles.append(more.tiles)
     post.others.append(more.others)
   }
@@ -478,18 +388,9 @@ fn Tenant.stay(self, until: Duration) -> Post {
   post
 }
 
-// Opens a page, and returns the ticket.
-fn Tenant.open(self, page: u16 = 1) -> List<u8> {
-  @send(caller.open(page))
-  loop {
-    datagram = next_datagram(@socket)
-    if datagram[0] == 0x81 { return datagram[1..19] }
-  }
-}
-
 test "a renewal puts off the lapse, and one with an older ticket doesn't bring it back" {
-  with_server(() => {
-    ann = move_in()
+  with_server(small_register, () => {
+    ann = visit()
     _ = ann.stay(until: 30s)
     older = ann.open()
     _ = ann.stay(until: 40s)
@@ -505,8 +406,8 @@ test "a renewal puts off the lapse, and one with an older ticket doesn't bring i
 }
 
 test "a renewal revives a lapsed reading with nothing lost" {
-  with_server(() => {
-    ann = move_in()
+  with_server(small_register, () => {
+    ann = visit()
     _ = ann.stay(until: 59s)
     held = [at(3, 0, 0), at(1, 3, 2), at(0, 0, 0)]
     ann.send(caller.acknowledge(ann.ticket, held))
@@ -530,8 +431,8 @@ test "a renewal revives a lapsed reading with nothing lost" {
 type Flaw = other_page | other_port | too_old | bad_seal | other_sender | bad_checksum | too_long
 
 test "a renewal with any flaw is ignored" {
-  with_server(() => {
-    (ann, bo) = (move_in(), move_in())
+  with_server(small_register, () => {
+    (ann, bo) = (visit(), visit())
     _ = ann.stay(until: 20s)
     too_old = ann.open()
     _ = ann.stay(until: 50s)
@@ -551,7 +452,7 @@ test "a renewal with any flaw is ignored" {
     expect ann.stay(until: 59.9s).others.is_empty()
     expect bo.listen(until: 60s) == Post {}
     _ = ann.listen(until: 60.1s)
-    expect ann.look(until: 65s) == Post { others: [caller.refused(5, ann.ticket)] }
+    expect ann.watch(until: 65s) == Post { others: [caller.refused(5, ann.ticket)] }
   })
 }
 
@@ -579,11 +480,26 @@ test "tiles that a lapse holds back during a round don't count as sent" {
   expect Udp.reply_all.calls[0].args.bytes[19..24] == [3, 0, 0, 0, 0]
 }
 
-// The socket's buffer is the link's queue, which the reader empties at 64 kbit/s.
+// The socket's buffer is the link's queue, which the reader empties at 64 kbit/s. It acknowledges
+// the next tile, and renews with any fresh ticket that comes first.
+fn Visit.take_slowly(self) -> Tile {
+  loop {
+    datagram = @next_datagram()
+    _ = tasks.sleep(8ms * (datagram.size + 28) / 64)
+    if datagram[0] == 0x81 {
+      @send(caller.renew(@ticket, datagram[1..19]))
+      continue
+    }
+
+    tile = caller.piece(@ticket, datagram).tile
+    @send(caller.acknowledge(@ticket, [tile]))
+    return tile
+  }
+}
+
 test "a reader who stays and renews gets the whole page over a slow link, coarse tiles first" {
-  settings = ["--listen", "127.0.0.1:8090", "--pages", "1", "--width", "900", "--height", "650"]
-  scenarios.run(main, settings: settings, () => {
-    ann = move_in()
+  with_server(Register { pages: 1, width: 900, height: 650 }, () => {
+    ann = visit()
     var held = Set<Tile>(), next_open = 20s
     ann.send(caller.view(ann.ticket, 1, top_left))
     while held.count(tile => tile.level == 0) < 29 * 21 {
@@ -592,45 +508,22 @@ test "a reader who stays and renews gets the whole page over a slow link, coarse
         next_open += 20s
       }
 
-      datagram = next_datagram(ann.socket)
-      _ = tasks.sleep(8ms * (datagram.size + 28) / 64)
-      if datagram[0] == 0x81 {
-        ann.send(caller.renew(ann.ticket, datagram[1..19]))
-        continue
-      }
-
-      tile = caller.piece(ann.ticket, datagram).tile
+      tile = ann.take_slowly()
       expect held.add(tile) and (tile.level == 5 or held.has(tile.parent()))
-      ann.send(caller.acknowledge(ann.ticket, [tile]))
     }
 
     expect 100s < ann.time() < 110s
   })
 }
 
-fn with_pages(count: Int, scenario: fn()) {
-  settings: List<Text> = [
-    "--listen",
-    "127.0.0.1:8090",
-    "--pages",
-    "{count}",
-    "--width",
-    "100",
-    "--height",
-    "100",
-  ]
-  scenarios.run(main, settings: settings, () => {
-    udp_connect_to("ann", 8090)
-    scenario()
-  })
-}
+fn register_of(pages: Int) -> Register { Register { pages, width: 100, height: 100 } }
 
-fn expect_contents(request: [u8], size: Int, answer: [u8]) {
-  expect send("ann", request) == answer and answer.size == size
+fn expect_contents(request: [u8], size: Int, answer: List<u8>) {
+  expect visit().ask(request) == [answer] and answer.size == size
 }
 
 test "the contents list each page's year, whatever the padding, and stop at the register's end" {
-  with_pages(4, () => {
+  with_server(register_of(4), () => {
     all = caller.listed(4, 1, [1831, 1832, 1833, 1834])
     expect all.be32(181) == 0x8047_e11c
     expect_contents(caller.contents(1, 4, 200), 185, all)
@@ -641,7 +534,7 @@ test "the contents list each page's year, whatever the padding, and stop at the 
 }
 
 test "a long register's contents come a datagram at a time" {
-  with_pages(60, () => {
+  with_server(register_of(60), () => {
     years = List.filled_by(27, i => 1831 + i)
     expect_contents(caller.contents(1, 255, 1200), 1197, caller.listed(60, 1, years))
     expect_contents(caller.contents(55, 255, 1200), 273, caller.listed(60, 55, years[4..10]))
@@ -650,7 +543,7 @@ test "a long register's contents come a datagram at a time" {
 }
 
 test "contents from a page that the register lacks are refused, and a malformed request is ignored" {
-  with_pages(4, () => {
+  with_server(register_of(4), () => {
     for size in [8, 200] {
       expect_contents(caller.contents(0, 1, size), 6, caller.refused(1))
       expect_contents(caller.contents(5, 1, size), 6, caller.refused(1))
@@ -660,25 +553,25 @@ test "contents from a page that the register lacks are refused, and a malformed 
     var damaged = caller.contents(1, 1, 200)
     damaged[199] ^= 1
     for request in [caller.contents(1, 0, 200), caller.contents(5, 0, 200), damaged] {
-      expect send("ann", request).is_empty()
+      expect visit().ask(request).is_empty()
     }
   })
 }
 
 test "the contents are always shorter than the request, and no heading is cut short for that" {
   years = [1831, 1832, 1833, 1834]
-  with_pages(4, () => {
-    for size in [8, 9] { expect send("ann", caller.contents(1, 4, size)).is_empty() }
+  with_server(register_of(4), () => {
+    for size in [8, 9] { expect visit().ask(caller.contents(1, 4, size)).is_empty() }
     for (size, count) in [(10, 0), (53, 0), (54, 1), (97, 1), (98, 2), (185, 3), (186, 4)] {
-      expect send("ann", caller.contents(1, 4, size)) == caller.listed(4, 1, years[..count])
+      expect visit().ask(caller.contents(1, 4, size)) == [caller.listed(4, 1, years[..count])]
     }
   })
 }
 
 test "asking for the contents doesn't count as speaking" {
-  with_pages(4, () => {
-    ann = move_in()
-    expect not ann.look(until: 1s).tiles.is_empty()
+  with_server(register_of(4), () => {
+    ann = visit()
+    expect not ann.watch(until: 1s).tiles.is_empty()
     for second in 1..10 {
       ann.send(caller.contents(1, 4, 200))
       post = ann.listen(until: 1s * second + 1s)
@@ -688,45 +581,29 @@ test "asking for the contents doesn't count as speaking" {
   })
 }
 
-// The rest are on a page of 9000 by 6500.
-fn with_a_full_page(scenario: fn()) {
-  scenarios.run(main, settings: ["--listen", "127.0.0.1:8090", "--pages", "1"], scenario)
-}
-
-const overview = View { level: 9, x: 0, y: 0, width: 1, height: 1 }
 const baptism: [u16; 4] = [320, 4910, 8370, 210]
 const last_pixel: [u16; 4] = [8999, 6499, 1, 1]
 
 // A reader who has the overview's 32 tiles, and hasn't acknowledged them.
-fn arrive() -> (Tenant, List<Tile>) {
-  ann = move_in()
-  first = ann.look(until: 1ms, overview).tiles
+fn arrive() -> (Visit, List<Tile>) {
+  ann = visit()
+  first = ann.watch(until: 1ms, overview).tiles
   expect first.size == 32 and first[31] == at(5, 2, 0)
   (ann, first)
 }
 
-// Returns what arrives at once, which mustn't be tiles.
-fn Tenant.ask(self, datagram: [u8]) -> List<List<u8>> {
-  @send(datagram)
-  post = @listen(until: @time() + 1ms)
-  expect post.tiles.is_empty()
-  post.others
-}
-
-fn Tenant.clip(self, sequence: u32, rest: u8, rectangles: [[u16; 4]], checksums: [u32]) {
+fn Visit.clip(self, sequence: u32, rest: u8, rectangles: [[u16; 4]], checksums: [u32]) {
   expect @ask(caller.clip(@ticket, sequence, rest, rectangles))
     == [caller.clipped(@ticket, sequence, checksums)]
 }
 
 // Acknowledges those tiles and each that follows, except that the `lost` ones are missed the first
 // time. Returns all that were sent before there's a pause of that long.
-fn Tenant.drain(self, held: [Tile], lost: [Tile] = [], pause: Duration = 3s) -> List<Tile> {
+fn Visit.drain(self, held: [Tile], lost: [Tile] = [], pause: Duration = 3s) -> List<Tile> {
   var tiles = List<Tile>()
   @send(caller.acknowledge(@ticket, held))
   loop {
-    var datagram = List<u8>()
-    :ok(_, _) =
-      tasks.limit_waits(pause, () => Udp.receive(@socket, edit datagram, 1200)) else return tiles
+    datagram = @receive(pause) else return tiles
     tile = caller.piece(@ticket, datagram).tile
     if not lost.has(tile) or tiles.has(tile) { @send(caller.acknowledge(@ticket, [tile])) }
     tiles.push(tile)
@@ -740,7 +617,7 @@ fn expect_the_baptism(tiles: [Tile]) {
 }
 
 test "a clipped line brings just its own tiles, after those of a new view" {
-  with_a_full_page(() => {
+  with_server(full_page, () => {
     for views in [false, true] {
       (ann, first) = arrive()
       expect caller.clip(ann.ticket, 1, 0, [baptism]).size == 36
@@ -770,7 +647,7 @@ test "rectangles come in the order given, and only their finest tiles are sent a
     at(0, 0, 1),
     at(0, 1, 1),
   ]
-  with_a_full_page(() => {
+  with_server(full_page, () => {
     for loses in [false, true] {
       (ann, first) = arrive()
       ann.clip(1, 0, [[64, 64, 32, 32], [31, 31, 2, 2]], [0x5315_9f72, 0xcdaa_bdda])
@@ -805,7 +682,7 @@ fn all_tiles_but(held: [Tile]) -> List<Tile> {
 }
 
 test "the rest of the page follows a clip only if that's asked for" {
-  with_a_full_page(() => {
+  with_server(full_page, () => {
     for rest in 0..=1 {
       (ann, first) = arrive()
       ann.clip(1, u8(rest), [last_pixel], [0x5267_8846])
@@ -822,7 +699,7 @@ test "the rest of the page follows a clip only if that's asked for" {
 }
 
 test "a newer clip replaces the whole of the last, retries included, and an older one is ignored" {
-  with_a_full_page(() => {
+  with_server(full_page, () => {
     (ann, first) = arrive()
     ann.clip(1, 0, [last_pixel], [0x5267_8846])
     expect ann.drain(first, lost: [at(0, 281, 203)], pause: 1ms) == last_pixels_tiles
@@ -836,7 +713,7 @@ test "a newer clip replaces the whole of the last, retries included, and an olde
     expect ann.ask(caller.clip(ann.ticket, 2, 1, [])).is_empty()
 
     ann.send(caller.clip(ann.ticket, 3, 1, []))
-    expect next_datagram(ann.socket) == caller.clipped(ann.ticket, 3, [])
+    expect ann.next_datagram() == caller.clipped(ann.ticket, 3, [])
     tiles = ann.drain([])
     expect tiles == all_tiles_but(first + last_pixels_tiles[..5])
     expect tiles.last() == at(0, 281, 203)
@@ -852,11 +729,11 @@ test "a clip that's refused or malformed changes nothing" {
     (0, List.filled(9, last_pixel)),
     (0, [[0, 0, 4096, 4096], [0, 0, 1, 1]]),
   ]
-  with_a_full_page(() => {
+  with_server(full_page, () => {
     (ann, first) = arrive()
     ann.clip(1, 0, [baptism], [0xe6a9_67d3])
     expect caller.refused(6, ann.ticket).size == 24
-    (bo, fresh) = (move_in(), ann.open())
+    (bo, fresh) = (visit(), ann.open())
     for (rest, rectangles) in bad_clips {
       bad = caller.clip(ann.ticket, 9, rest, rectangles)
       expect ann.ask(bad) == [caller.refused(6, ann.ticket)]
@@ -873,17 +750,17 @@ test "a clip that's refused or malformed changes nothing" {
 
     expect_the_baptism(ann.drain(first))
     ann.send(caller.clip(ann.ticket, 2, 0, [[0, 0, 4096, 4096]]))
-    expect next_datagram(ann.socket) == caller.clipped(ann.ticket, 2, [0x4f1f_5d5a])
+    expect ann.next_datagram() == caller.clipped(ann.ticket, 2, [0x4f1f_5d5a])
   })
 }
 
 test "a lapsed reading's clips are refused, and the one in force outlasts the lapse" {
-  with_a_full_page(() => {
+  with_server(full_page, () => {
     (ann, first) = arrive()
     ann.clip(1, 0, [], [])
     ann.send(caller.acknowledge(ann.ticket, first))
     for second in 1..=61 {
-      expect ann.look(until: 1s * second, overview).tiles.is_empty()
+      expect ann.watch(until: 1s * second, overview).tiles.is_empty()
     }
 
     expect ann.ask(caller.clip(ann.ticket, 2, 1, [baptism])) == [caller.refused(5, ann.ticket)]
@@ -897,16 +774,10 @@ test "a lapsed reading's clips are refused, and the one in force outlasts the la
   })
 }
 
-// The socket's buffer is the link's queue, which the reader empties at 64 kbit/s.
 test "after a clip right behind the first view, a move on a slow link is followed at once" {
-  with_a_full_page(() => {
-    ann = move_in()
-    burst = [caller.view(ann.ticket, 1, overview), caller.clip(ann.ticket, 1, 0, [])]
-    _ = Udp.write_all(
-      ann.socket,
-      concat([burst[0], burst[1]]),
-      burst.map(datagram => datagram.size),
-    )
+  with_server(full_page, () => {
+    ann = visit()
+    ann.send_together(caller.view(ann.ticket, 1, overview), caller.clip(ann.ticket, 1, 0, []))
     expect ann.listen(until: 10ms).tiles == [at(9, 0, 0)]
     ann.send(caller.acknowledge(ann.ticket, [at(9, 0, 0)]))
     expect ann.listen(until: 20s) == Post {}
@@ -920,12 +791,4 @@ test "after a clip right behind the first view, a move on a slow link is followe
     while ann.take_slowly() != at(7, 0, 0) { expect ann.time() < 23s }
     expect ann.time() < 23s
   })
-}
-
-fn Tenant.take_slowly(self) -> Tile {
-  datagram = next_datagram(@socket)
-  _ = tasks.sleep(8ms * (datagram.size + 28) / 64)
-  tile = caller.piece(@ticket, datagram).tile
-  @send(caller.acknowledge(@ticket, [tile]))
-  tile
 }
