@@ -3,10 +3,10 @@
 import net
 import tasks
 import server/scenarios
-import ./caller { Piece }
-import ./layout { Tile }
-import ./main
-import ./view { View }
+import ../caller { Piece }
+import ../layout { Tile }
+import ../main
+import ../view { View }
 
 pub data Register { pages: Int, width: Int, height: Int }
 
