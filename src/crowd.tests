@@ -1,11 +1,12 @@
-// Readers who share an address, and a server whose jobs take about as long as the real one's do.
+// Readers who share an address, round after round. A test of how they share its time belongs here.
+// Each job takes about as long as the real server's does, unless a test gives one time for all.
 import net { fake_sender }
 import ./caller
 import ./clip { Clip }
 import ./image { Image }
 import ./layout { Side, Tile }
 import ./rectangle { Rectangle }
-import ./server { Page, Reader, Server }
+import ./server { Page, Pages, Reader, Server }
 import ./ticket { Issuer }
 import ./view { ScreenSide, View }
 import ./wire { Batch, Reply, Request }
@@ -29,8 +30,7 @@ Stopwatch is Clock {
 
 with Clock = Stopwatch {}
 
-// Page 1 is tall, as the costliest clips need, and page 2 has room for a line.
-type Library { server: Server, guests: List<Guest> = [], busy: Duration = 0s }
+type Library { server: Server, every_job: Duration?, guests: List<Guest> = [], busy: Duration = 0s }
 
 type Guest {
   reader: Reader,
@@ -47,8 +47,13 @@ fn blank(width: Side, height: Side) -> Page {
   Page("1831", Image { width, height, pixels: List.filled(width * height, u8(0)) })
 }
 
-fn Library.new() -> Library {
-  Library { server: Server([blank(1, 32_768), blank(1024, 256)], Issuer([7; 16], Clock.time)) }
+const tall_page: u16 = 1  // The costliest clips need it.
+const wide_page: u16 = 2  // It has room for a line.
+const tiny_page: u16 = 3  // It has five tiles.
+
+fn Library.new(every_job: Duration? = none) -> Library {
+  pages: Pages = [blank(1, 32_768), blank(1024, 256), blank(64, 64)]
+  Library { server: Server(pages, Issuer([7; 16], Clock.time)), every_job }
 }
 
 // Returns whether the server did the job, which then took that long.
@@ -77,6 +82,19 @@ fn Library.admit(edit self, page: u16) -> Size {
   guest
 }
 
+// Closes the page and opens it again. The next view starts a new reading.
+fn Library.restart(edit self, guest: Size) {
+  ticket = @guests[guest].reader.ticket
+  _ = @ask(guest, :close(ticket))
+  @guests[guest].reader = @open(guest, ticket.page)
+}
+
+fn Library.renew(edit self, guest: Size) {
+  ticket = @guests[guest].reader.ticket
+  fresh = @open(guest, ticket.page).ticket
+  _ = @ask(guest, :renew(ticket, fresh))
+}
+
 // Moves the view to a square screen of that size.
 fn Library.look(edit self, guest: Size, screen: ScreenSide) {
   edit it = @guests[guest]
@@ -92,22 +110,25 @@ fn Library.repeat_view(edit self, guest: Size) {
 }
 
 fn Library.is_answered(edit self, guest: Size, sequence: Int, rectangles: [Rectangle]) -> Bool {
-  cost = rectangles.sum(area => area.height / 10 + area.width * area.height / 8000)
-  Clock.next_job = 1us * (1 + cost)
+  micros = 1 + rectangles.sum(area => area.height / 10 + area.width * area.height / 8000)
+  cost = @every_job else (1us * micros)
+  Clock.next_job = cost
   clip = Clip { wants_rest: false, rectangles }
   reply = @ask(guest, :clip(@guests[guest].reader.ticket, u32(sequence), clip))
-  expect @has_done(1us * (1 + cost)) == (reply is some(:clipped(_, _, _)))
-  reply is not none
+  has_checksums = reply is some(:clipped(_, _, _))
+  expect @has_done(cost) == has_checksums
+  has_checksums
 }
 
-// Lets 10 ms go by, and then gives each guest its turn.
-fn Library.round(edit self) {
-  Clock.time += 10ms
+// Lets that time go by, and then gives each guest its turn.
+fn Library.round(edit self, after: Duration = 10ms) {
+  Clock.time += after
   began = Clock.time
   for reader in @server.start_round(began) {
     at = @guests.find_where(guest => guest.reader == reader) else panic("a stranger is reading")
     Guest { view, has_a_new_view, .. } = @guests[at]
-    cost = 5us + if has_a_new_view { 1us * (view.width * view.height / 13_000) } else { 0s }
+    planning = if has_a_new_view { 1us * (view.width * view.height / 13_000) } else { 0s }
+    cost = @every_job else (5us + planning)
     Clock.next_job = cost
     batch = @server.tiles_due(reader, began, Clock.time)
     had_a_turn = @has_done(cost)
@@ -129,6 +150,86 @@ fn tiles_in(batch: Batch) -> List<Tile> {
   tiles
 }
 
+test "a lost tile is sent again while an earlier reader is using up the source's share" {
+  var library = Library(every_job: 1ms), batches = [0, 0]
+  for _ in 0..2 { _ = library.admit(tiny_page) }
+  deadline = Clock.time + 3.5s
+  while Clock.time < deadline {
+    library.round(after: 1ms)
+    for i, guest in library.guests {
+      if not guest.tiles.is_empty() { batches[i] += 1 }
+    }
+  }
+
+  expect batches == [4, 4]
+}
+
+// A reader either stays for the whole page, or closes it and starts again before every turn.
+type Patience = stays | restarts
+type Crowd = List<Patience> where it.size <= 32
+type JobMillis = Int where 5 <= it <= 100
+
+test "every reader who stays gets the whole page, whatever others at its address do" (
+  crowd: Crowd,
+  job: JobMillis,
+) {
+  var library = Library(every_job: 1ms * job), batches = List.filled(crowd.size, 0)
+  for _ in crowd { _ = library.admit(tiny_page) }
+
+  // Each loses its first two batches. At a tenth of the time, this is a turn for everybody.
+  one_turn_each = Duration.from_ms(10 * job * crowd.size)
+  deadline = Clock.time + (one_turn_each + 1s) * 4
+  while Clock.time < deadline {
+    for guest, patience in crowd {
+      if patience is :restarts { library.restart(guest) } else { library.renew(guest) }
+      library.repeat_view(guest)
+    }
+
+    library.round(after: 1ms * job)
+    for i, guest in library.guests {
+      if guest.tiles.is_empty() { continue }
+      expect guest.tiles.size == 5
+      batches[i] += 1
+    }
+  }
+
+  for i, patience in crowd {
+    if patience is :stays { expect batches[i] >= 3 }
+  }
+}
+
+// Each neighbor either keeps clipping, or only takes its turns.
+type Neighbors = List<Bool> where it.size <= 8
+
+test "a reader's clips are answered and its tiles come, whatever others at its address clip" (
+  neighbors: Neighbors,
+  job: JobMillis,
+) {
+  pixel = Rectangle { left: 63, top: 63, width: 1, height: 1 }
+  var library = Library(every_job: 1ms * job)
+  for _ in neighbors { _ = library.admit(tiny_page) }
+  (me, began) = (library.admit(tiny_page), Clock.time)
+
+  var answers = 0, batches = 0, next_clip = began, clipping = 0s
+  while answers < 2 or batches < 2 {
+    expect Clock.time - began < 59s
+    for guest, clips in neighbors {
+      if clips and library.is_answered(guest, 1, [pixel]) { clipping += 1ms * job }
+    }
+
+    if Clock.time >= next_clip {
+      next_clip = Clock.time + 1s
+      library.repeat_view(me)
+      if library.is_answered(me, answers, [pixel]) { answers += 1 }
+    }
+
+    library.round()
+    if not library.guests[me].tiles.is_empty() { batches += 1 }
+  }
+
+  expect clipping <= (Clock.time - began) / 10 + 1ms * job * (neighbors.size + 1) + 25ms
+}
+
 // Each doubling of a clip's rows or a screen's area is about as likely as any other.
 type Doublings = Int where 0 <= it <= 13
 type Rounds = Int where 1 <= it <= 10
@@ -147,11 +248,7 @@ fn Library.pester(edit self, habits: Habits, round: Int) {
   for guest in 0..31 {
     habit = habits[guest % habits.size]
     if round % habit.rounds != 0 { continue }
-    if habit.restarts {
-      _ = @ask(guest, :close(@guests[guest].reader.ticket))
-      @guests[guest].reader = @open(guest, 1)
-    }
-
+    if habit.restarts { @restart(guest) }
     if habit.view is some(size) { @look(guest, screen(size)) } else { @repeat_view(guest) }
     if habit.clip is some(size) { _ = @is_answered(guest, round, strips(size)) }
   }
@@ -169,7 +266,7 @@ fn expect_service(
 ) {
   var library = Library(), round = 0
   began = Clock.time
-  for _ in 0..31 { _ = library.admit(1) }
+  for _ in 0..31 { _ = library.admit(tall_page) }
   while Clock.time < began + 3s {
     round += 1
     library.pester(habits, round)
@@ -201,7 +298,8 @@ fn expect_service(
 
 fn expect_a_line(habits: Habits, limit: Duration) {
   line = Rectangle { left: 0, top: 0, width: 1000, height: 210 }
-  expect_service(habits, 2, 1, [line], tiles: 32 * 7 + 16 * 4 + 8 * 2 + 4 + 2 + 1, limit: limit)
+  tiles = 32 * 7 + 16 * 4 + 8 * 2 + 4 + 2 + 1
+  expect_service(habits, wide_page, 1, [line], tiles, limit)
 }
 
 test "a rectangle of 1000 by 210 is saved within 20 seconds, whatever 31 neighbors do" (
@@ -217,7 +315,7 @@ test "that holds beside the greediest neighbors, and beside a mix of those with 
 }
 
 test "a reader who asks for the most isn't shut out, whatever 31 neighbors do" (habits: Habits) {
-  expect_service(habits, 1, 8192, strips(13), tiles: 200, limit: 45s)
+  expect_service(habits, tall_page, 8192, strips(13), tiles: 200, limit: 45s)
 }
 
 type Dragging = List<Doublings> where 1 <= it.size <= 3
@@ -234,7 +332,7 @@ test "a reader's own clips cost it no turn, except for half a second after a mov
   move: (MoveRound, Doublings),
 ) {
   var library = Library(), sequence = 0, moved_at = Clock.time
-  for _ in 0..=neighbors { _ = library.admit(1) }
+  for _ in 0..=neighbors { _ = library.admit(tall_page) }
   library.round()
   for round in 0..300 {
     if round == move.0 {

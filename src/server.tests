@@ -1,4 +1,5 @@
-// These cover what a scene can't: callers at many addresses, and work that takes time.
+// These cover what a scene can't: callers at many addresses, and what a request or a round does
+// about a source's debt. How readers at one address fare over time is for src/crowd.tests.
 import clock { FakeClock }
 import net { fake_sender }
 import tasks
@@ -144,65 +145,6 @@ test "a reader can start while a neighbor is using up their source's share" {
   expect server.served() == [bo]
 }
 
-test "a lost tile is sent again while an earlier reader is using up the source's share"
-    with Clock = FakeClock { step: 1 } {
-  var server = start()
-  (ann, bo) = (server.visit("10.0.0.1"), server.visit("10.0.0.1", port: 2))
-  for reader in [ann, bo] { _ = server.look(reader) }
-
-  var served = List<Reader>()
-  deadline = Clock.monotonic() + 3.5s
-  while Clock.monotonic() < deadline { served.append(server.served()) }
-  for reader in [ann, bo] { expect served.count(other => other == reader) == 4 }
-}
-
-// A reader either stays for the whole page, or closes it and starts again before every turn.
-type Habit = stays | restarts
-type Crowd = List<Habit> where it.size <= 32
-type JobMillis = Int where 5 <= it <= 100
-
-test "every reader who stays gets the whole page, whatever others at its address do" (
-  crowd: Crowd,
-  job: JobMillis,
-) with Clock = FakeClock { step: job } {
-  var server = start(), readers = List<Reader>()
-  for port in 1..=crowd.size {
-    readers.push(server.visit("10.0.0.1", u16(port)))
-    expect server.look(readers[port - 1]) is none
-  }
-
-  // Each loses its first two batches. At a tenth of the time, a turn for everybody takes a round.
-  var batches = Map<Reader, Int>()
-  round = Duration.from_ms(10 * job * crowd.size)
-  deadline = Clock.monotonic() + (round + 1s) * 4
-  var now = Clock.monotonic()
-  while now < deadline {
-    for i, edit reader in readers {
-      some(:opened(ticket, _, _, _)) =
-        server.handle(reader.peer, :open(1), now) else panic("page 1 didn't open")
-      if crowd[i] is :restarts {
-        _ = server.handle(reader.peer, :close(reader.ticket), now)
-        reader.ticket = ticket
-      } else {
-        _ = server.handle(reader.peer, :renew(reader.ticket, ticket), now)
-      }
-
-      expect server.handle(reader.peer, :view(reader.ticket, 1, corner), now) is none
-    }
-
-    for (reader, batch) in server.round(now) {
-      expect batch.sizes.size == 5
-      batches.increment(reader)
-    }
-
-    now = Clock.monotonic()
-  }
-
-  for i, habit in crowd {
-    if habit is :stays { expect (batches.get(readers[i]) else 0) >= 3 }
-  }
-}
-
 // It clips the one pixel, and leaves out the rest.
 fn Server.is_answered(edit self, reader: Reader, sequence: u32, now: MonotonicTime) -> Bool {
   pixel = Rectangle { left: 63, top: 63, width: 1, height: 1 }
@@ -236,44 +178,6 @@ test "a burst of clips is answered in full while the source is within its share"
   for sequence in 0..20 {
     expect server.is_answered(ann, u32(sequence), Clock.monotonic())
   }
-}
-
-// Each neighbor either keeps clipping, or only takes its turns.
-type Neighbors = List<Bool> where it.size <= 8
-
-test "a reader's clips are answered and its tiles come, whatever others at its address clip" (
-  neighbors: Neighbors,
-  job: JobMillis,
-) with Clock = FakeClock {} {
-  var server = start()
-  others = List.filled_by(neighbors.size, i => server.visit("10.0.0.1", u16(i + 2)))
-  ann = server.visit("10.0.0.1")
-  began = Clock.monotonic()
-  for reader in others + [ann] { _ = server.look(reader) }
-
-  // Every job takes that long, and the clock moves for nothing else but the rounds' 10 ms.
-  var answers: u32 = 0, batches = 0, next_clip = began, busy = 0s
-  while answers < 2 or batches < 2 {
-    now = Clock.monotonic()
-    expect now - began < 59s
-    Clock.step = job
-    for i, other in others {
-      if neighbors[i] and server.is_answered(other, 1, now) { busy += 1ms * job }
-    }
-
-    if now >= next_clip {
-      next_clip = now + 1s
-      _ = server.handle(ann.peer, :view(ann.ticket, 1, corner), now)
-      if server.is_answered(ann, answers, now) { answers += 1 }
-    }
-
-    batches += server.round(now).count(((reader, _)) => reader == ann)
-    Clock.step = 10
-    _ = Clock.monotonic()
-    Clock.step = 0
-  }
-
-  expect busy <= (Clock.monotonic() - began) / 10 + 1ms * job * (neighbors.size + 1) + 25ms
 }
 
 test "a reading holds one place, whether it's renewed or has lapsed" {
